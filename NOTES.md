@@ -1,0 +1,33 @@
+# Notes
+
+## Open questions
+
+SPEC.md is a short brief. These are the choices that its owner is likeliest to want changed.
+
+- **Does someone who joins late see the history?** No. An audience is the people that it meant when
+  the message was sent, even if it said "everyone". Earlier messages have to be disclosed to them.
+- **Whose consent does a disclosure need?** That of the author of each message that it would
+  reveal, and nobody else's. A person who only received an aside has no say, though the disclosure
+  shows that they received it.
+- **What goes with a disclosed message?** Each message that it quotes, whole, and so on down, unless
+  the recipient can already read it. A message that it only answers stays private.
+- **May a quoted author learn of the aside that quotes them?** No. They're asked about their own
+  messages alone, as if those were all that was wanted.
+- **Is a disclosure itself a secret?** Not from those who can read the message. They see who else
+  can now read it.
+- **Can anyone leave a thread, or close their account?** No. The brief doesn't say what would
+  become of their words, or of the consent that only they can give.
+
+## What must always hold
+
+1. Nobody reads my words, directly or in a quotation, unless I sent them to that person or agreed
+   to show them to that person.
+2. An aside that I'm not part of changes nothing that I can see: no number, count, time or refusal.
+3. My thread is seamless. Its messages are numbered 1, 2, 3 and so on, keep their numbers, and never
+   point to a message that I can't read.
+4. The audience that's offered for my reply is everyone who can read all that I answer or quote, and
+   nobody else.
+5. A disclosure shows exactly the messages that were listed and approved, to exactly the people who
+   were named. It shows all of them or none.
+6. Being asked for my consent tells me nothing about messages that I can't read.
+7. What I was told is sent stays sent, in the same words, even after a crash.
