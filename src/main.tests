@@ -1,5 +1,8 @@
 // These tests run the real server on a simulated network, disk and clock.
-import server/scenarios { TestClient, anonymous, as_user }
+import json
+import server/access_test { Customer }
+import server/request_search
+import server/scenarios { Reply, TestClient, anonymous, as_user, wait }
 
 with scenarios
 
@@ -9,6 +12,39 @@ fn sign_up(name: Str) -> TestClient {
   as_user(name).with_login(anonymous().post("/join", "name={name}&password={name}+password", :form))
 }
 
+fn log_in(name: Str) -> TestClient {
+  as_user(name)
+    .with_login(anonymous().post("/login", "name={name}&password={name}+password", :form))
+}
+
+// Returns the new thread's path.
+fn open_thread(opener: TestClient, title: Str, company: Str) -> Text {
+  reply =
+    opener.post("/threads", json.object().put("title", title).put("company", company).finish())
+  "/threads/{reply.text_at("id")}"
+}
+
+fn add(by: TestClient, thread: Str, name: Str, company: Str) -> Reply {
+  by.post("{thread}/participants", json.object().put("name", name).put("company", company).finish())
+}
+
+// A refusal's status and code, as in "409 too_many".
+fn refusal(reply: Reply) -> Text { "{reply.status()} {reply.text_at("error")}" }
+
+// Ann buys for Acme, and Al is her lawyer. Sue sells for Globex, and Sam is hers.
+data Deal { thread: Text, ann: TestClient, al: TestClient, sue: TestClient, sam: TestClient }
+
+fn open_deal() -> Deal {
+  (ann, al, sue, sam) = (sign_up("ann"), sign_up("al"), sign_up("sue"), sign_up("sam"))
+  thread = open_thread(ann, "Sale of the mill", "Acme")
+  expect add(ann, thread, "al", "Acme").status() == 201
+  expect add(ann, thread, "sue", "Globex").status() == 201
+  expect add(sue, thread, "sam", "Globex").status() == 201
+  Deal { thread, ann, al, sue, sam }
+}
+
+// ## Threads
+
 test "a member opens a thread" {
   with_server(() => {
     ann = sign_up("ann")
@@ -17,4 +53,65 @@ test "a member opens a thread" {
     expect ann.post("/threads", `{"title":" ","company":"Acme"}`).status() == 400
     expect anonymous().post("/threads", body).status() == 401
   })
+}
+
+test "only its participants see a thread" {
+  with_server(() => {
+    Deal { thread, sam, .. } = open_deal()
+    expect sam.get(thread).json_at("participants.3")
+      == `{"name":"sam","company":"Globex","added_by":"sue"}`
+
+    eve = sign_up("eve")
+    expect eve.get(thread).body == eve.get("/threads/none").body
+    expect add(eve, thread, "eve", "Initech").status() == 404
+    expect eve.get("/threads").int_at("threads.size") == 0
+  })
+}
+
+test "only a company's own people can add to it, however it's spelled" {
+  with_server(() => {
+    Deal { thread, ann, sue, .. } = open_deal()
+    _ = sign_up("eve")
+    expect refusal(add(ann, thread, "eve", "Globex")) == "403 not_your_company"
+    expect refusal(add(ann, thread, "eve", " GLOBEX")) == "403 not_your_company"
+    expect refusal(add(ann, thread, "SUE", "Acme")) == "409 already_participant"
+    expect refusal(add(ann, thread, "nobody", "Acme")) == "400 unknown_person"
+    expect add(sue, thread, "Eve", "globex").json_at("participants.4")
+      == `{"name":"eve","company":"Globex","added_by":"sue"}`
+  })
+}
+
+test "threads are listed newest first, in pages" {
+  with_server(() => {
+    ann = sign_up("ann")
+    for title in ["one", "two", "six"] {
+      _ = open_thread(ann, title, "Acme")
+      wait(1s)
+    }
+
+    first = ann.get("/threads?limit=2")
+    expect first.text_at("threads.0.title") == "six" and first.text_at("threads.1.title") == "two"
+    last = ann.get("/threads?limit=2&cursor={first.text_at("next")}")
+    expect last.text_at("threads.0.title") == "one" and last.json_at("next") == "null"
+  })
+}
+
+// ## Every route
+
+// Makes one negotiation that has nothing to do with any other. The tests below find each route by
+// themselves, and start from these requests.
+fn set_up_customer(name: Str) -> Customer {
+  (owner, spare, seller) = (sign_up(name), log_in(name), sign_up("{name}-seller"))
+  thread = open_thread(owner, "{name}'s deal", "{name} Ltd")
+  expect add(owner, thread, "{name}-seller", "{name} Supplies").status() == 201
+  Customer { people: [owner, seller], leavers: [(spare, spare.new_request("POST", "/logout", ""))] }
+}
+
+test "each route keeps negotiations apart" {
+  set_time_limit(5m)
+  access_test.run(with_server, set_up_customer)
+}
+
+test "no sequence of requests breaks a rule, panics or gets a 500" (seed: request_search.Seed) {
+  request_search.run(with_server, seed, set_up_customer)
 }

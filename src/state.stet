@@ -1,17 +1,28 @@
 // The stored data, and the rules that it follows. Rows are kept in memory, and each change is
 // synced to a log on disk before its response is sent.
 import codec
+import error
 import server/saved_state { Tx }
 import server/store
-import ./threads { Thread }
+import ./threads { Thread, ThreadIndexes, Viewer, viewer_for }
 
-pub type State { pub threads: store.Table<Text, Thread> = store.Table() }
+const max_threads_opened = 1_000
+
+pub type State {
+  pub threads: store.Table<Text, Thread, store.InMemory, ThreadIndexes> = store.Table(),
+}
+
 pub State is store.Tables
 
 pub const database = saved_state.Database<State>.new()
 
 // Use this in place of `tx.new_id()`, whose ids begin with a counter that hidden changes move.
 pub fn new_id() -> Text { codec.hex(Random.bytes(16)) }
+
+// Someone else's thread gets 404, as if it didn't exist.
+pub fn State.viewer(self, account: Str, thread_id: Str) -> Viewer {
+  error.found(viewer_for(account, thread_id, error.found(@threads.get(thread_id))))
+}
 
 pub State is saved_state.Stored {
   keeps_members = true
@@ -21,9 +32,26 @@ pub State is saved_state.Stored {
     // A new table won't compile until it's listed here.
     State { threads } = after
 
+    only_grows = threads.all_changes(before.threads, (_, was, now) => {
+      now is some(thread) and (was is not some(earlier) or keeps_participants(earlier, thread))
+    })
+
+    tx.guard_rule("a thread keeps its participants", only_grows)
+
+    by_participant = threads.all_old_rows(before.threads, thread => {
+      thread.participants.any(person => person.account == tx.user_id)
+    })
+
+    tx.guard_rule("only a participant can change a thread", by_participant)
+
     tx.guard_rule(
-      "a thread is never removed",
-      threads.all_changes(before.threads, (_, _, now) => now is not none),
+      "a member opens a limited number of threads",
+      threads.count_by(it => it.opener, tx.user_id) <= max_threads_opened,
+      message: "You have opened too many threads.",
     )
   }
+}
+
+fn keeps_participants(was: Thread, now: Thread) -> Bool {
+  now.participants.first_items(was.participants.size) == was.participants
 }

@@ -5,11 +5,16 @@ import server/http { Request, Response, SignedIn }
 import server/verbs { Verbs }
 import ./state { database, new_id }
 import ./threads { Label, Participant, Thread }
+import ./views { PageSize, ThreadPage, ThreadView }
 
-pub fn add_routes(edit router: http.Router<Text>) { router.write("POST /threads", open) }
+pub fn add_routes(edit router: http.Router<Text>) {
+  router.write("POST /threads", open)
+  router.read("GET /threads", list)
+  router.read("GET /threads/:id", show)
+  router.write("POST /threads/:id/participants", add_participant)
+}
 
 data NewThread is Json { title: Label, company: Label }
-data Opened is Json { id: Text, title: Text }
 
 fn open(caller: SignedIn<Text>, request: Request, new: NewThread) -> Response {
   id = new_id()
@@ -17,6 +22,28 @@ fn open(caller: SignedIn<Text>, request: Request, new: NewThread) -> Response {
     name = error.found(tx.members.get(tx.user_id)).name
     opener = Participant { account: tx.user_id, name, company: new.company }
     state.threads.insert(id, Thread { title: new.title, opened_at: tx.now, participants: [opener] })
-    http.json_of(201, Opened { id, title: new.title })
+    http.json_of(201, views.thread(state.viewer(tx.user_id, id)))
+  })
+}
+
+data Wanted is http.Query { cursor: Text = "", limit: PageSize = 50 }
+
+fn list(caller: SignedIn<Text>, request: Request, wanted: Wanted) -> ThreadPage {
+  database.read(request, state => views.thread_page(state, caller.id, wanted.cursor, wanted.limit))
+}
+
+fn show(caller: SignedIn<Text>, request: Request, id: Str) -> ThreadView {
+  database.read(request, state => views.thread(state.viewer(caller.id, id)))
+}
+
+data Newcomer is Json { name: Text, company: Label }
+
+fn add_participant(caller: SignedIn<Text>, request: Request, id: Str, new: Newcomer) -> Response {
+  database.write(request, caller, (state, tx) => {
+    viewer = state.viewer(tx.user_id, id)
+    member = tx.members.by_name(new.name)
+      else fail error.bad_request("Nobody has signed up with that name.", code: "unknown_person")
+    state.threads.put(id, viewer.thread_with(member.id, member.name, new.company))
+    http.json_of(201, views.thread(state.viewer(tx.user_id, id)))
   })
 }

@@ -1,5 +1,9 @@
 // A thread, and the people who take part in it. All of them may see all of this.
+import error
 import unicode
+import server/store
+
+pub const max_participants = 50
 
 // A title, or a company's name.
 pub type Label = Text where is_label(it), "must be one line of 1 to 200 bytes"
@@ -10,10 +14,62 @@ fn is_label(text: Str) -> Bool {
     and not text.chars.any(char => char.is_unsafe_to_print())
 }
 
-// Within a thread, people go by `name`, which is the name of their account.
-pub data Participant { account: Text, name: Text, company: Label }
+// Within a thread, people go by `name`, which is the name of their account. Whoever opened the
+// thread has no `added_by`.
+pub data Participant { account: Text, name: Text, company: Label, added_by: Text? = none }
 
 pub data Thread { title: Label, opened_at: Moment, participants: List<Participant> }
+
+pub data ThreadIndexes { opener: store.Index<Text>, participant: store.Index<(Text, Moment)> }
+
+pub ThreadIndexes is store.Indexes<Text, Thread> {
+  fn add_keys(edit self, _id: Text, thread: Thread) {
+    for person in thread.participants {
+      @participant.add((person.account, thread.opened_at))
+      if person.added_by is none { @opener.add(person.account) }
+    }
+  }
+}
+
+pub fn Thread.names(self) -> List<Text> { @participants.map(person => person.name) }
+
+// A participant who is looking at their thread.
+pub check Viewer {
+  pub readonly thread_id: Text,
+  pub readonly thread: Thread,
+  pub readonly name: Text,
+  pub readonly company: Label,
+}
+
+// Returns none if the account takes no part in the thread.
+pub fn viewer_for(account: Str, thread_id: Str, thread: Thread) -> Viewer? {
+  person = try thread.participants.first_where(each => each.account == account)
+  Viewer { thread_id, thread, name: person.name, company: person.company }
+}
+
+// Returns the thread with one more participant. Anyone may bring in a new company, but only a
+// company's own people may add to it, since a newcomer hears what's said to that company.
+pub fn Viewer.thread_with(self, account: Str, name: Str, company: Label) -> Thread {
+  people = @thread.participants
+  if people.any(person => person.account == account or person.name == name) {
+    fail error.conflict("They already take part in this thread.", code: "already_participant")
+  }
+
+  if people.size >= max_participants {
+    fail error.conflict("A thread has at most {max_participants} participants.", code: "too_many")
+  }
+
+  is_colleague = is_same_company(company, @company)
+  if not is_colleague and people.any(person => is_same_company(person.company, company)) {
+    fail error.forbidden("Only a company's own people can add to it.", code: "not_your_company")
+  }
+
+  spelling = if is_colleague { @company } else { company }
+  newcomer = Participant { account, name, company: spelling, added_by: @name }
+  Thread { ..@thread, participants: people + [newcomer] }
+}
+
+fn is_same_company(a: Str, b: Str) -> Bool { unicode.name_key(a) == unicode.name_key(b) }
 
 expect is_label("Müller & Söhne")
 expect not is_label(" ") and not is_label("Acme\nGlobex") and not is_label("a".repeat(201))
