@@ -3,6 +3,7 @@ import json
 import server/access_test { Customer }
 import server/request_search
 import server/scenarios { Reply, TestClient, anonymous, as_user, wait }
+import server/two_worlds
 
 with scenarios
 
@@ -96,6 +97,106 @@ test "threads are listed newest first, in pages" {
   })
 }
 
+// ## Messages
+
+const everyone = `"everyone"`
+
+fn people(names: [Text]) -> Text { json.object().put("people", names).finish() }
+
+// `to` is JSON, and `more` is any other fields, each after a comma.
+fn Deal.say(self, author: TestClient, to: Str, text: Str, more: Str = "") -> Reply {
+  author.post("{@thread}/messages", "\{\"to\":{to},\"text\":{json.quote(text)}{more}}")
+}
+
+fn Deal.message(self, reader: TestClient, number: Int) -> Reply {
+  reader.get("{@thread}/messages/{number}")
+}
+
+// The reader's whole thread, as in "1 hello, 2 goodbye".
+fn Deal.read_by(self, reader: TestClient) -> Text {
+  page = reader.get("{@thread}/messages")
+  List
+    .filled_by(page.int_at("messages.size"), i => {
+      "{page.int_at("messages.{i}.number")} {page.text_at("messages.{i}.text")}"
+    })
+    .join(", ")
+}
+
+test "each reader has a thread of their own, with no gaps" {
+  with_server(() => {
+    deal = open_deal()
+    _ = deal.say(deal.sue, everyone, "ask 9")
+    expect deal.say(deal.ann, `{"companies":["Acme"]}`, "pay 8").json_at("to") == `["ann","al"]`
+    expect deal.say(deal.sam, people(["al", "al"]), "lunch").json_at("to") == `["al","sam"]`
+    expect deal.say(deal.ann, everyone, "bid 7").int_at("number") == 3
+
+    expect deal.read_by(deal.al) == "1 ask 9, 2 pay 8, 3 lunch, 4 bid 7"
+    expect deal.read_by(deal.sam) == "1 ask 9, 2 lunch, 3 bid 7"
+    expect deal.read_by(deal.sue) == "1 ask 9, 2 bid 7"
+    expect deal.message(deal.sue, each(-1, 0, 3, Int.max_value())).status() == 404
+  })
+}
+
+test "a message needs an audience that's in the thread" {
+  with_server(() => {
+    deal = open_deal()
+    expect refusal(deal.say(deal.ann, people(["al", "eve"]), "hi")) == "400 unknown_person"
+    expect refusal(deal.say(deal.ann, `{"companies":["Acme","Initech"]}`, "hi"))
+      == "400 unknown_company"
+    expect deal.say(deal.ann, people([]), "hi").status() == 400
+    expect deal.say(deal.ann, "null", "hi").status() == 400
+    expect deal.ann.post("{deal.thread}/messages", `{"text":"hi"}`).status() == 400
+    expect deal.read_by(deal.ann) == ""
+  })
+}
+
+test "someone who joins late reads nothing from before" {
+  with_server(() => {
+    (deal, eve) = (open_deal(), sign_up("eve"))
+    _ = deal.say(deal.ann, everyone, "before")
+    _ = add(deal.ann, deal.thread, "eve", "Acme")
+    expect eve.get(deal.thread).json_at("last_activity") == "null"
+    _ = deal.say(deal.ann, everyone, "after")
+    expect deal.read_by(eve) == "1 after"
+  })
+}
+
+test "messages come in pages, and the last one sets the time of last activity" {
+  with_server(() => {
+    deal = open_deal()
+    for text in ["a", "b", "c", "d"] {
+      wait(1h)
+      _ = deal.say(deal.ann, everyone, text)
+    }
+
+    page = deal.sue.get("{deal.thread}/messages?after=1&limit=2")
+    expect page.int_at("count") == 4 and page.int_at("messages.size") == 2
+    expect page.text_at("messages.0.text") == "b"
+    expect deal.sue.get("{deal.thread}/messages?after=9").int_at("messages.size") == 0
+    expect deal.sue.get(deal.thread).text_at("last_activity")
+      == deal.message(deal.sue, 4).text_at("sent_at")
+  })
+}
+
+test "an outsider can't tell that an aside was sent" {
+  two_worlds.run(with_server, worlds => {
+    deal = open_deal()
+    _ = deal.say(deal.sue, everyone, "ask 9")
+    wait(1h)
+    _ = worlds.secretly(
+      owner: deal.ann,
+      outsiders: [deal.sue, anonymous()],
+      () => deal.say(deal.ann, people(["al"]), "pay 8"),
+    )
+
+    // Nor do the numbers and ids that come later give it away.
+    _ = deal.sue.get(deal.thread)
+    _ = deal.say(deal.sue, everyone, "well?")
+    _ = open_thread(deal.sue, "Another", "Globex")
+    _ = sign_up("eve")
+  })
+}
+
 // ## Every route
 
 // Makes one negotiation that has nothing to do with any other. The tests below find each route by
@@ -104,12 +205,17 @@ fn set_up_customer(name: Str) -> Customer {
   (owner, spare, seller) = (sign_up(name), log_in(name), sign_up("{name}-seller"))
   thread = open_thread(owner, "{name}'s deal", "{name} Ltd")
   expect add(owner, thread, "{name}-seller", "{name} Supplies").status() == 201
+  _ = owner.post("{thread}/messages", "\{\"to\":\"everyone\",\"text\":\"{name} offers\"}")
   Customer { people: [owner, seller], leavers: [(spare, spare.new_request("POST", "/logout", ""))] }
 }
 
 test "each route keeps negotiations apart" {
   set_time_limit(5m)
-  access_test.run(with_server, set_up_customer)
+
+  // Any member can be brought into a thread by their name, which is how companies meet.
+  access_test.run(with_server, set_up_customer, [
+    :shared_input("POST /threads/:id/participants", "name"),
+  ])
 }
 
 test "no sequence of requests breaks a rule, panics or gets a 500" (seed: request_search.Seed) {

@@ -5,11 +5,13 @@ import error
 import server/saved_state { Tx }
 import server/store
 import ./threads { Thread, ThreadIndexes, Viewer, viewer_for }
+import ./transcript { Transcript }
 
 const max_threads_opened = 1_000
 
 pub type State {
   pub threads: store.Table<Text, Thread, store.InMemory, ThreadIndexes> = store.Table(),
+  pub transcript: Transcript = Transcript.new(),
 }
 
 pub State is store.Tables
@@ -30,7 +32,7 @@ pub State is saved_state.Stored {
   // This runs after every change, whichever route made it. If a rule is broken, nothing is saved.
   fn rules(before: State, after: State, edit tx: Tx) {
     // A new table won't compile until it's listed here.
-    State { threads } = after
+    State { threads, transcript } = after
 
     only_grows = threads.all_changes(before.threads, (_, was, now) => {
       now is some(thread) and (was is not some(earlier) or keeps_participants(earlier, thread))
@@ -49,9 +51,19 @@ pub State is saved_state.Stored {
       threads.count_by(it => it.opener, tx.user_id) <= max_threads_opened,
       message: "You have opened too many threads.",
     )
+
+    caller = copy tx.user_id
+    transcript.guard_rules(before.transcript, edit tx, (thread_id, name) => {
+      before.goes_by(caller, thread_id, name)
+    })
   }
 }
 
 fn keeps_participants(was: Thread, now: Thread) -> Bool {
   now.participants.first_items(was.participants.size) == was.participants
+}
+
+fn State.goes_by(self, account: Str, thread_id: Str, name: Str) -> Bool {
+  @threads.get(thread_id) is some(thread)
+    and thread.participants.any(person => person.account == account and person.name == name)
 }

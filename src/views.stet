@@ -1,10 +1,14 @@
 // What a caller is sent. These have their own types, so that a field that's added to a stored row
 // isn't sent by accident.
+import error
 import json { Json }
 import ./state { State }
 import ./threads { Viewer, viewer_for }
+import ./transcript { Seen, Transcript }
 
 pub type PageSize = Int where 1 <= it <= 100
+
+// ## Threads
 
 pub data ParticipantView { name: Text, company: Text, added_by: Text? }
 pub ParticipantView is Json { writes_null = true }
@@ -14,11 +18,14 @@ pub data ThreadView {
   title: Text,
   opened_at: Moment,
   participants: List<ParticipantView>,
+  message_count: Int,
+  last_activity: Moment?,
 }
 
 pub ThreadView is Json { writes_null = true }
 
-pub fn thread(viewer: Viewer) -> ThreadView {
+pub fn thread(transcript: Transcript, viewer: Viewer) -> ThreadView {
+  message_count = transcript.count(viewer)
   ThreadView {
     id: viewer.thread_id,
     title: viewer.thread.title,
@@ -28,6 +35,8 @@ pub fn thread(viewer: Viewer) -> ThreadView {
       company: person.company,
       added_by: person.added_by,
     }),
+    message_count,
+    last_activity: transcript.arrived_at(viewer, message_count),
   }
 }
 
@@ -37,6 +46,41 @@ pub ThreadPage is Json { writes_null = true }
 // The account's threads, with the one that was opened last first.
 pub fn thread_page(state: State, account: Str, cursor: Str, limit: PageSize) -> ThreadPage {
   rows = state.threads.all_by(it => it.participant).under(account).reversed()
-  page = rows.page(cursor, limit, (id, row) => thread(try viewer_for(account, id, row)))
+  page = rows.page(
+    cursor,
+    limit,
+    (id, row) => thread(state.transcript, try viewer_for(account, id, row)),
+  )
   ThreadPage { threads: page.items, next: page.next }
+}
+
+// ## Messages
+
+pub data MessageView { number: Int, author: Text, to: List<Text>, text: Text, sent_at: Moment }
+pub MessageView is Json
+
+pub fn message(transcript: Transcript, viewer: Viewer, number: Int) -> MessageView {
+  Seen { message: sent, .. } = error.found(transcript.numbered(viewer, number))
+  MessageView {
+    number,
+    author: sent.author,
+    to: sent.audience,
+    text: sent.text,
+    sent_at: sent.sent_at,
+  }
+}
+
+// `count` is how many there are on all the pages together.
+pub data MessagePage { messages: List<MessageView>, count: Int }
+pub MessagePage is Json
+
+pub fn message_page(
+  transcript: Transcript,
+  viewer: Viewer,
+  after: Size,
+  limit: PageSize,
+) -> MessagePage {
+  count = transcript.count(viewer)
+  numbers = List.filled_by((count - after).clamp(0, limit), i => after + i + 1)
+  MessagePage { messages: numbers.map(number => message(transcript, viewer, number)), count }
 }

@@ -1,0 +1,35 @@
+// The routes for messages. Each read only passes its inputs to views.stet.
+import server/http { Request, Response, SignedIn }
+import server/verbs { Verbs }
+import ./posting { Draft }
+import ./state { database }
+import ./views { MessagePage, MessageView, PageSize }
+
+pub fn add_routes(edit router: http.Router<Text>) {
+  router.write("POST /threads/:id/messages", send)
+  router.read("GET /threads/:id/messages", list)
+  router.read("GET /threads/:id/messages/:number", show)
+}
+
+fn send(caller: SignedIn<Text>, request: Request, id: Str, draft: Draft) -> Response {
+  database.write(request, caller, (state, tx) => {
+    author = state.viewer(tx.user_id, id)
+    number = posting.post(edit state.transcript, author, draft, tx.now)
+    http.json_of(201, views.message(state.transcript, author, number))
+  })
+}
+
+data Wanted is http.Query { after: Size = 0, limit: PageSize = 50 }
+
+fn list(caller: SignedIn<Text>, request: Request, id: Str, wanted: Wanted) -> MessagePage {
+  database.read(request, state => {
+    views.message_page(state.transcript, state.viewer(caller.id, id), wanted.after, wanted.limit)
+  })
+}
+
+fn show(caller: SignedIn<Text>, request: Request, id: Str, number: Int) -> MessageView {
+  database.read(
+    request,
+    state => views.message(state.transcript, state.viewer(caller.id, id), number),
+  )
+}

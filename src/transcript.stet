@@ -1,0 +1,155 @@
+// Every thread's messages, and who can read each one. The tables are private, so other modules get
+// a message only through a Viewer who can read it.
+//
+// Each reader has their own numbering, which counts the messages in the order that they reached
+// that reader. Callers name messages by those numbers alone, so a hidden message leaves no gap, and
+// an outsider has no way even to ask for it.
+import server/saved_state { Tx }
+import server/store
+import ./threads { Viewer }
+
+const max_messages_sent = 100_000
+
+// A message's place in its whole thread. That counts hidden messages, so it's never sent to anyone.
+pub type MessageId = distinct Int
+
+pub type Words = Text
+  where is_words(it),
+    "must be 1 to 10,000 bytes, with no control characters but tabs and line breaks"
+
+fn is_words(text: Str) -> Bool {
+  1 <= text.size <= 10_000 and text.bytes.all(byte => byte >= ' ' or byte is '\t' | '\n' | '\r')
+}
+
+// `audience` is the people that it was sent to, including its author.
+pub data Message { author: Text, audience: List<Text>, text: Words, sent_at: Moment }
+
+// Each person who can read a message, and their number for it.
+pub type Readers = Map<Text, Int>
+
+data Arrival { message: MessageId, at: Moment }
+
+data MessageIndexes { author: store.Index<Text> }
+
+MessageIndexes is store.Indexes<(Text, MessageId), Message> {
+  fn add_keys(edit self, _key: (Text, MessageId), message: Message) { @author.add(message.author) }
+}
+
+// Every key begins with a thread's id.
+pub type Transcript {
+  messages: store.Table<(Text, MessageId), Message, store.InMemory, MessageIndexes> = store.Table(),
+  readers: store.Table<(Text, MessageId), Readers> = store.Table(),
+  arrivals: store.Table<(Text, Text, Int), Arrival> = store.Table(),  // by reader and number
+}
+
+pub Transcript is store.Tables
+
+pub fn Transcript.new() -> Transcript { Transcript {} }
+
+// ## Reading
+
+// A message as one of its readers has it.
+pub data Seen { id: MessageId, number: Int, message: Message, readers: Readers }
+
+// Returns none unless the viewer can read that message.
+pub fn Transcript.find(self, viewer: Viewer, id: MessageId) -> Seen? {
+  readers = try @readers.get((viewer.thread_id, id))
+  number = try readers.get(viewer.name)
+  Seen { id, number, message: try @messages.get((viewer.thread_id, id)), readers }
+}
+
+// Returns the message that has this number in the viewer's thread.
+pub fn Transcript.numbered(self, viewer: Viewer, number: Int) -> Seen? {
+  @find(viewer, (try @arrivals.get((viewer.thread_id, viewer.name, number))).message)
+}
+
+// How many messages the viewer can read, which is also the number of their last one.
+pub fn Transcript.count(self, viewer: Viewer) -> Int {
+  @arrivals.count_under((viewer.thread_id, viewer.name))
+}
+
+// When the viewer's message of this number reached them.
+pub fn Transcript.arrived_at(self, viewer: Viewer, number: Int) -> Moment? {
+  @arrivals.get((viewer.thread_id, viewer.name, number))?.at
+}
+
+// ## Writing
+
+// Adds a message to the end of the thread of each person in its audience.
+pub fn Transcript.append(edit self, thread_id: Str, message: Message) {
+  id = MessageId(@messages.count_under(thread_id) + 1)
+  @messages.insert((thread_id, id), message)
+  @readers.insert((thread_id, id), Map())
+  @deliver(thread_id, id, message.audience, message.sent_at)
+}
+
+// Adds a message to the end of each person's thread, unless they already have it.
+fn Transcript.deliver(edit self, thread_id: Str, id: MessageId, names: [Text], now: Moment) {
+  var readers = @readers.get((thread_id, id)) else panic("every message has its readers")
+  for name in names {
+    if readers.has(name) { continue }
+    number = @arrivals.count_under((thread_id, name)) + 1
+    @arrivals.insert((thread_id, name, number), Arrival { message: id, at: now })
+    readers[name] = number
+  }
+
+  @readers.put((thread_id, id), readers)
+}
+
+// ## Rules
+
+// The part of `State.rules` that's about these tables. `is_caller` says whether a name in a thread
+// is that of the person who is making the change.
+pub fn Transcript.guard_rules(
+  self,
+  before: Transcript,
+  edit tx: Tx,
+  is_caller: fn(Str, Str) -> Bool,
+) {
+  Transcript { messages, readers, arrivals } = self
+
+  tx.guard_rule(
+    "a message is never edited, removed or renumbered",
+    messages.all_old_rows(before.messages, _ => false)
+      and arrivals.all_old_rows(before.arrivals, _ => false),
+  )
+
+  by_author = messages.all_changes(before.messages, ((thread_id, _), _, now) => {
+    now is some(message) and is_caller(thread_id, message.author)
+  })
+
+  tx.guard_rule("nobody writes in another's name", by_author)
+
+  only_audience = readers.all_changes(before.readers, (key, _, now) => {
+    now is some(numbers)
+      and messages.get(key) is some(message)
+      and numbers.all((name, _) => message.audience.has(name))
+  })
+
+  tx.guard_rule("a message reaches only its audience", only_audience)
+
+  no_gaps = arrivals.all_changes(before.arrivals, ((thread_id, name, number), _, now) => {
+    now is some(arrival)
+      and 1 <= number <= arrivals.count_under((thread_id, name))
+      and readers.read((thread_id, arrival.message), numbers => numbers.get(name) == number) == true
+  })
+
+  tx.guard_rule("a reader's numbers count just the messages that they can read", no_gaps)
+
+  // A quota on a whole thread would count its asides.
+  within_quota = messages.all_new_values(
+    before.messages,
+    message => message.author,
+    author => {
+      messages.count_by(it => it.author, author) <= max_messages_sent
+    },
+  )
+  tx.guard_rule(
+    "a member sends a limited number of messages",
+    within_quota,
+    message: "You have sent too many messages.",
+  )
+}
+
+expect is_words("Clause 4:\n\tas agreed") and is_words("é".repeat(5_000))
+expect not is_words("") and not is_words("a".repeat(10_001)) and not is_words("a\u{0}")

@@ -1,0 +1,50 @@
+// These tests break each of the transcript's rules on purpose.
+
+const first = MessageId(1)
+
+fn message_to(audience: [Text]) -> Message {
+  Message { author: "ann", audience, text: "pay 8", sent_at: Moment.epoch() }
+}
+
+// Returns the words of the first rule that `caller` would break by this edit, or "" for none. It
+// starts from one message, which Ann sent to Al.
+fn broken_rule(caller: Str, make_edit: fn(edit Transcript)) -> Text {
+  var before = Transcript {}
+  before.append("t", message_to(["ann", "al"]))
+  var after = copy before, tx = saved_state.fake_tx(caller, Moment.epoch())
+  make_edit(edit after)
+  after.guard_rules(before, edit tx, (_, name) => name == caller)
+  if tx.broken_rule is some(rule) { "{rule}" } else { "" }
+}
+
+test "a message is never edited, removed or renumbered" {
+  rule = "a message is never edited, removed or renumbered"
+  expect broken_rule("ann", it => it.messages.put(("t", first), message_to(["ann"]))) == rule
+  expect broken_rule("ann", it => it.messages.remove(("t", first))) == rule
+  expect broken_rule("ann", it => it.arrivals.remove(("t", "al", 1))) == rule
+}
+
+test "nobody writes in another's name" {
+  expect broken_rule("ann", it => it.append("t", message_to(["ann", "sue"]))) == ""
+  expect broken_rule("sue", it => it.append("t", message_to(["ann", "sue"])))
+    == "nobody writes in another's name"
+}
+
+test "a message reaches only its audience" {
+  expect broken_rule("ann", it => it.deliver("t", first, ["sue"], Moment.epoch()))
+    == "a message reaches only its audience"
+}
+
+test "a reader's numbers count just the messages that they can read" {
+  arrival = Arrival { message: first, at: Moment.epoch() }
+  expect broken_rule("ann", it => it.arrivals.insert(("t", each("sue", "al"), 2), arrival))
+    == "a reader's numbers count just the messages that they can read"
+}
+
+test "a member sends at most 100,000 messages" {
+  set_time_limit(120s)
+  expect broken_rule(
+    "ann",
+    it => for i in 1..=100_000 { it.messages.insert(("u", MessageId(i)), message_to(["ann"])) },
+  ) == "You have sent too many messages."
+}
