@@ -2,17 +2,28 @@
 import error
 import json { Json }
 import ./threads { Thread }
+import ./transcript { Seen }
 
 pub type Names = List<Text> where 1 <= it.size <= threads.max_participants
 
-// In JSON, that's "everyone", {"people": […]} or {"companies": […]}.
-pub type Audience = everyone | people(Names) | companies(Names)
+// In JSON, that's "everyone", "widest", {"people": […]} or {"companies": […]}.
+pub type Audience = everyone | widest | people(Names) | companies(Names)
 pub Audience is Json
 
 // Returns the names of the people that the audience means now, in the order that they joined.
-pub fn Audience.names_in(self, thread: Thread) -> List<Text> {
+// `sources` is the messages that are being answered or quoted.
+pub fn Audience.names_in(self, thread: Thread, sources: [Seen]) -> List<Text> {
   match self {
     :everyone => thread.names()
+    :widest => {
+      // Otherwise a private reply that forgot to name its source would go to everyone.
+      error.check(
+        not sources.is_empty(),
+        "Only a reply has a widest audience.",
+        code: "not_a_reply",
+      )
+      widest(thread, sources)
+    }
     :people(names) => {
       known = thread.names()
       error.check(
@@ -31,4 +42,9 @@ pub fn Audience.names_in(self, thread: Thread) -> List<Text> {
       thread.participants.filter(person => companies.has(person.company)).map(person => person.name)
     }
   }
+}
+
+// The widest safe audience for a reply to all of `sources`.
+pub fn widest(thread: Thread, sources: [Seen]) -> List<Text> {
+  thread.names().filter(name => sources.all(source => source.readers.has(name)))
 }

@@ -197,6 +197,49 @@ test "an outsider can't tell that an aside was sent" {
   })
 }
 
+// ## Replies
+
+const widest = `"widest"`
+
+test "the widest audience for a reply is those who can read all that it answers" {
+  with_server(() => {
+    deal = open_deal()
+    _ = deal.say(deal.ann, people(["al", "sue"]), "one")
+    _ = deal.say(deal.sam, people(["al", "sue"]), "two")
+
+    path = "{deal.thread}/reply-audience"
+    expect deal.al.get("{path}?message=1").body == people(["ann", "al", "sue"])
+    expect deal.al.get("{path}?message=1&message=2").body == people(["al", "sue"])
+    expect refusal(deal.ann.get("{path}?message=2")) == "400 unknown_message"
+    expect deal.al.get(path).status() == 400
+
+    expect deal.say(deal.al, widest, "both", `,"answers":[1,2]`).json_at("to") == `["al","sue"]`
+    expect refusal(deal.say(deal.al, widest, "neither")) == "400 not_a_reply"
+  })
+}
+
+test "a reply may go to fewer people than its source did, but not to others" {
+  with_server(() => {
+    deal = open_deal()
+    _ = deal.say(deal.ann, people(["al", "sue"]), "one")
+    expect deal.say(deal.al, people(["ann"]), "two", `,"answers":[1]`).status() == 201
+    expect refusal(deal.say(deal.al, each(everyone, people(["sam"])), "no", `,"answers":[1]`))
+      == "409 audience_too_wide"
+    expect refusal(deal.say(deal.sam, everyone, "no", `,"answers":[1]`)) == "400 unknown_message"
+    expect deal.read_by(deal.sam) == ""
+  })
+}
+
+test "each reader sees what a reply answers by their own numbers" {
+  with_server(() => {
+    deal = open_deal()
+    _ = deal.say(deal.ann, people(["al"]), "pay 8")
+    _ = deal.say(deal.sue, everyone, "ask 9")
+    expect deal.say(deal.ann, everyone, "bid 7", `,"answers":[2,2]`).json_at("answers") == "[2]"
+    expect deal.message(deal.sue, 2).json_at("answers") == "[1]"
+  })
+}
+
 // ## Every route
 
 // Makes one negotiation that has nothing to do with any other. The tests below find each route by
@@ -206,6 +249,9 @@ fn set_up_customer(name: Str) -> Customer {
   thread = open_thread(owner, "{name}'s deal", "{name} Ltd")
   expect add(owner, thread, "{name}-seller", "{name} Supplies").status() == 201
   _ = owner.post("{thread}/messages", "\{\"to\":\"everyone\",\"text\":\"{name} offers\"}")
+  expect seller.get("{thread}/reply-audience?message=1").status() == 200
+  expect seller.post("{thread}/messages", `{"to":"widest","text":"no","answers":[1]}`).status()
+    == 201
   Customer { people: [owner, seller], leavers: [(spare, spare.new_request("POST", "/logout", ""))] }
 }
 

@@ -3,12 +3,13 @@ import server/http { Request, Response, SignedIn }
 import server/verbs { Verbs }
 import ./posting { Draft }
 import ./state { database }
-import ./views { MessagePage, MessageView, PageSize }
+import ./views { MessagePage, MessageView, PageSize, ReplyAudience }
 
 pub fn add_routes(edit router: http.Router<Text>) {
   router.write("POST /threads/:id/messages", send)
   router.read("GET /threads/:id/messages", list)
   router.read("GET /threads/:id/messages/:number", show)
+  router.read("GET /threads/:id/reply-audience", reply_audience)
 }
 
 fn send(caller: SignedIn<Text>, request: Request, id: Str, draft: Draft) -> Response {
@@ -32,4 +33,18 @@ fn show(caller: SignedIn<Text>, request: Request, id: Str, number: Int) -> Messa
     request,
     state => views.message(state.transcript, state.viewer(caller.id, id), number),
   )
+}
+
+type SourceNumbers = List<Int> where 1 <= it.size <= 30
+data Sources is http.Query { message: SourceNumbers }
+
+fn reply_audience(
+  caller: SignedIn<Text>,
+  request: Request,
+  id: Str,
+  sources: Sources,
+) -> ReplyAudience {
+  database.read(request, state => {
+    views.reply_audience(state.transcript, state.viewer(caller.id, id), sources.message)
+  })
 }

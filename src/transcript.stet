@@ -4,6 +4,7 @@
 // Each reader has their own numbering, which counts the messages in the order that they reached
 // that reader. Callers name messages by those numbers alone, so a hidden message leaves no gap, and
 // an outsider has no way even to ask for it.
+import error
 import server/saved_state { Tx }
 import server/store
 import ./threads { Viewer }
@@ -22,7 +23,13 @@ fn is_words(text: Str) -> Bool {
 }
 
 // `audience` is the people that it was sent to, including its author.
-pub data Message { author: Text, audience: List<Text>, text: Words, sent_at: Moment }
+pub data Message {
+  author: Text,
+  audience: List<Text>,
+  text: Words,
+  sent_at: Moment,
+  answers: List<MessageId> = [],
+}
 
 // Each person who can read a message, and their number for it.
 pub type Readers = Map<Text, Int>
@@ -61,6 +68,14 @@ pub fn Transcript.find(self, viewer: Viewer, id: MessageId) -> Seen? {
 // Returns the message that has this number in the viewer's thread.
 pub fn Transcript.numbered(self, viewer: Viewer, number: Int) -> Seen? {
   @find(viewer, (try @arrivals.get((viewer.thread_id, viewer.name, number))).message)
+}
+
+// Like `numbered`, for the numbers in a request. It returns each message once.
+pub fn Transcript.named(self, viewer: Viewer, numbers: [Int]) -> List<Seen> {
+  Set.of(numbers).map(
+    number => @numbered(viewer, number)
+      else fail error.bad_request("You have no message {number}.", code: "unknown_message")
+  )
 }
 
 // How many messages the viewer can read, which is also the number of their last one.

@@ -2,6 +2,7 @@
 // isn't sent by accident.
 import error
 import json { Json }
+import ./audiences
 import ./state { State }
 import ./threads { Viewer, viewer_for }
 import ./transcript { Seen, Transcript }
@@ -56,17 +57,27 @@ pub fn thread_page(state: State, account: Str, cursor: Str, limit: PageSize) -> 
 
 // ## Messages
 
-pub data MessageView { number: Int, author: Text, to: List<Text>, text: Text, sent_at: Moment }
+pub data MessageView {
+  number: Int,
+  author: Text,
+  to: List<Text>,
+  text: Text,
+  sent_at: Moment,
+  answers: List<Int>,
+}
+
 pub MessageView is Json
 
 pub fn message(transcript: Transcript, viewer: Viewer, number: Int) -> MessageView {
   Seen { message: sent, .. } = error.found(transcript.numbered(viewer, number))
+  answered = sent.answers.map(id => transcript.find(viewer, id))
   MessageView {
     number,
     author: sent.author,
     to: sent.audience,
     text: sent.text,
     sent_at: sent.sent_at,
+    answers: answered.filter_map(source => source?.number),
   }
 }
 
@@ -83,4 +94,11 @@ pub fn message_page(
   count = transcript.count(viewer)
   numbers = List.filled_by((count - after).clamp(0, limit), i => after + i + 1)
   MessagePage { messages: numbers.map(number => message(transcript, viewer, number)), count }
+}
+
+pub data ReplyAudience { people: List<Text> }
+pub ReplyAudience is Json
+
+pub fn reply_audience(transcript: Transcript, viewer: Viewer, numbers: [Int]) -> ReplyAudience {
+  ReplyAudience { people: audiences.widest(viewer.thread, transcript.named(viewer, numbers)) }
 }
