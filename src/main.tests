@@ -240,6 +240,34 @@ test "each reader sees what a reply answers by their own numbers" {
   })
 }
 
+test "a quotation is a whole message, or words that are really in it" {
+  with_server(() => {
+    deal = open_deal()
+    _ = deal.say(deal.ann, people(["al"]), "pay 8")
+    _ = deal.say(deal.sue, everyone, "We ask €9 million")
+    _ = deal.say(deal.ann, widest, "no", `,"quotes":[{"message":2,"words":"€9"},{"message":2}]`)
+
+    reply = deal.message(deal.sam, 2)
+    expect reply.json_at("quotes.0") == `{"number":1,"author":"sue","words":"€9"}`
+    expect reply.text_at("quotes.1.words") == "We ask €9 million"
+    expect refusal(deal.say(deal.ann, widest, "yes", `,"quotes":[{"message":2,"words":"€6"}]`))
+      == "400 misquoted"
+  })
+}
+
+test "nobody can quote an aside to an outsider, not even its author" {
+  with_server(() => {
+    deal = open_deal()
+    _ = deal.say(deal.ann, people(["al"]), "pay 8")
+    _ = deal.say(deal.sue, everyone, "ask 9")
+    both = `,"answers":[2],"quotes":[{"message":1,"words":"8"}]`
+    expect refusal(deal.say(each(deal.ann, deal.al), everyone, "see", both))
+      == "409 audience_too_wide"
+    expect deal.say(deal.al, widest, "see", both).json_at("to") == `["ann","al"]`
+    expect deal.read_by(deal.sue) == "1 ask 9"
+  })
+}
+
 // ## Every route
 
 // Makes one negotiation that has nothing to do with any other. The tests below find each route by
@@ -250,8 +278,10 @@ fn set_up_customer(name: Str) -> Customer {
   expect add(owner, thread, "{name}-seller", "{name} Supplies").status() == 201
   _ = owner.post("{thread}/messages", "\{\"to\":\"everyone\",\"text\":\"{name} offers\"}")
   expect seller.get("{thread}/reply-audience?message=1").status() == 200
-  expect seller.post("{thread}/messages", `{"to":"widest","text":"no","answers":[1]}`).status()
-    == 201
+  expect seller.post(
+    "{thread}/messages",
+    `{"to":"widest","text":"no","answers":[1],"quotes":[{"message":1}]}`,
+  ).status() == 201
   Customer { people: [owner, seller], leavers: [(spare, spare.new_request("POST", "/logout", ""))] }
 }
 

@@ -3,23 +3,29 @@ import error
 import json { Json }
 import ./audiences { Audience }
 import ./threads { Viewer }
-import ./transcript { Message, Seen, Transcript, Words }
+import ./transcript { Message, Quote, Seen, Transcript, Words }
 
 pub type Answers = List<Int> where it.size <= 20
 
+// Without `words`, it quotes the whole message.
+pub data Quotation { message: Int, words: Words? = none }
+pub type Quotations = List<Quotation> where it.size <= 10
+
 // Messages are named by the author's numbers for them.
-pub data Draft { to: Audience, text: Words, answers: Answers = [] }
+pub data Draft { to: Audience, text: Words, answers: Answers = [], quotes: Quotations = [] }
 pub Draft is Json
 
 // Returns the author's number for the message.
 pub fn post(edit transcript: Transcript, author: Viewer, draft: Draft, now: Moment) -> Int {
-  answered = transcript.named(author, draft.answers)
+  answered = Set.of(draft.answers).map(number => transcript.named(author, number))
+  quoted = draft.quotes.map(quotation => transcript.named(author, quotation.message))
   message = Message {
     author: author.name,
-    audience: safe_audience(author, draft.to, answered),
+    audience: safe_audience(author, draft.to, answered + quoted),
     text: draft.text,
     sent_at: now,
     answers: answered.map(source => source.id),
+    quotes: List.filled_by(quoted.size, i => quote_from(quoted[i], draft.quotes[i].words)),
   }
 
   transcript.append(author.thread_id, message)
@@ -40,4 +46,12 @@ fn safe_audience(author: Viewer, to: Audience, sources: [Seen]) -> List<Text> {
   }
 
   audience
+}
+
+fn quote_from(source: Seen, words: Words?) -> Quote {
+  text = source.message.text
+  excerpt = words else return Quote { source: source.id, start: 0, end: text.size }
+  start = text.find_bytes(excerpt)
+    else fail error.bad_request("Those words aren't in message {source.number}.", code: "misquoted")
+  Quote { source: source.id, start, end: start + excerpt.size }
 }

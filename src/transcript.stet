@@ -22,6 +22,10 @@ fn is_words(text: Str) -> Bool {
   1 <= text.size <= 10_000 and text.bytes.all(byte => byte >= ' ' or byte is '\t' | '\n' | '\r')
 }
 
+// A range of another message's bytes. The words aren't copied, so they can only be shown to someone
+// who can read that message.
+pub data Quote { source: MessageId, start: Size, end: Size }
+
 // `audience` is the people that it was sent to, including its author.
 pub data Message {
   author: Text,
@@ -29,6 +33,7 @@ pub data Message {
   text: Words,
   sent_at: Moment,
   answers: List<MessageId> = [],
+  quotes: List<Quote> = [],
 }
 
 // Each person who can read a message, and their number for it.
@@ -70,12 +75,15 @@ pub fn Transcript.numbered(self, viewer: Viewer, number: Int) -> Seen? {
   @find(viewer, (try @arrivals.get((viewer.thread_id, viewer.name, number))).message)
 }
 
-// Like `numbered`, for the numbers in a request. It returns each message once.
-pub fn Transcript.named(self, viewer: Viewer, numbers: [Int]) -> List<Seen> {
-  Set.of(numbers).map(
-    number => @numbered(viewer, number)
-      else fail error.bad_request("You have no message {number}.", code: "unknown_message")
-  )
+// Like `numbered`, for a number in a request's body or query.
+pub fn Transcript.named(self, viewer: Viewer, number: Int) -> Seen {
+  @numbered(viewer, number)
+    else fail error.bad_request("You have no message {number}.", code: "unknown_message")
+}
+
+// Returns the message that's quoted, in one that the viewer can read.
+pub fn Transcript.source_of(self, viewer: Viewer, quote: Quote) -> Seen {
+  @find(viewer, quote.source) else panic("a message's readers can read what it quotes")
 }
 
 // How many messages the viewer can read, which is also the number of their last one.
@@ -142,6 +150,17 @@ pub fn Transcript.guard_rules(
   })
 
   tx.guard_rule("a message reaches only its audience", only_audience)
+
+  quotes_readable = readers.all_changes(before.readers, ((thread_id, id), _, now) => {
+    now is some(numbers)
+      and messages.get((thread_id, id)) is some(message)
+      and message.quotes.all(quote => {
+        readers.get((thread_id, quote.source)) is some(theirs)
+          and numbers.all((name, _) => theirs.has(name))
+      })
+  })
+
+  tx.guard_rule("a message's readers can read what it quotes", quotes_readable)
 
   no_gaps = arrivals.all_changes(before.arrivals, ((thread_id, name, number), _, now) => {
     now is some(arrival)

@@ -35,6 +35,14 @@ test "a message reaches only its audience" {
     == "a message reaches only its audience"
 }
 
+test "a message's readers can read what it quotes" {
+  quotes: List<Quote> = [Quote { source: first, start: 0, end: 3 }]
+  expect broken_rule("ann", it => it.append("t", Message { ..message_to(["ann", "al"]), quotes }))
+    == ""
+  expect broken_rule("ann", it => it.append("t", Message { ..message_to(["ann", "sue"]), quotes }))
+    == "a message's readers can read what it quotes"
+}
+
 test "a reader's numbers count just the messages that they can read" {
   arrival = Arrival { message: first, at: Moment.epoch() }
   expect broken_rule("ann", it => it.arrivals.insert(("t", each("sue", "al"), 2), arrival))

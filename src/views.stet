@@ -5,7 +5,7 @@ import json { Json }
 import ./audiences
 import ./state { State }
 import ./threads { Viewer, viewer_for }
-import ./transcript { Seen, Transcript }
+import ./transcript { Quote, Seen, Transcript }
 
 pub type PageSize = Int where 1 <= it <= 100
 
@@ -57,6 +57,8 @@ pub fn thread_page(state: State, account: Str, cursor: Str, limit: PageSize) -> 
 
 // ## Messages
 
+pub data QuoteView { number: Int, author: Text, words: Text }
+
 pub data MessageView {
   number: Int,
   author: Text,
@@ -64,6 +66,7 @@ pub data MessageView {
   text: Text,
   sent_at: Moment,
   answers: List<Int>,
+  quotes: List<QuoteView>,
 }
 
 pub MessageView is Json
@@ -78,6 +81,15 @@ pub fn message(transcript: Transcript, viewer: Viewer, number: Int) -> MessageVi
     text: sent.text,
     sent_at: sent.sent_at,
     answers: answered.filter_map(source => source?.number),
+    quotes: sent.quotes.map(quote => quote_view(quote, transcript.source_of(viewer, quote))),
+  }
+}
+
+fn quote_view(quote: Quote, source: Seen) -> QuoteView {
+  QuoteView {
+    number: source.number,
+    author: source.message.author,
+    words: source.message.text[quote.start..quote.end],
   }
 }
 
@@ -100,5 +112,6 @@ pub data ReplyAudience { people: List<Text> }
 pub ReplyAudience is Json
 
 pub fn reply_audience(transcript: Transcript, viewer: Viewer, numbers: [Int]) -> ReplyAudience {
-  ReplyAudience { people: audiences.widest(viewer.thread, transcript.named(viewer, numbers)) }
+  sources = numbers.map(number => transcript.named(viewer, number))
+  ReplyAudience { people: audiences.widest(viewer.thread, sources) }
 }
