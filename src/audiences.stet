@@ -6,24 +6,18 @@ import ./transcript { Seen }
 
 pub type Names = List<Text> where 1 <= it.size <= threads.max_participants
 
-// In JSON, that's "everyone", "widest", {"people": […]} or {"companies": […]}.
-pub type Audience = everyone | widest | people(Names) | companies(Names)
+// In JSON, that's "everyone", {"people": […]} or {"companies": […]}.
+pub type Group = everyone | people(Names) | companies(Names)
+pub Group is Json
+
+// A message goes to a Group, or if it's a reply, to the "widest" that's safe.
+pub type Audience = everyone | people(Names) | companies(Names) | widest
 pub Audience is Json
 
-// Returns the names of the people that the audience means now, in the order that they joined.
-// `sources` is the messages that are being answered or quoted.
-pub fn Audience.names_in(self, thread: Thread, sources: [Seen]) -> List<Text> {
+// Returns the names of the people that the group means now, in the order that they joined.
+pub fn Group.names_in(self, thread: Thread) -> List<Text> {
   match self {
     :everyone => thread.names()
-    :widest => {
-      // Otherwise a private reply that forgot to name its source would go to everyone.
-      error.check(
-        not sources.is_empty(),
-        "Only a reply has a widest audience.",
-        code: "not_a_reply",
-      )
-      widest(thread, sources)
-    }
     :people(names) => {
       known = thread.names()
       error.check(
@@ -40,6 +34,24 @@ pub fn Audience.names_in(self, thread: Thread, sources: [Seen]) -> List<Text> {
         code: "unknown_company",
       )
       thread.participants.filter(person => companies.has(person.company)).map(person => person.name)
+    }
+  }
+}
+
+// `sources` is the messages that are being answered or quoted.
+pub fn Audience.names_in(self, thread: Thread, sources: [Seen]) -> List<Text> {
+  match self {
+    :everyone => Group.everyone.names_in(thread)
+    :people(names) => Group.people(names).names_in(thread)
+    :companies(companies) => Group.companies(companies).names_in(thread)
+    :widest => {
+      // Otherwise a private reply that forgot to name its source would go to everyone.
+      error.check(
+        not sources.is_empty(),
+        "Only a reply has a widest audience.",
+        code: "not_a_reply",
+      )
+      widest(thread, sources)
     }
   }
 }

@@ -10,6 +10,7 @@ import server/members
 import server/saved_state
 import ./accounts
 import ./thread_routes
+import ./disclosure_routes
 import ./message_routes
 import ./state { database }
 
@@ -17,6 +18,7 @@ fn add_routes(edit router: http.Router<Text>) {
   accounts.add_routes(edit router)
   thread_routes.add_routes(edit router)
   message_routes.add_routes(edit router)
+  disclosure_routes.add_routes(edit router)
   router.health("/healthz", () => true)
 }
 

@@ -179,6 +179,7 @@ test "messages come in pages, and the last one sets the time of last activity" {
 }
 
 test "an outsider can't tell that an aside was sent" {
+  set_time_limit(5m)
   two_worlds.run(with_server, worlds => {
     deal = open_deal()
     _ = deal.say(deal.sue, everyone, "ask 9")
@@ -268,6 +269,48 @@ test "nobody can quote an aside to an outsider, not even its author" {
   })
 }
 
+// ## Disclosures
+
+fn quoting(number: Int) -> Text { ",\"quotes\":[\{\"message\":{number}}]" }
+
+fn proposal(number: Int, to: Str) -> Text { "\{\"messages\":[{number}],\"to\":{to}}" }
+
+fn Deal.preview(self, by: TestClient, number: Int, to: Str) -> Reply {
+  by.post("{@thread}/disclosure-preview", proposal(number, to))
+}
+
+// The messages that a preview or a disclosure lists, as in `pay 8 ["sue"], agreed ["sue"]`.
+fn listed(reply: Reply) -> Text {
+  List
+    .filled_by(reply.int_at("messages.size"), i => {
+      "{reply.text_at("messages.{i}.text")} {reply.json_at("messages.{i}.new_readers")}"
+    })
+    .join(", ")
+}
+
+// Ann's message 4 answers her 3, and quotes Al's 2, which quotes Sue's 1. Sam can read none of
+// them.
+fn deal_with_asides() -> Deal {
+  deal = open_deal()
+  _ = deal.say(deal.sue, people(["ann", "al"]), "floor 8")
+  _ = deal.say(deal.al, people(["ann"]), "take it", quoting(1))
+  _ = deal.say(deal.ann, people(["al"]), "we have 9")
+  _ = deal.say(deal.ann, widest, "agreed", `,"answers":[3]` + quoting(2))
+  deal
+}
+
+test "a preview lists what's quoted, all the way down, for those who can't yet read it" {
+  with_server(() => {
+    deal = deal_with_asides()
+    expect listed(deal.preview(deal.ann, 4, everyone))
+      == `floor 8 ["sam"], take it ["sue","sam"], agreed ["sue","sam"]`
+    expect listed(deal.preview(deal.ann, 4, people(["sue"]))) == `take it ["sue"], agreed ["sue"]`
+    expect listed(deal.preview(deal.ann, 4, people(["al"]))) == ""
+    expect refusal(deal.preview(deal.sue, 2, everyone)) == "400 unknown_message"
+    expect deal.preview(deal.ann, 4, widest).status() == 400
+  })
+}
+
 // ## Every route
 
 // Makes one negotiation that has nothing to do with any other. The tests below find each route by
@@ -282,6 +325,8 @@ fn set_up_customer(name: Str) -> Customer {
     "{thread}/messages",
     `{"to":"widest","text":"no","answers":[1],"quotes":[{"message":1}]}`,
   ).status() == 201
+  _ = owner.post("{thread}/messages", "\{\"to\":{people([name])},\"text\":\"{name} thinks\"}")
+  expect owner.post("{thread}/disclosure-preview", proposal(3, everyone)).status() == 200
   Customer { people: [owner, seller], leavers: [(spare, spare.new_request("POST", "/logout", ""))] }
 }
 

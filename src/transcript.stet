@@ -81,9 +81,10 @@ pub fn Transcript.named(self, viewer: Viewer, number: Int) -> Seen {
     else fail error.bad_request("You have no message {number}.", code: "unknown_message")
 }
 
-// Returns the message that's quoted, in one that the viewer can read.
-pub fn Transcript.source_of(self, viewer: Viewer, quote: Quote) -> Seen {
-  @find(viewer, quote.source) else panic("a message's readers can read what it quotes")
+// Like `find`, for a message that the viewer has read before, or that's quoted in one they can
+// read.
+pub fn Transcript.known(self, viewer: Viewer, id: MessageId) -> Seen {
+  @find(viewer, id) else panic("a reader keeps their messages, and can read what those quote")
 }
 
 // How many messages the viewer can read, which is also the number of their last one.

@@ -3,6 +3,7 @@
 import error
 import json { Json }
 import ./audiences
+import ./disclosure_plan { Item, Proposal }
 import ./state { State }
 import ./threads { Viewer, viewer_for }
 import ./transcript { Quote, Seen, Transcript }
@@ -81,7 +82,7 @@ pub fn message(transcript: Transcript, viewer: Viewer, number: Int) -> MessageVi
     text: sent.text,
     sent_at: sent.sent_at,
     answers: answered.filter_map(source => source?.number),
-    quotes: sent.quotes.map(quote => quote_view(quote, transcript.source_of(viewer, quote))),
+    quotes: sent.quotes.map(quote => quote_view(quote, transcript.known(viewer, quote.source))),
   }
 }
 
@@ -114,4 +115,25 @@ pub ReplyAudience is Json
 pub fn reply_audience(transcript: Transcript, viewer: Viewer, numbers: [Int]) -> ReplyAudience {
   sources = numbers.map(number => transcript.named(viewer, number))
   ReplyAudience { people: audiences.widest(viewer.thread, sources) }
+}
+
+// ## Disclosures
+
+pub data ItemView { number: Int, author: Text, text: Text, new_readers: List<Text> }
+
+fn item_view(item: Item, seen: Seen) -> ItemView {
+  ItemView {
+    number: seen.number,
+    author: item.author,
+    text: seen.message.text,
+    new_readers: item.new_readers,
+  }
+}
+
+pub data Preview { messages: List<ItemView> }
+pub Preview is Json
+
+pub fn preview(transcript: Transcript, viewer: Viewer, proposal: Proposal) -> Preview {
+  items = disclosure_plan.plan(transcript, viewer, proposal)
+  Preview { messages: items.map(item => item_view(item, transcript.known(viewer, item.message))) }
 }
