@@ -1,12 +1,17 @@
 // The routes for disclosures. Each read only passes its inputs to views.stet.
-import server/http { Request, SignedIn }
+import json { Json }
+import server/http { Request, Response, SignedIn }
 import server/verbs { Verbs }
 import ./disclosure_plan { Proposal }
-import ./state { database }
-import ./views { Preview }
+import ./state { database, new_id }
+import ./views { DisclosurePage, DisclosureView, PageSize, Preview }
 
 pub fn add_routes(edit router: http.Router<Text>) {
   router.read("POST /threads/:id/disclosure-preview", preview)
+  router.write("POST /threads/:id/disclosures", ask)
+  router.read("GET /threads/:id/disclosures", list)
+  router.read("GET /threads/:id/disclosures/:disclosure", show)
+  router.write("PUT /threads/:id/disclosures/:disclosure/consent", answer)
 }
 
 fn preview(caller: SignedIn<Text>, request: Request, id: Str, proposal: Proposal) -> Preview {
@@ -14,4 +19,42 @@ fn preview(caller: SignedIn<Text>, request: Request, id: Str, proposal: Proposal
     request,
     state => views.preview(state.transcript, state.viewer(caller.id, id), proposal),
   )
+}
+
+fn ask(caller: SignedIn<Text>, request: Request, id: Str, proposal: Proposal) -> Response {
+  disclosure = new_id()
+  database.write(request, caller, (state, tx) => {
+    requester = state.viewer(tx.user_id, id)
+    items = disclosure_plan.plan(state.transcript, requester, proposal)
+    state.disclosures.request(requester, disclosure, items, tx.now)
+    http.json_of(201, views.disclosure(state, requester, disclosure))
+  })
+}
+
+data Wanted is http.Query { cursor: Text = "", limit: PageSize = 50 }
+
+fn list(caller: SignedIn<Text>, request: Request, id: Str, wanted: Wanted) -> DisclosurePage {
+  database.read(request, state => {
+    views.disclosure_page(state, state.viewer(caller.id, id), wanted.cursor, wanted.limit)
+  })
+}
+
+fn show(caller: SignedIn<Text>, request: Request, id: Str, disclosure: Str) -> DisclosureView {
+  database.read(request, state => views.disclosure(state, state.viewer(caller.id, id), disclosure))
+}
+
+data Answer is Json { approve: Bool }
+
+fn answer(
+  caller: SignedIn<Text>,
+  request: Request,
+  id: Str,
+  disclosure: Str,
+  given: Answer,
+) -> Response {
+  database.write(request, caller, (state, tx) => {
+    author = state.viewer(tx.user_id, id)
+    state.disclosures.answer(author, disclosure, given.approve)
+    http.empty(204)
+  })
 }

@@ -311,6 +311,70 @@ test "a preview lists what's quoted, all the way down, for those who can't yet r
   })
 }
 
+fn Deal.ask(self, by: TestClient, number: Int, to: Str) -> Reply {
+  by.post("{@thread}/disclosures", proposal(number, to))
+}
+
+fn Deal.path_of(self, disclosure: Reply) -> Text {
+  "{@thread}/disclosures/{disclosure.text_at("id")}"
+}
+
+fn consent(author: TestClient, disclosure: Str, approves: Bool) -> Reply {
+  author.put("{disclosure}/consent", json.object().put("approve", approves).finish())
+}
+
+test "each author is asked about their own messages, and nobody else hears of it" {
+  with_server(() => {
+    deal = deal_with_asides()
+    asked = deal.ask(deal.ann, 4, everyone)
+    path = deal.path_of(asked)
+    expect listed(asked) == listed(deal.preview(deal.ann, 4, everyone))
+    expect asked.json_at("consents") == `{"sue":"waiting","al":"waiting","ann":"approved"}`
+
+    expect deal.sue.get(deal.thread).int_at("awaiting_your_consent") == 1
+    expect deal.sue.get("{deal.thread}/disclosures").json_at("disclosures.0.consents")
+      == `{"sue":"waiting"}`
+    expect listed(deal.sue.get(path)) == `floor 8 ["sam"]`
+
+    expect deal.sam.get("{deal.thread}/disclosures").int_at("disclosures.size") == 0
+    expect deal.sam.get(path).body == deal.sam.get("{deal.thread}/disclosures/none").body
+    expect consent(deal.sam, path, true).body == deal.sam.get(path).body
+
+    expect consent(deal.sue, path, true).status() == 204
+    expect consent(deal.al, path, false).status() == 204
+    expect deal.sue.get(deal.thread).int_at("awaiting_your_consent") == 0
+    expect deal.ann.get(path).json_at("consents")
+      == `{"sue":"approved","al":"declined","ann":"approved"}`
+  })
+}
+
+test "a requester can't consent for an author, or ask for what's already known" {
+  with_server(() => {
+    deal = deal_with_asides()
+    path = deal.path_of(deal.ask(deal.ann, 1, everyone))
+    expect refusal(consent(deal.ann, path, true)) == "403 not_an_author"
+    expect refusal(deal.ask(deal.ann, 4, people(["al"]))) == "409 nothing_to_disclose"
+  })
+}
+
+// In the second world Ann asks for Sue's message alone. In the first, an aside drags it along, and
+// Sue is even one of that aside's recipients.
+test "an author who is asked for consent can't tell that an aside quotes them" {
+  set_time_limit(5m)
+  two_worlds.run(with_server, worlds => {
+    deal = deal_with_asides()
+    asked = worlds.secretly_either(
+      owner: deal.ann,
+      outsiders: [deal.sue, deal.sam],
+      () => deal.ask(deal.ann, 4, everyone),
+      () => deal.ask(deal.ann, 1, people(["sam"])),
+    )
+
+    expect consent(deal.sue, deal.path_of(asked), true).status() == 204
+    expect deal.sue.get(deal.path_of(asked)).status() == 200
+  })
+}
+
 // ## Every route
 
 // Makes one negotiation that has nothing to do with any other. The tests below find each route by
@@ -327,6 +391,8 @@ fn set_up_customer(name: Str) -> Customer {
   ).status() == 201
   _ = owner.post("{thread}/messages", "\{\"to\":{people([name])},\"text\":\"{name} thinks\"}")
   expect owner.post("{thread}/disclosure-preview", proposal(3, everyone)).status() == 200
+  asked = owner.post("{thread}/disclosures", proposal(3, everyone))
+  expect consent(owner, "{thread}/disclosures/{asked.text_at("id")}", true).status() == 204
   Customer { people: [owner, seller], leavers: [(spare, spare.new_request("POST", "/logout", ""))] }
 }
 

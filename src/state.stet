@@ -4,6 +4,7 @@ import codec
 import error
 import server/saved_state { Tx }
 import server/store
+import ./disclosures { Disclosures }
 import ./threads { Thread, ThreadIndexes, Viewer, viewer_for }
 import ./transcript { Transcript }
 
@@ -12,6 +13,7 @@ const max_threads_opened = 1_000
 pub type State {
   pub threads: store.Table<Text, Thread, store.InMemory, ThreadIndexes> = store.Table(),
   pub transcript: Transcript = Transcript.new(),
+  pub disclosures: Disclosures = Disclosures.new(),
 }
 
 pub State is store.Tables
@@ -32,7 +34,7 @@ pub State is saved_state.Stored {
   // This runs after every change, whichever route made it. If a rule is broken, nothing is saved.
   fn rules(before: State, after: State, edit tx: Tx) {
     // A new table won't compile until it's listed here.
-    State { threads, transcript } = after
+    State { threads, transcript, disclosures } = after
 
     only_grows = threads.all_changes(before.threads, (_, was, now) => {
       now is some(thread) and (was is not some(earlier) or keeps_participants(earlier, thread))
@@ -54,6 +56,10 @@ pub State is saved_state.Stored {
 
     caller = copy tx.user_id
     transcript.guard_rules(before.transcript, edit tx, (thread_id, name) => {
+      before.goes_by(caller, thread_id, name)
+    })
+
+    disclosures.guard_rules(before.disclosures, edit tx, (thread_id, name) => {
       before.goes_by(caller, thread_id, name)
     })
   }

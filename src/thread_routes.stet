@@ -22,7 +22,7 @@ fn open(caller: SignedIn<Text>, request: Request, new: NewThread) -> Response {
     name = error.found(tx.members.get(tx.user_id)).name
     opener = Participant { account: tx.user_id, name, company: new.company }
     state.threads.insert(id, Thread { title: new.title, opened_at: tx.now, participants: [opener] })
-    http.json_of(201, views.thread(state.transcript, state.viewer(tx.user_id, id)))
+    http.json_of(201, views.thread(state, state.viewer(tx.user_id, id)))
   })
 }
 
@@ -33,7 +33,7 @@ fn list(caller: SignedIn<Text>, request: Request, wanted: Wanted) -> ThreadPage 
 }
 
 fn show(caller: SignedIn<Text>, request: Request, id: Str) -> ThreadView {
-  database.read(request, state => views.thread(state.transcript, state.viewer(caller.id, id)))
+  database.read(request, state => views.thread(state, state.viewer(caller.id, id)))
 }
 
 data Newcomer is Json { name: Text, company: Label }
@@ -44,6 +44,6 @@ fn add_participant(caller: SignedIn<Text>, request: Request, id: Str, new: Newco
     member = tx.members.by_name(new.name)
       else fail error.bad_request("Nobody has signed up with that name.", code: "unknown_person")
     state.threads.put(id, viewer.thread_with(member.id, member.name, new.company))
-    http.json_of(201, views.thread(state.transcript, state.viewer(tx.user_id, id)))
+    http.json_of(201, views.thread(state, state.viewer(tx.user_id, id)))
   })
 }

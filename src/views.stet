@@ -4,6 +4,7 @@ import error
 import json { Json }
 import ./audiences
 import ./disclosure_plan { Item, Proposal }
+import ./disclosures { Consent, Disclosure }
 import ./state { State }
 import ./threads { Viewer, viewer_for }
 import ./transcript { Quote, Seen, Transcript }
@@ -22,12 +23,13 @@ pub data ThreadView {
   participants: List<ParticipantView>,
   message_count: Int,
   last_activity: Moment?,
+  awaiting_your_consent: Int,
 }
 
 pub ThreadView is Json { writes_null = true }
 
-pub fn thread(transcript: Transcript, viewer: Viewer) -> ThreadView {
-  message_count = transcript.count(viewer)
+pub fn thread(state: State, viewer: Viewer) -> ThreadView {
+  message_count = state.transcript.count(viewer)
   ThreadView {
     id: viewer.thread_id,
     title: viewer.thread.title,
@@ -38,7 +40,8 @@ pub fn thread(transcript: Transcript, viewer: Viewer) -> ThreadView {
       added_by: person.added_by,
     }),
     message_count,
-    last_activity: transcript.arrived_at(viewer, message_count),
+    last_activity: state.transcript.arrived_at(viewer, message_count),
+    awaiting_your_consent: state.disclosures.awaiting(viewer),
   }
 }
 
@@ -48,11 +51,7 @@ pub ThreadPage is Json { writes_null = true }
 // The account's threads, with the one that was opened last first.
 pub fn thread_page(state: State, account: Str, cursor: Str, limit: PageSize) -> ThreadPage {
   rows = state.threads.all_by(it => it.participant).under(account).reversed()
-  page = rows.page(
-    cursor,
-    limit,
-    (id, row) => thread(state.transcript, try viewer_for(account, id, row)),
-  )
+  page = rows.page(cursor, limit, (id, row) => thread(state, try viewer_for(account, id, row)))
   ThreadPage { threads: page.items, next: page.next }
 }
 
@@ -121,13 +120,16 @@ pub fn reply_audience(transcript: Transcript, viewer: Viewer, numbers: [Int]) ->
 
 pub data ItemView { number: Int, author: Text, text: Text, new_readers: List<Text> }
 
-fn item_view(item: Item, seen: Seen) -> ItemView {
-  ItemView {
-    number: seen.number,
-    author: item.author,
-    text: seen.message.text,
-    new_readers: item.new_readers,
-  }
+fn item_views(transcript: Transcript, viewer: Viewer, items: [Item]) -> List<ItemView> {
+  items.map(item => {
+    seen = transcript.known(viewer, item.message)
+    ItemView {
+      number: seen.number,
+      author: item.author,
+      text: seen.message.text,
+      new_readers: item.new_readers,
+    }
+  })
 }
 
 pub data Preview { messages: List<ItemView> }
@@ -135,5 +137,46 @@ pub Preview is Json
 
 pub fn preview(transcript: Transcript, viewer: Viewer, proposal: Proposal) -> Preview {
   items = disclosure_plan.plan(transcript, viewer, proposal)
-  Preview { messages: items.map(item => item_view(item, transcript.known(viewer, item.message))) }
+  Preview { messages: item_views(transcript, viewer, items) }
+}
+
+// A summary leaves out `messages`.
+pub data DisclosureView {
+  id: Text,
+  requested_by: Text,
+  requested_at: Moment,
+  consents: Map<Text, Consent>,
+  messages: List<ItemView>? = none,
+}
+
+pub DisclosureView is Json
+
+fn summary(id: Str, known: Disclosure) -> DisclosureView {
+  DisclosureView {
+    id,
+    requested_by: known.requested_by,
+    requested_at: known.requested_at,
+    consents: known.consents,
+  }
+}
+
+pub fn disclosure(state: State, viewer: Viewer, id: Str) -> DisclosureView {
+  known = error.found(state.disclosures.find(viewer, id))
+  DisclosureView {
+    ..summary(id, known),
+    messages: item_views(state.transcript, viewer, known.items),
+  }
+}
+
+pub data DisclosurePage { disclosures: List<DisclosureView>, next: Text? }
+pub DisclosurePage is Json { writes_null = true }
+
+pub fn disclosure_page(
+  state: State,
+  viewer: Viewer,
+  cursor: Str,
+  limit: PageSize,
+) -> DisclosurePage {
+  page = state.disclosures.page(viewer, cursor, limit, summary)
+  DisclosurePage { disclosures: page.items, next: page.next }
 }

@@ -1,0 +1,53 @@
+// These tests break each of the disclosures' rules on purpose.
+import ./transcript { MessageId }
+
+// Ann asks to show Sue a message of Al's.
+fn asked() -> Disclosure {
+  Disclosure {
+    requested_by: "ann",
+    requested_at: Moment.epoch(),
+    items: [Item { message: MessageId(1), author: "al", new_readers: ["sue"] }],
+    consents: Map.of_pairs([("al", Consent.waiting)]),
+  }
+}
+
+fn approved() -> Disclosure {
+  Disclosure { ..asked(), consents: Map.of_pairs([("al", Consent.approved)]) }
+}
+
+// Returns the words of the first rule that `caller` would break by changing a row, or "" for none.
+fn broken_rule(caller: Str, was: Disclosure?, now: Disclosure?) -> Text {
+  var before = Disclosures {}
+  var after = Disclosures {}
+  var tx = saved_state.fake_tx(caller, Moment.epoch())
+  if was is some(row) { before.rows.put(("t", "d"), row) }
+  if now is some(row) { after.rows.put(("t", "d"), row) }
+  after.guard_rules(before, edit tx, (_, name) => name == caller)
+  if tx.broken_rule is some(rule) { "{rule}" } else { "" }
+}
+
+test "a disclosure stays as its requester made it" {
+  rule = "a disclosure stays as its requester made it"
+  var wider = approved()
+  wider.items[0].new_readers.push("sam")
+  expect broken_rule("ann", none, asked()) == ""
+  expect broken_rule("al", none, asked()) == rule
+  expect broken_rule("ann", approved(), wider) == rule
+  expect broken_rule("ann", approved(), none) == rule
+}
+
+test "only an author can give or take back their consent" {
+  rule = "only an author can give or take back their consent"
+  expect broken_rule("al", asked(), approved()) == ""
+  expect broken_rule("ann", asked(), approved()) == rule
+  expect broken_rule("ann", none, approved()) == rule
+  expect broken_rule("ann", approved(), asked()) == rule
+}
+
+test "a member requests at most 10,000 disclosures" {
+  count = each(10_000, 10_001)
+  var after = Disclosures {}, tx = saved_state.fake_tx("ann", Moment.epoch())
+  for i in 0..count { after.rows.insert(("t", "{i}"), asked()) }
+  after.guard_rules(Disclosures {}, edit tx, (_, name) => name == "ann")
+  expect (tx.broken_rule is none) == (count == 10_000)
+}
