@@ -12,6 +12,8 @@ pub fn add_routes(edit router: http.Router<Text>) {
   router.read("GET /threads/:id/disclosures", list)
   router.read("GET /threads/:id/disclosures/:disclosure", show)
   router.write("PUT /threads/:id/disclosures/:disclosure/consent", answer)
+  router.write("POST /threads/:id/disclosures/:disclosure/release", release)
+  router.write("POST /threads/:id/disclosures/:disclosure/withdraw", withdraw)
 }
 
 fn preview(caller: SignedIn<Text>, request: Request, id: Str, proposal: Proposal) -> Preview {
@@ -55,6 +57,22 @@ fn answer(
   database.write(request, caller, (state, tx) => {
     author = state.viewer(tx.user_id, id)
     state.disclosures.answer(author, disclosure, given.approve)
+    http.empty(204)
+  })
+}
+
+fn release(caller: SignedIn<Text>, request: Request, id: Str, disclosure: Str) -> Response {
+  database.write(request, caller, (state, tx) => {
+    requester = state.viewer(tx.user_id, id)
+    state.disclosures.release(edit state.transcript, requester, disclosure, tx.now)
+    http.empty(204)
+  })
+}
+
+fn withdraw(caller: SignedIn<Text>, request: Request, id: Str, disclosure: Str) -> Response {
+  database.write(request, caller, (state, tx) => {
+    requester = state.viewer(tx.user_id, id)
+    state.disclosures.withdraw(requester, disclosure)
     http.empty(204)
   })
 }

@@ -5,10 +5,15 @@ import server/saved_state { Tx }
 import server/store
 import ./disclosure_plan { Item }
 import ./threads { Viewer }
+import ./transcript { MessageId, Transcript }
 
 const max_requested = 10_000
 
 pub type Consent = waiting | approved | declined
+
+// Only the requester moves a disclosure on. If the last consent did, an author who approved and saw
+// nothing happen would know that there were other messages, and other authors.
+pub type Status = open | released | withdrawn
 
 // `consents` has an entry for each author of an item.
 pub data Disclosure {
@@ -16,13 +21,16 @@ pub data Disclosure {
   requested_at: Moment,
   items: List<Item>,
   consents: Map<Text, Consent>,
+  status: Status = :open,
 }
 
-// Both of the tuples begin with a thread's id and a name.
+// Each tuple begins with a thread's id. `granted` goes on with a message, the author who approved,
+// and a person that it was released to.
 data DisclosureIndexes {
   requester: store.Index<Text>,
   involved: store.Index<(Text, Text, Moment)>,
   awaited: store.Index<(Text, Text)>,
+  granted: store.Index<(Text, MessageId, Text, Text)>,
 }
 
 DisclosureIndexes is store.Indexes<(Text, Text), Disclosure> {
@@ -33,7 +41,13 @@ DisclosureIndexes is store.Indexes<(Text, Text), Disclosure> {
     for author, consent in disclosure.consents {
       if author == disclosure.requested_by { continue }
       @involved.add((thread_id, author, disclosure.requested_at))
-      if consent is :waiting { @awaited.add((thread_id, author)) }
+      if consent is :waiting and disclosure.status is :open { @awaited.add((thread_id, author)) }
+    }
+
+    if disclosure.status is not :released { return }
+    for item in disclosure.items {
+      if disclosure.consents.get(item.author) != :approved { continue }
+      for name in item.new_readers { @granted.add((thread_id, item.message, item.author, name)) }
     }
   }
 }
@@ -99,15 +113,58 @@ pub fn Disclosures.request(edit self, requester: Viewer, id: Str, items: [Item],
   @rows.insert((requester.thread_id, id), disclosure)
 }
 
-// Records an author's answer about all of their messages in a disclosure. They may change it.
+// Records an author's answer about all of their messages in a disclosure. They may change it
+// for as long as the disclosure is open.
 pub fn Disclosures.answer(edit self, author: Viewer, id: Str, approves: Bool) {
   var disclosure = @whole(author, id)
   if not disclosure.consents.has(author.name) {
     fail error.forbidden("None of those messages is yours.", code: "not_an_author")
   }
 
+  disclosure.check_open()
   disclosure.consents[author.name] = if approves { :approved } else { :declined }
   @rows.put((author.thread_id, id), disclosure)
+}
+
+// Shows every listed message to its new readers, or fails unless every author has approved.
+pub fn Disclosures.release(
+  edit self,
+  edit transcript: Transcript,
+  requester: Viewer,
+  id: Str,
+  now: Moment,
+) {
+  disclosure = @to_close(requester, id)
+  if not disclosure.items.all(item => disclosure.consents.get(item.author) == :approved) {
+    fail error.conflict("Not every author has approved.", code: "consent_missing")
+  }
+
+  for item in disclosure.items {
+    transcript.deliver(requester.thread_id, item.message, item.new_readers, now)
+  }
+
+  @rows.put((requester.thread_id, id), Disclosure { ..disclosure, status: :released })
+}
+
+pub fn Disclosures.withdraw(edit self, requester: Viewer, id: Str) {
+  disclosure = @to_close(requester, id)
+  @rows.put((requester.thread_id, id), Disclosure { ..disclosure, status: :withdrawn })
+}
+
+fn Disclosures.to_close(self, requester: Viewer, id: Str) -> Disclosure {
+  disclosure = @whole(requester, id)
+  if disclosure.requested_by != requester.name {
+    fail error.forbidden("Only its requester can do that.", code: "not_the_requester")
+  }
+
+  disclosure.check_open()
+  disclosure
+}
+
+fn Disclosure.check_open(self) {
+  if @status is not :open {
+    fail error.conflict("It's already {@status}.", code: "closed")
+  }
 }
 
 // A disclosure that the viewer doesn't know of gets 404, as if it didn't exist.
@@ -119,12 +176,18 @@ fn Disclosures.whole(self, viewer: Viewer, id: Str) -> Disclosure {
 
 // ## Rules
 
+// Returns whether `author` agreed to show their message to `reader`, in a released disclosure.
+pub fn Disclosures.has_granted(self, key: (Text, MessageId), author: Str, reader: Str) -> Bool {
+  @rows.count_by(it => it.granted, (key.0, key.1, author, reader)) > 0
+}
+
 // The part of `State.rules` that's about this table. `is_caller` says whether a name in a thread is
 // that of the person who is making the change.
 pub fn Disclosures.guard_rules(
   self,
   before: Disclosures,
   edit tx: Tx,
+  transcript: Transcript,
   is_caller: fn(Str, Str) -> Bool,
 ) {
   Disclosures { rows } = self
@@ -145,6 +208,24 @@ pub fn Disclosures.guard_rules(
   })
 
   tx.guard_rule("only an author can give or take back their consent", by_author)
+
+  closed_once = rows.all_changes(before.rows, ((thread_id, _), was, now) => {
+    (was?.status else :open) is :open
+      and now is some(disclosure)
+      and (disclosure.status is :open or is_caller(thread_id, disclosure.requested_by))
+  })
+
+  tx.guard_rule("only its requester closes a disclosure, and that's final", closed_once)
+
+  is_complete = rows.all_changes(before.rows, ((thread_id, _), _, now) => {
+    now is some(disclosure)
+      and (disclosure.status is not :released or disclosure.items.all(item => {
+        disclosure.consents.get(item.author) == :approved
+          and transcript.has_reached(thread_id, item.message, item.new_readers)
+      }))
+  })
+
+  tx.guard_rule("a released disclosure was approved and shown in full", is_complete)
 
   within_quota = rows.all_new_values(
     before.rows,

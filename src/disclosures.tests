@@ -1,5 +1,5 @@
 // These tests break each of the disclosures' rules on purpose.
-import ./transcript { MessageId }
+import ./transcript { Message }
 
 // Ann asks to show Sue a message of Al's.
 fn asked() -> Disclosure {
@@ -16,13 +16,21 @@ fn approved() -> Disclosure {
 }
 
 // Returns the words of the first rule that `caller` would break by changing a row, or "" for none.
-fn broken_rule(caller: Str, was: Disclosure?, now: Disclosure?) -> Text {
+// `readers` is who can read Al's message afterward.
+fn broken_rule(
+  caller: Str,
+  was: Disclosure?,
+  now: Disclosure?,
+  readers: [Text] = ["al", "sue"],
+) -> Text {
+  var sent = Transcript.new()
+  sent.append("t", Message { author: "al", audience: readers, text: "x", sent_at: Moment.epoch() })
   var before = Disclosures {}
   var after = Disclosures {}
   var tx = saved_state.fake_tx(caller, Moment.epoch())
   if was is some(row) { before.rows.put(("t", "d"), row) }
   if now is some(row) { after.rows.put(("t", "d"), row) }
-  after.guard_rules(before, edit tx, (_, name) => name == caller)
+  after.guard_rules(before, edit tx, sent, (_, name) => name == caller)
   if tx.broken_rule is some(rule) { "{rule}" } else { "" }
 }
 
@@ -44,10 +52,38 @@ test "only an author can give or take back their consent" {
   expect broken_rule("ann", approved(), asked()) == rule
 }
 
+fn released() -> Disclosure { Disclosure { ..approved(), status: :released } }
+
+test "only its requester closes a disclosure, and that's final" {
+  rule = "only its requester closes a disclosure, and that's final"
+  expect broken_rule("ann", approved(), released()) == ""
+  expect broken_rule("al", approved(), released()) == rule
+  expect broken_rule("ann", Disclosure { ..approved(), status: :withdrawn }, released()) == rule
+}
+
+test "a released disclosure was approved and shown in full" {
+  rule = "a released disclosure was approved and shown in full"
+  expect broken_rule("ann", asked(), Disclosure { ..asked(), status: :released }) == rule
+  expect broken_rule("ann", approved(), released(), readers: ["al"]) == rule
+}
+
+test "a message is granted only once it's approved and released, and only as it was listed" {
+  var all = Disclosures {}
+  key: (Text, MessageId) = ("t", MessageId(1))
+  all.rows.insert(("t", "open"), approved())
+  all.rows.insert(("t", "unapproved"), Disclosure { ..asked(), status: :released })
+  expect not all.has_granted(key, "al", "sue")
+
+  all.rows.insert(("t", "released"), released())
+  expect all.has_granted(key, "al", "sue")
+  expect not all.has_granted(key, "al", "sam") and not all.has_granted(key, "ann", "sue")
+  expect not all.has_granted(("t", MessageId(2)), "al", "sue")
+}
+
 test "a member requests at most 10,000 disclosures" {
   count = each(10_000, 10_001)
   var after = Disclosures {}, tx = saved_state.fake_tx("ann", Moment.epoch())
   for i in 0..count { after.rows.insert(("t", "{i}"), asked()) }
-  after.guard_rules(Disclosures {}, edit tx, (_, name) => name == "ann")
+  after.guard_rules(Disclosures {}, edit tx, Transcript.new(), (_, name) => name == "ann")
   expect (tx.broken_rule is none) == (count == 10_000)
 }

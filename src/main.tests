@@ -357,6 +357,79 @@ test "a requester can't consent for an author, or ask for what's already known" 
   })
 }
 
+fn release(by: TestClient, disclosure: Str) -> Reply { by.post("{disclosure}/release", "") }
+
+// Returns the path of Ann's disclosure of her message 4 to everyone, which each author has
+// approved.
+fn Deal.approved_disclosure(self) -> Text {
+  path = @path_of(@ask(@ann, 4, everyone))
+  for author in [@al, @sue] { expect consent(author, path, true).status() == 204 }
+  path
+}
+
+test "a release adds just the approved messages to the end of each recipient's thread" {
+  with_server(() => {
+    deal = deal_with_asides()
+    path = deal.approved_disclosure()
+    _ = deal.say(deal.al, widest, "later", quoting(4))
+    _ = deal.say(deal.sam, everyone, "hello")
+    expect deal.read_by(deal.sam) == "1 hello"
+
+    wait(1h)
+    expect release(deal.ann, path).status() == 204
+    expect deal.read_by(deal.sam) == "1 hello, 2 floor 8, 3 take it, 4 agreed"
+    expect deal.read_by(deal.sue) == "1 floor 8, 2 hello, 3 take it, 4 agreed"
+
+    agreed = deal.message(deal.sam, 4)
+    expect agreed.json_at("quotes") == `[{"number":3,"author":"al","words":"take it"}]`
+    expect agreed.json_at("answers") == "[]"
+    expect agreed.json_at("to") == `["ann","al"]`
+      and agreed.json_at("readers") == `["ann","al","sue","sam"]`
+    expect agreed.text_at("disclosed_at") > deal.message(deal.sam, 1).text_at("sent_at")
+    expect agreed.text_at("disclosed_at") == deal.sam.get(deal.thread).text_at("last_activity")
+    expect deal.say(deal.sam, everyone, "I see", quoting(4)).status() == 201
+
+    expect refusal(release(deal.ann, path)) == "409 closed"
+    expect refusal(consent(deal.al, path, false)) == "409 closed"
+  })
+}
+
+test "nothing is released while a consent is missing, declined or taken back" {
+  with_server(() => {
+    deal = deal_with_asides()
+    path = deal.path_of(deal.ask(deal.ann, 4, everyone))
+    _ = consent(deal.al, path, true)
+    expect refusal(release(deal.ann, path)) == "409 consent_missing"
+    _ = consent(deal.sue, path, true)
+    expect refusal(release(deal.al, path)) == "403 not_the_requester"
+    _ = consent(each(deal.ann, deal.al, deal.sue), path, false)
+    expect refusal(release(deal.ann, path)) == "409 consent_missing"
+    expect deal.read_by(deal.sam) == ""
+  })
+}
+
+test "a withdrawn disclosure waits for nobody, and can't be released" {
+  with_server(() => {
+    deal = deal_with_asides()
+    path = deal.path_of(deal.ask(deal.ann, 4, everyone))
+    expect refusal(deal.sue.post("{path}/withdraw", "")) == "403 not_the_requester"
+    expect deal.ann.post("{path}/withdraw", "").status() == 204
+    expect deal.sue.get(path).text_at("status") == "withdrawn"
+    expect deal.sue.get(deal.thread).int_at("awaiting_your_consent") == 0
+    expect refusal(release(deal.ann, path)) == "409 closed"
+  })
+}
+
+test "a consent to everyone doesn't cover someone who joins afterward" {
+  with_server(() => {
+    (deal, eve) = (deal_with_asides(), sign_up("eve"))
+    path = deal.approved_disclosure()
+    _ = add(deal.ann, deal.thread, "eve", "Acme")
+    expect release(deal.ann, path).status() == 204
+    expect deal.read_by(eve) == ""
+  })
+}
+
 // In the second world Ann asks for Sue's message alone. In the first, an aside drags it along, and
 // Sue is even one of that aside's recipients.
 test "an author who is asked for consent can't tell that an aside quotes them" {
@@ -372,6 +445,7 @@ test "an author who is asked for consent can't tell that an aside quotes them" {
 
     expect consent(deal.sue, deal.path_of(asked), true).status() == 204
     expect deal.sue.get(deal.path_of(asked)).status() == 200
+    expect release(deal.sue, deal.path_of(asked)).status() == 403
   })
 }
 
@@ -391,8 +465,16 @@ fn set_up_customer(name: Str) -> Customer {
   ).status() == 201
   _ = owner.post("{thread}/messages", "\{\"to\":{people([name])},\"text\":\"{name} thinks\"}")
   expect owner.post("{thread}/disclosure-preview", proposal(3, everyone)).status() == 200
-  asked = owner.post("{thread}/disclosures", proposal(3, everyone))
-  expect consent(owner, "{thread}/disclosures/{asked.text_at("id")}", true).status() == 204
+
+  // Of these disclosures, one stays open.
+  companies = json.object().put("companies", ["{name} Supplies"]).finish()
+  groups: List<Text> = [everyone, people(["{name}-seller"]), companies]
+  paths = groups.map(
+    to => "{thread}/disclosures/{owner.post("{thread}/disclosures", proposal(3, to)).text_at("id")}"
+  )
+  expect consent(owner, paths[0], true).status() == 204
+  expect release(owner, paths[1]).status() == 204
+  expect owner.post("{paths[2]}/withdraw", "").status() == 204
   Customer { people: [owner, seller], leavers: [(spare, spare.new_request("POST", "/logout", ""))] }
 }
 

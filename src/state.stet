@@ -55,13 +55,19 @@ pub State is saved_state.Stored {
     )
 
     caller = copy tx.user_id
-    transcript.guard_rules(before.transcript, edit tx, (thread_id, name) => {
-      before.goes_by(caller, thread_id, name)
-    })
+    transcript.guard_rules(
+      before.transcript,
+      edit tx,
+      is_caller: (thread_id, name) => before.goes_by(caller, thread_id, name),
+      has_granted: (message, author, reader) => disclosures.has_granted(message, author, reader),
+    )
 
-    disclosures.guard_rules(before.disclosures, edit tx, (thread_id, name) => {
-      before.goes_by(caller, thread_id, name)
-    })
+    disclosures.guard_rules(
+      before.disclosures,
+      edit tx,
+      transcript,
+      is_caller: (thread_id, name) => before.goes_by(caller, thread_id, name),
+    )
   }
 }
 

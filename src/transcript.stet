@@ -107,8 +107,9 @@ pub fn Transcript.append(edit self, thread_id: Str, message: Message) {
   @deliver(thread_id, id, message.audience, message.sent_at)
 }
 
-// Adds a message to the end of each person's thread, unless they already have it.
-fn Transcript.deliver(edit self, thread_id: Str, id: MessageId, names: [Text], now: Moment) {
+// Adds a message to the end of each person's thread, unless they already have it. package.stet says
+// which modules may call this.
+pub fn Transcript.deliver(edit self, thread_id: Str, id: MessageId, names: [Text], now: Moment) {
   var readers = @readers.get((thread_id, id)) else panic("every message has its readers")
   for name in names {
     if readers.has(name) { continue }
@@ -122,13 +123,20 @@ fn Transcript.deliver(edit self, thread_id: Str, id: MessageId, names: [Text], n
 
 // ## Rules
 
+// Returns whether all of these people can read a message.
+pub fn Transcript.has_reached(self, thread_id: Str, id: MessageId, names: [Text]) -> Bool {
+  @readers.get((thread_id, id)) is some(readers) and names.all(name => readers.has(name))
+}
+
 // The part of `State.rules` that's about these tables. `is_caller` says whether a name in a thread
-// is that of the person who is making the change.
+// is that of the person who is making the change. `has_granted` says whether a message's author
+// has disclosed it to a reader.
 pub fn Transcript.guard_rules(
   self,
   before: Transcript,
   edit tx: Tx,
   is_caller: fn(Str, Str) -> Bool,
+  has_granted: fn((Text, MessageId), Str, Str) -> Bool,
 ) {
   Transcript { messages, readers, arrivals } = self
 
@@ -147,10 +155,12 @@ pub fn Transcript.guard_rules(
   only_audience = readers.all_changes(before.readers, (key, _, now) => {
     now is some(numbers)
       and messages.get(key) is some(message)
-      and numbers.all((name, _) => message.audience.has(name))
+      and numbers.all(
+        (name, _) => message.audience.has(name) or has_granted(key, message.author, name)
+      )
   })
 
-  tx.guard_rule("a message reaches only its audience", only_audience)
+  tx.guard_rule("a message leaves its audience only with its author's consent", only_audience)
 
   quotes_readable = readers.all_changes(before.readers, ((thread_id, id), _, now) => {
     now is some(numbers)

@@ -7,13 +7,13 @@ fn message_to(audience: [Text]) -> Message {
 }
 
 // Returns the words of the first rule that `caller` would break by this edit, or "" for none. It
-// starts from one message, which Ann sent to Al.
+// starts from one message, which Ann sent to Al and has agreed to show to Sam.
 fn broken_rule(caller: Str, make_edit: fn(edit Transcript)) -> Text {
   var before = Transcript {}
   before.append("t", message_to(["ann", "al"]))
   var after = copy before, tx = saved_state.fake_tx(caller, Moment.epoch())
   make_edit(edit after)
-  after.guard_rules(before, edit tx, (_, name) => name == caller)
+  after.guard_rules(before, edit tx, (_, name) => name == caller, (_, _, reader) => reader == "sam")
   if tx.broken_rule is some(rule) { "{rule}" } else { "" }
 }
 
@@ -30,9 +30,10 @@ test "nobody writes in another's name" {
     == "nobody writes in another's name"
 }
 
-test "a message reaches only its audience" {
+test "a message leaves its audience only with its author's consent" {
+  expect broken_rule("ann", it => it.deliver("t", first, ["sam"], Moment.epoch())) == ""
   expect broken_rule("ann", it => it.deliver("t", first, ["sue"], Moment.epoch()))
-    == "a message reaches only its audience"
+    == "a message leaves its audience only with its author's consent"
 }
 
 test "a message's readers can read what it quotes" {

@@ -4,7 +4,7 @@ import error
 import json { Json }
 import ./audiences
 import ./disclosure_plan { Item, Proposal }
-import ./disclosures { Consent, Disclosure }
+import ./disclosures { Consent, Disclosure, Status }
 import ./state { State }
 import ./threads { Viewer, viewer_for }
 import ./transcript { Quote, Seen, Transcript }
@@ -59,12 +59,16 @@ pub fn thread_page(state: State, account: Str, cursor: Str, limit: PageSize) -> 
 
 pub data QuoteView { number: Int, author: Text, words: Text }
 
+// `to` is the original audience, and `readers` adds those that it's been disclosed to. If the
+// viewer is one of those, `disclosed_at` says when.
 pub data MessageView {
   number: Int,
   author: Text,
   to: List<Text>,
+  readers: List<Text>,
   text: Text,
   sent_at: Moment,
+  disclosed_at: Moment?,
   answers: List<Int>,
   quotes: List<QuoteView>,
 }
@@ -72,14 +76,22 @@ pub data MessageView {
 pub MessageView is Json
 
 pub fn message(transcript: Transcript, viewer: Viewer, number: Int) -> MessageView {
-  Seen { message: sent, .. } = error.found(transcript.numbered(viewer, number))
+  Seen { message: sent, readers, .. } = error.found(transcript.numbered(viewer, number))
+
+  // A disclosed message may answer one that stayed private, and then it seems not to.
   answered = sent.answers.map(id => transcript.find(viewer, id))
   MessageView {
     number,
     author: sent.author,
     to: sent.audience,
+    readers: readers.keys(),
     text: sent.text,
     sent_at: sent.sent_at,
+    disclosed_at: if sent.audience.has(viewer.name) {
+      none
+    } else {
+      transcript.arrived_at(viewer, number)
+    },
     answers: answered.filter_map(source => source?.number),
     quotes: sent.quotes.map(quote => quote_view(quote, transcript.known(viewer, quote.source))),
   }
@@ -145,6 +157,7 @@ pub data DisclosureView {
   id: Text,
   requested_by: Text,
   requested_at: Moment,
+  status: Status,
   consents: Map<Text, Consent>,
   messages: List<ItemView>? = none,
 }
@@ -156,6 +169,7 @@ fn summary(id: Str, known: Disclosure) -> DisclosureView {
     id,
     requested_by: known.requested_by,
     requested_at: known.requested_at,
+    status: known.status,
     consents: known.consents,
   }
 }
