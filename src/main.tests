@@ -1,5 +1,6 @@
 // These tests run the real server on a simulated network, disk and clock.
 import json
+import tasks
 import server/access_test { Customer }
 import server/request_search
 import server/scenarios { Reply, TestClient, anonymous, as_user, wait }
@@ -446,6 +447,72 @@ test "an author who is asked for consent can't tell that an aside quotes them" {
     expect consent(deal.sue, deal.path_of(asked), true).status() == 204
     expect deal.sue.get(deal.path_of(asked)).status() == 200
     expect release(deal.sue, deal.path_of(asked)).status() == 403
+  })
+}
+
+// ## Races and failures
+
+test "messages that are sent at once get one number each, in the same order for everyone" {
+  with_server(() => {
+    deal = open_deal()
+    authors = [deal.ann, deal.al, deal.sue]
+    numbers = simulate(
+      only: [],
+      () => tasks.map_index(3, i => deal.say(authors[i], everyone, "{i}").int_at("number")),
+    )
+    expect numbers.sorted() == [1, 2, 3]
+    expect deal.read_by(deal.ann) == deal.read_by(deal.sam)
+  })
+}
+
+test "when a release races with an author's change of mind, just one of them succeeds" {
+  with_server(() => {
+    deal = deal_with_asides()
+    path = deal.approved_disclosure()
+    replies = simulate(only: [], () => tasks.map_index(2, i => {
+      if i == 0 { release(deal.ann, path) } else { consent(deal.al, path, false) }
+    }))
+
+    expect replies.map(reply => reply.status()).sorted() == [204, 409]
+    expect deal.sam.get(deal.thread).int_at("message_count")
+      == if replies[0].status() == 204 { 3 } else { 0 }
+  })
+}
+
+test "two disclosures that are released at once show each message once" {
+  with_server(() => {
+    deal = deal_with_asides()
+    paths = [deal.approved_disclosure(), deal.approved_disclosure()]
+    statuses =
+      simulate(only: [], () => tasks.map_index(2, i => release(deal.ann, paths[i]).status()))
+    expect statuses == [204, 204]
+    expect deal.read_by(deal.sam) == "1 floor 8, 2 take it, 3 agreed"
+  })
+}
+
+test "whatever fails, an acknowledged message is kept, and a retry doesn't send it twice" {
+  with_server(() => {
+    deal = open_deal()
+    ann = deal.ann.with_header("idempotency-key", "k")
+    reply = simulate(() => deal.say(ann, people(["al"]), "pay 8"))
+    expect deal.read_by(deal.al) == deal.read_by(deal.ann)
+    if reply.end is :status(201) { expect deal.read_by(deal.al) == "1 pay 8" }
+
+    expect deal.say(ann, people(["al"]), "pay 8").status() == 201
+    expect deal.read_by(deal.al) == "1 pay 8" and deal.read_by(deal.sue) == ""
+  })
+}
+
+test "whatever fails, a release shows all of its messages or none" {
+  with_server(() => {
+    deal = deal_with_asides()
+    path = deal.approved_disclosure()
+    reply = simulate(() => release(deal.ann, path))
+    is_released = deal.ann.get(path).text_at("status") == "released"
+    expect is_released or reply.end is not :status(204)
+    expect deal.read_by(deal.sam) == if is_released { "1 floor 8, 2 take it, 3 agreed" } else { "" }
+    expect deal.read_by(deal.sue)
+      == if is_released { "1 floor 8, 2 take it, 3 agreed" } else { "1 floor 8" }
   })
 }
 
