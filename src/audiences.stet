@@ -38,8 +38,23 @@ pub fn Group.names_in(self, thread: Thread) -> List<Text> {
   }
 }
 
+// Whether the audience names that person. "widest" names everyone that the reply's sources allow.
+pub spec fn Audience.may_mean(self, thread: Thread, name: Str) -> Bool {
+  any person in thread.participants {
+    person.name == name and match self {
+      :everyone | :widest => true
+      :people(names) => names.has(name)
+      :companies(companies) => companies.has(person.company)
+    }
+  }
+}
+
 // `sources` is the messages that are being answered or quoted.
 pub fn Audience.names_in(self, thread: Thread, sources: [Seen]) -> List<Text> {
+  claim if succeeds {
+    every name in result { @may_mean(thread, name) }
+  }
+
   match self {
     :everyone => Group.everyone.names_in(thread)
     :people(names) => Group.people(names).names_in(thread)
@@ -58,5 +73,11 @@ pub fn Audience.names_in(self, thread: Thread, sources: [Seen]) -> List<Text> {
 
 // The widest safe audience for a reply to all of `sources`.
 pub fn widest(thread: Thread, sources: [Seen]) -> List<Text> {
+  claim every name: Text {
+    result.has(name)
+      == ((any person in thread.participants { person.name == name })
+        and every source in sources { source.readers.has(name) })
+  }
+
   thread.names().filter(name => sources.all(source => source.readers.has(name)))
 }

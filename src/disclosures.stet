@@ -66,6 +66,17 @@ pub fn Disclosures.new() -> Disclosures { Disclosures {} }
 // The requester knows all of a disclosure. An author knows only about their own messages, since
 // the others may be asides that quote them. Nobody else knows of it, not even its recipients.
 fn Disclosure.known_to(self, name: Str) -> Disclosure? {
+  claim if name != @requested_by and result is some(known) {
+    (every item in known.items { item.author == name })
+      and every author, _ in known.consents { author == name }
+  }
+
+  claim if result is some(known) {
+    every item in @items {
+      if item.author == name { known.items.has(item) }
+    }
+  }
+
   if name == @requested_by { return self }
   consent = try @consents.get(name)
   Disclosure {
@@ -126,6 +137,10 @@ pub fn Disclosures.answer(edit self, author: Viewer, id: Str, approves: Bool) {
   @rows.put((author.thread_id, id), disclosure)
 }
 
+spec fn lists(items: [Item], message: MessageId, name: Str) -> Bool {
+  any item in items { item.message == message and item.new_readers.has(name) }
+}
+
 // Shows every listed message to its new readers, or fails unless every author has approved.
 pub fn Disclosures.release(
   edit self,
@@ -134,12 +149,35 @@ pub fn Disclosures.release(
   id: Str,
   now: Moment,
 ) {
+  claim if fails {
+    identical(transcript, old transcript) and identical(self, old self)
+  }
+
+  claim succeeds
+    == (old @rows.row((requester.thread_id, id)) is some(asked)
+      and asked.status is :open
+      and asked.requested_by == requester.name
+      and every item in asked.items { asked.consents.get(item.author) == :approved })
+  claim if succeeds and old @rows.row((requester.thread_id, id)) is some(asked) {
+    every name: Text, thread: Text, message: MessageId {
+      transcript.can_read(name, thread, message)
+        == ((old transcript).can_read(name, thread, message)
+          or (thread == requester.thread_id and lists(asked.items, message, name)))
+    }
+  }
+
   disclosure = @to_close(requester, id)
   if not disclosure.items.all(item => disclosure.consents.get(item.author) == :approved) {
     fail error.conflict("Not every author has approved.", code: "consent_missing")
   }
 
-  for item in disclosure.items {
+  for done, item in disclosure.items {
+    invariant every name: Text, thread: Text, message: MessageId {
+      transcript.can_read(name, thread, message)
+        == ((old transcript).can_read(name, thread, message)
+          or (thread == requester.thread_id and lists(disclosure.items[..done], message, name)))
+    }
+
     transcript.deliver(requester.thread_id, item.message, item.new_readers, now)
   }
 

@@ -60,11 +60,32 @@ pub fn Transcript.new() -> Transcript { Transcript {} }
 
 // ## Reading
 
+pub spec fn Transcript.can_read(self, name: Str, thread_id: Str, id: MessageId) -> Bool {
+  @readers.row((thread_id, id)) is some(readers) and readers.has(name)
+}
+
+// Whether that's the id that the thread's next message will get.
+pub spec fn Transcript.is_next(self, thread_id: Str, id: MessageId) -> Bool {
+  Int(id) == @messages.count_under(thread_id) + 1
+}
+
+// Whether `name` can read the message that has this number in the viewer's thread.
+pub spec fn Transcript.shares(self, viewer: Viewer, number: Int, name: Str) -> Bool {
+  @arrivals.row((viewer.thread_id, viewer.name, number)) is some(arrival)
+    and @can_read(name, viewer.thread_id, arrival.message)
+}
+
 // A message as one of its readers has it.
 pub data Seen { id: MessageId, number: Int, message: Message, readers: Readers }
 
 // Returns none unless the viewer can read that message.
 pub fn Transcript.find(self, viewer: Viewer, id: MessageId) -> Seen? {
+  claim if result is some(seen) {
+    seen.id == id and @can_read(viewer.name, viewer.thread_id, id) and every name: Text {
+      seen.readers.has(name) == @can_read(name, viewer.thread_id, id)
+    }
+  }
+
   readers = try @readers.get((viewer.thread_id, id))
   number = try readers.get(viewer.name)
   Seen { id, number, message: try @messages.get((viewer.thread_id, id)), readers }
@@ -77,6 +98,10 @@ pub fn Transcript.numbered(self, viewer: Viewer, number: Int) -> Seen? {
 
 // Like `numbered`, for a number in a request's body or query.
 pub fn Transcript.named(self, viewer: Viewer, number: Int) -> Seen {
+  claim if succeeds {
+    every name: Text { result.readers.has(name) == @shares(viewer, number, name) }
+  }
+
   @numbered(viewer, number)
     else fail error.bad_request("You have no message {number}.", code: "unknown_message")
 }
@@ -101,6 +126,12 @@ pub fn Transcript.arrived_at(self, viewer: Viewer, number: Int) -> Moment? {
 
 // Adds a message to the end of the thread of each person in its audience.
 pub fn Transcript.append(edit self, thread_id: Str, message: Message) {
+  claim every name: Text, thread: Text, id: MessageId {
+    @can_read(name, thread, id)
+      == ((old self).can_read(name, thread, id)
+        or (thread == thread_id and (old self).is_next(thread, id) and message.audience.has(name)))
+  }
+
   id = MessageId(@messages.count_under(thread_id) + 1)
   @messages.insert((thread_id, id), message)
   @readers.insert((thread_id, id), Map())
@@ -110,8 +141,20 @@ pub fn Transcript.append(edit self, thread_id: Str, message: Message) {
 // Adds a message to the end of each person's thread, unless they already have it. package.stet says
 // which modules may call this.
 pub fn Transcript.deliver(edit self, thread_id: Str, id: MessageId, names: [Text], now: Moment) {
+  claim every name: Text, thread: Text, message: MessageId {
+    @can_read(name, thread, message)
+      == ((old self).can_read(name, thread, message)
+        or (thread == thread_id and message == id and names.has(name)))
+  }
+
   var readers = @readers.get((thread_id, id)) else panic("every message has its readers")
-  for name in names {
+  spec earlier = readers
+  for done, name in names {
+    invariant identical(@readers, old @readers)
+    invariant every other: Text {
+      readers.has(other) == (earlier.has(other) or names[..done].has(other))
+    }
+
     if readers.has(name) { continue }
     number = @arrivals.count_under((thread_id, name)) + 1
     @arrivals.insert((thread_id, name, number), Arrival { message: id, at: now })

@@ -124,6 +124,14 @@ pub data ReplyAudience { people: List<Text> }
 pub ReplyAudience is Json
 
 pub fn reply_audience(transcript: Transcript, viewer: Viewer, numbers: [Int]) -> ReplyAudience {
+  claim if succeeds {
+    every name: Text {
+      result.people.has(name)
+        == ((any person in viewer.thread.participants { person.name == name })
+          and every number in numbers { transcript.shares(viewer, number, name) })
+    }
+  }
+
   sources = numbers.map(number => transcript.named(viewer, number))
   ReplyAudience { people: audiences.widest(viewer.thread, sources) }
 }
