@@ -12,6 +12,7 @@ import ./accounts
 import ./thread_routes
 import ./disclosure_routes
 import ./message_routes
+import ./privacy
 import ./state { database }
 
 fn add_routes(edit router: http.Router<Text>) {

@@ -33,6 +33,15 @@ pub fn post(edit transcript: Transcript, author: Viewer, draft: Draft, now: Mome
     }
   }
 
+  // To everyone who can't read the new message, it's as if nothing had happened.
+  claim every viewer: Viewer, id: MessageId {
+    if (old transcript).is_next(author.thread_id, id)
+        and (viewer.thread_id != author.thread_id
+          or not transcript.can_read(viewer.name, author.thread_id, id)) {
+      transcript.looks_like(old transcript, viewer)
+    }
+  }
+
   answered = draft.answers.map(number => transcript.named(author, number))
   quoted = draft.quotes.map(quotation => transcript.named(author, quotation.message))
   message = Message {

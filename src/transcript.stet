@@ -41,6 +41,8 @@ pub type Readers = Map<Text, Int>
 
 data Arrival { message: MessageId, at: Moment }
 
+type Arrivals = store.Table<(Text, Text, Int), Arrival>  // by thread, reader and number
+
 data MessageIndexes { author: store.Index<Text> }
 
 MessageIndexes is store.Indexes<(Text, MessageId), Message> {
@@ -51,7 +53,7 @@ MessageIndexes is store.Indexes<(Text, MessageId), Message> {
 pub type Transcript {
   messages: store.Table<(Text, MessageId), Message, store.InMemory, MessageIndexes> = store.Table(),
   readers: store.Table<(Text, MessageId), Readers> = store.Table(),
-  arrivals: store.Table<(Text, Text, Int), Arrival> = store.Table(),  // by reader and number
+  arrivals: Arrivals = store.Table(),
 }
 
 pub Transcript is store.Tables
@@ -122,10 +124,22 @@ pub fn Transcript.arrived_at(self, viewer: Viewer, number: Int) -> Moment? {
   @arrivals.get((viewer.thread_id, viewer.name, number))?.at
 }
 
+// Whether each way of reading gives the viewer the same here as in `other`.
+pub spec fn Transcript.looks_like(self, other: Transcript, viewer: Viewer) -> Bool {
+  same_arrivals(@arrivals, other.arrivals, viewer.thread_id, viewer.name)
+    and every id: MessageId { identical(@find(viewer, id), other.find(viewer, id)) }
+}
+
 // ## Writing
 
 // Adds a message to the end of the thread of each person in its audience.
 pub fn Transcript.append(edit self, thread_id: Str, message: Message) {
+  claim every viewer: Viewer {
+    if viewer.thread_id != thread_id or not message.audience.has(viewer.name) {
+      @looks_like(old self, viewer)
+    }
+  }
+
   claim every name: Text, thread: Text, id: MessageId {
     @can_read(name, thread, id)
       == ((old self).can_read(name, thread, id)
@@ -141,6 +155,14 @@ pub fn Transcript.append(edit self, thread_id: Str, message: Message) {
 // Adds a message to the end of each person's thread, unless they already have it. package.stet says
 // which modules may call this.
 pub fn Transcript.deliver(edit self, thread_id: Str, id: MessageId, names: [Text], now: Moment) {
+  claim identical(@messages, old @messages)
+    and @readers.differs_only_at(old @readers, (thread_id, id))
+  claim every name: Text, thread: Text {
+    if thread != thread_id or not names.has(name) {
+      same_arrivals(@arrivals, old @arrivals, thread, name)
+    }
+  }
+
   claim every name: Text, thread: Text, message: MessageId {
     @can_read(name, thread, message)
       == ((old self).can_read(name, thread, message)
@@ -150,18 +172,40 @@ pub fn Transcript.deliver(edit self, thread_id: Str, id: MessageId, names: [Text
   var readers = @readers.get((thread_id, id)) else panic("every message has its readers")
   spec earlier = readers
   for done, name in names {
-    invariant identical(@readers, old @readers)
+    invariant identical(@readers, old @readers) and identical(@messages, old @messages)
+    invariant every other: Text, thread: Text {
+      if thread != thread_id or not names.has(other) {
+        same_arrivals(@arrivals, old @arrivals, thread, other)
+      }
+    }
+
     invariant every other: Text {
       readers.has(other) == (earlier.has(other) or names[..done].has(other))
     }
 
     if readers.has(name) { continue }
-    number = @arrivals.count_under((thread_id, name)) + 1
-    @arrivals.insert((thread_id, name, number), Arrival { message: id, at: now })
-    readers[name] = number
+    readers[name] = add_arrival(edit @arrivals, thread_id, name, Arrival { message: id, at: now })
   }
 
   @readers.put((thread_id, id), readers)
+}
+
+// Returns the number that the reader has for it.
+fn add_arrival(edit arrivals: Arrivals, thread_id: Str, reader: Str, arrival: Arrival) -> Int {
+  claim every name: Text, thread: Text {
+    if thread != thread_id or name != reader { same_arrivals(arrivals, old arrivals, thread, name) }
+  }
+
+  number = arrivals.count_under((thread_id, reader)) + 1
+  arrivals.insert((thread_id, reader, number), arrival)
+  number
+}
+
+spec fn same_arrivals(a: Arrivals, b: Arrivals, thread_id: Str, name: Str) -> Bool {
+  a.count_in(:under((thread_id, name))) == b.count_in(:under((thread_id, name)))
+    and every number: Int {
+      identical(a.row((thread_id, name, number)), b.row((thread_id, name, number)))
+    }
 }
 
 // ## Rules

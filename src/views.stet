@@ -76,7 +76,11 @@ pub data MessageView {
 pub MessageView is Json
 
 pub fn message(transcript: Transcript, viewer: Viewer, number: Int) -> MessageView {
-  Seen { message: sent, readers, .. } = error.found(transcript.numbered(viewer, number))
+  message_view(transcript, viewer, error.found(transcript.numbered(viewer, number)))
+}
+
+fn message_view(transcript: Transcript, viewer: Viewer, seen: Seen) -> MessageView {
+  Seen { number, message: sent, readers, .. } = seen
 
   // A disclosed message may answer one that stayed private, and then it seems not to.
   answered = sent.answers.map(id => transcript.find(viewer, id))
@@ -117,7 +121,10 @@ pub fn message_page(
 ) -> MessagePage {
   count = transcript.count(viewer)
   numbers = List.filled_by((count - after).clamp(0, limit), i => after + i + 1)
-  MessagePage { messages: numbers.map(number => message(transcript, viewer, number)), count }
+  found = numbers.map(
+    number => transcript.numbered(viewer, number) else panic("a reader's numbers have no gaps")
+  )
+  MessagePage { messages: found.map(seen => message_view(transcript, viewer, seen)), count }
 }
 
 pub data ReplyAudience { people: List<Text> }
