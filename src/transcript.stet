@@ -227,10 +227,15 @@ pub fn Transcript.guard_rules(
 ) {
   Transcript { messages, readers, arrivals } = self
 
+  keeps_numbers = readers.all_changes(before.readers, (_, was, now) => {
+    was is not some(numbers) or numbers.all((name, number) => now?.get(name) == number)
+  })
+
   tx.guard_rule(
     "a message is never edited, removed or renumbered",
     messages.all_old_rows(before.messages, _ => false)
-      and arrivals.all_old_rows(before.arrivals, _ => false),
+      and arrivals.all_old_rows(before.arrivals, _ => false)
+      and keeps_numbers,
   )
 
   by_author = messages.all_changes(before.messages, ((thread_id, _), _, now) => {

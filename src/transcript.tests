@@ -22,6 +22,7 @@ test "a message is never edited, removed or renumbered" {
   expect broken_rule("ann", it => it.messages.put(("t", first), message_to(["ann"]))) == rule
   expect broken_rule("ann", it => it.messages.remove(("t", first))) == rule
   expect broken_rule("ann", it => it.arrivals.remove(("t", "al", 1))) == rule
+  expect broken_rule("ann", it => it.readers.put(("t", first), Map.of_pairs([("ann", 1)]))) == rule
 }
 
 test "nobody writes in another's name" {
