@@ -172,13 +172,6 @@ pub fn Transcript.deliver(edit self, thread_id: Str, id: MessageId, names: [Text
   var readers = @readers.get((thread_id, id)) else panic("every message has its readers")
   spec earlier = readers
   for done, name in names {
-    invariant identical(@readers, old @readers) and identical(@messages, old @messages)
-    invariant every other: Text, thread: Text {
-      if thread != thread_id or not names.has(other) {
-        same_arrivals(@arrivals, old @arrivals, thread, other)
-      }
-    }
-
     invariant every other: Text {
       readers.has(other) == (earlier.has(other) or names[..done].has(other))
     }
