@@ -31,3 +31,29 @@ SPEC.md is a short brief. These are the choices that its owner is likeliest to w
    were named. It shows all of them or none.
 6. Being asked for my consent tells me nothing about messages that I can't read.
 7. What I was told is sent stays sent, in the same words, even after a crash.
+
+## Other rules
+
+- Anyone may sign up, and any member can be added to a thread by name, without being asked. Everyone
+  in the thread sees who added whom. Nobody verifies a company's name.
+- A person is in one company in each thread. Outside lawyers can join their client's company, or
+  have one of their own.
+- Adding someone ignores the case of their name and of an existing company's. An audience has to
+  spell both as the thread does.
+- An author is always in their own audience, so naming only yourself makes a private note.
+- "everyone", a company and "widest" are worked out as the message is saved, so they include someone
+  who was added a moment before. The response says who got it.
+- An audience that's too wide is refused, and never narrowed. That holds for answers as well as
+  quotations, and for an author who quotes their own aside: they have to disclose it first.
+- Someone that a message was disclosed to is then a reader like any other. They can reply to it,
+  quote it and ask to disclose it further, which needs its author's consent again.
+- Quoted words have to appear in their source exactly, or the message gets 400 `misquoted`.
+- Any reader of a message may request its disclosure. That counts as consent for their own messages.
+- An author gives one answer for all their messages in a disclosure, and may change it until it's
+  released or withdrawn. A refusal doesn't close it, and nothing expires.
+- A consent covers one disclosure, and its recipients are fixed when it's requested.
+- Recipients hear nothing of a disclosure until it's released. Its messages then go at the end of
+  their thread, oldest first, with the original `sent_at` and `to`, and a `disclosed_at`.
+- If a disclosed message answers one that its new reader can't read, they don't see that link.
+- `last_activity` is when a message last reached you, or null if none has. A new participant or a
+  request for consent doesn't move it.

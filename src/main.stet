@@ -1,4 +1,20 @@
-// A service where several companies negotiate in one thread, with private asides woven in.
+// A service where several companies negotiate in one thread, with private asides woven in. The
+// *_routes.stet files have the handlers, views.stet builds their replies, and state.stet has the
+// data.
+//
+// What must never happen, and what stops it:
+// - Words reach someone without their author's consent. transcript.stet gives out a message only to
+//   its readers, its rules refuse any other reader, and `posting.post` claims who gains one.
+// - An outsider sees a trace of an aside. Numbers, counts and times are kept for each reader, and
+//   privacy.stet proves that an aside doesn't change their views.
+// - A thread has a gap, or points to a hidden message. The transcript's rules refuse a gap or an
+//   unreadable quotation, and `views.message` leaves out a hidden answer.
+// - A reply is offered the wrong audience. `views.reply_audience` claims the right one.
+// - A disclosure reveals more or less than was approved. `Disclosures.release` claims that it
+//   doesn't, and the rules in disclosures.stet keep its list and its consents from being forged.
+// - A request for consent gives away an aside. An author gets only `Disclosure.known_to`.
+// - A message is changed or lost. The transcript's rules refuse that, and the store syncs each
+//   change.
 
 import cores
 import settings
