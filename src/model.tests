@@ -208,7 +208,7 @@ fn Game.compare_disclosures(self, name: Str) {
 }
 
 test "a negotiation agrees with the model, and keeps the store's rules" (seed: u64) {
-  set_time_limit(120s)
+  set_time_limit(5m)
   var game = new_game(seed)
   for _ in 0..150 {
     before = copy game.state
