@@ -1,29 +1,54 @@
 // Plays long random negotiations on the real State and on a slow model, and compares everything
 // that each person can see after every step. The model follows NOTES.md, and calls none of the
 // code.
+import error
 import random
 import server/saved_state
-import ./audiences { Audience }
+import ./audiences { Audience, Group }
 import ./disclosure_plan { Proposal }
+import ./disclosures { Consent, Status }
 import ./posting { Draft, Quotation }
 import ./state { State }
 import ./threads { Participant, Thread, Viewer }
-import ./views
+import ./views { QuoteView }
+
+// ## The model
 
 const cast: List<Text> = ["ann", "al", "sue", "sam", "eve"]
+const companies: List<Text> = ["Acme", "Globex", "Initech"]
 
-// The model names a message by its position in `said`, and that's also the message's text.
-data Said { author: Text, answers: List<Int>, quotes: List<Int> }
+data Person { name: Text, company: Text, added_by: Text? }
+
+// The model names a message by its position in `said`. A quotation is a message and some words.
+data Said {
+  author: Text,
+  to: List<Text>,
+  at: Moment,
+  answers: List<Int>,
+  quotes: List<(Int, Text)>,
+}
+
+fn text_of(message: Int) -> Text { "№{message}: pay €{message * 7}" }
 
 // `shows` has each message and each person that it would be new to.
-data Asked { by: Text, shows: List<(Int, Text)>, approvers: Set<Text>, is_open: Bool = true }
+data Asked {
+  by: Text,
+  at: Moment,
+  shows: List<(Int, Text)>,
+  answers: Map<Text, Consent>,
+  status: Status = :open,
+}
 
 // A person's thread is the list of the messages that they can read, each with when it reached them.
 data Model {
+  id: Text,
+  people: List<Person>,
   said: List<Said> = [],
   asked: List<Asked> = [],
   threads: Map<Text, List<(Int, Moment)>> = Map.of(cast, name => (name, [])),
 }
+
+fn Model.names(self) -> List<Text> { @people.map(person => person.name) }
 
 fn Model.number(self, name: Str, message: Int) -> Int? {
   @threads[name].find_where(it => it.0 == message).map(at => at + 1)
@@ -38,30 +63,105 @@ fn Model.numbers(self, name: Str, messages: [Int]) -> List<Int> {
 fn Model.goes_with(self, message: Int, root: Int) -> Bool {
   var reached = Set.of([root])
   for each in reverse 0..=root {
-    if reached.has(each) { reached.extend(@said[each].quotes) }
+    if reached.has(each) { reached.extend(@said[each].quotes.map(it => it.0)) }
   }
 
   reached.has(message)
 }
 
-fn Model.authors(self, asked: Asked) -> Set<Text> {
-  Set.of(asked.shows.map(it => @said[it.0].author))
+fn Model.consents(self, asked: Asked) -> Map<Text, Consent> {
+  authors = asked.shows.map(it => @said[it.0].author)
+  Map.of(authors, author => (author, asked.answers.get(author) else Consent.waiting))
 }
 
-data Game { state: State, model: Model = Model {}, rng: random.Rng, now: Moment = Moment.epoch() }
+// The part of a disclosure that a person may know of.
+fn Model.known(self, name: Str, asked: Asked) -> Asked {
+  Asked { ..asked, shows: asked.shows.filter(it => asked.by == name or @said[it.0].author == name) }
+}
 
+// Who a group means now, and the refusals that it deserves.
+fn Model.meant_by(self, group: Group) -> (List<Text>, List<Text>) {
+  match group {
+    :everyone => (@names(), [])
+    :people(named) => (
+      @names().filter(name => named.has(name)),
+      refusal_if(named.any(name => not @names().has(name)), "400 unknown_person"),
+    )
+    :companies(named) => (
+      @people.filter(person => named.has(person.company)).map(person => person.name),
+      refusal_if(
+        named.any(company => @people.all(person => person.company != company)),
+        "400 unknown_company",
+      ),
+    )
+  }
+}
+
+fn refusal_if(applies: Bool, refusal: Str) -> List<Text> {
+  if applies { [refusal] } else { [] }
+}
+
+// The refusals that a person deserves for releasing or withdrawing a disclosure.
+fn Model.closing_refusals(self, name: Str, asked: Asked) -> List<Text> {
+  if @known(name, asked).shows.is_empty() { return ["404 "] }
+  refusal_if(asked.by != name, "403 not_the_requester")
+    + refusal_if(asked.status is not :open, "409 closed")
+}
+
+// ## Steps
+
+// Two threads share the State, and steps are taken in `model`. Now and then they change places.
+data Game {
+  state: State,
+  model: Model,
+  other: Model,
+  rng: random.Rng,
+  now: Moment = Moment.epoch(),
+  refusals: Set<Text> = Set(),
+}
+
+fn open_thread(edit state: State, id: Str, people: [Person]) -> Model {
+  participants = people.map(person => Participant {
+    account: "account of {person.name}",
+    name: person.name,
+    company: person.company,
+    added_by: person.added_by,
+  })
+
+  state.threads.insert(id, Thread { title: "Sale", opened_at: Moment.epoch(), participants })
+  Model { id, people }
+}
+
+// Sam and Eve are in neither thread at first. One thread's id begins with the other's.
 fn new_game(seed: u64) -> Game {
-  participants = cast.map(name => Participant { account: name, name, company: "Acme" })
+  ann = Person { name: "ann", company: "Acme", added_by: none }
+  al = Person { name: "al", company: "Acme", added_by: "ann" }
+  sue = Person { name: "sue", company: "Globex", added_by: "ann" }
   var state = State {}
-  state.threads.insert("t", Thread { title: "Sale", opened_at: Moment.epoch(), participants })
-  Game { state, rng: random.new(seed) }
+  model = open_thread(edit state, "t", [ann, al, sue])
+  other = open_thread(edit state, "t2", [ann, sue, Person { ..al, company: "Initech" }])
+  Game { state, model, other, rng: random.new(seed) }
 }
 
-fn Game.viewer(self, name: Str) -> Viewer { @state.viewer(name, "t") }
+fn Game.viewer(self, name: Str) -> Viewer { @state.viewer("account of {name}", @model.id) }
 
-fn Game.anyone(edit self) -> Text { cast[@rng.below(cast.size)] }
+fn Game.one_in(edit self, times: Int) -> Bool { @rng.below(times) == 0 }
 
-fn Game.some_people(edit self) -> List<Text> { [@anyone(), @anyone()] }
+fn Game.one_of(edit self, choices: [Text]) -> Text { choices[@rng.below(choices.size)] }
+
+// Now and then it names someone, or a company, that isn't in the thread yet.
+fn Game.some_group(edit self) -> Group {
+  is_stray = @one_in(8)
+  names = if is_stray { cast } else { @model.names() }
+  firms = if is_stray { companies } else { @model.people.map(person => person.company) }
+  match @rng.below(10) {
+    0 => :everyone
+    1 | 2 => :companies([@one_of(firms)])
+    3 => :companies([@one_of(firms), @one_of(firms)])
+    4..=6 => :people([@one_of(names)])
+    else => :people([@one_of(names), @one_of(names)])
+  }
+}
 
 // Up to `most` of the last few messages that a person can read.
 fn Game.some_messages(edit self, name: Str, most: Int) -> List<Int> {
@@ -71,166 +171,315 @@ fn Game.some_messages(edit self, name: Str, most: Int) -> List<Int> {
   recent
 }
 
-fn went_through<E>(action: fn() fails E) -> Bool {
-  action() catch _ { return false }
-  true
+// Now and then, a number just outside a person's thread.
+fn Game.stray_numbers(edit self, name: Str) -> List<Int> {
+  match @rng.below(50) {
+    0 => [0]
+    1 => [@model.threads[name].size + 1]
+    else => []
+  }
+}
+
+// None, the start, middle or end of a message, or now and then words that aren't in it.
+fn Game.some_words(edit self, message: Int) -> Text? {
+  if @one_in(2) { return none }
+  if @one_in(15) { "€{message * 7 + 1}" } else { @one_of(["№{message}", "pay", "€{message * 7}"]) }
+}
+
+fn refusal_of(action: fn() fails error.Error) -> Text? {
+  action() catch refusal { return "{refusal.status} {refusal.code}" }
+  none
+}
+
+// Expects one of the refusals that are deserved, or none if none is. Returns true if there was
+// none.
+fn Game.went_through(edit self, refusal: Text?, deserved: [Text]) -> Bool {
+  expect if refusal is some(given) { deserved.has(given) } else { deserved.is_empty() }
+  if refusal is some(given) { @refusals.add(given) }
+  refusal is none
+}
+
+fn Game.add(edit self, by: Str) {
+  (viewer, name, company) = (@viewer(by), @one_of(cast[2..]), @one_of(companies))
+  staff = @model.people.filter(person => person.company == company).map(person => person.name)
+  deserved = refusal_if(@model.names().has(name), "409 already_participant")
+    + refusal_if(not staff.is_empty() and not staff.has(by), "403 not_your_company")
+
+  spelling = if not staff.is_empty() and @one_in(2) { company.upper_ascii() } else { company }
+  refusal = refusal_of(() => {
+    @state.threads.put(viewer.thread_id, viewer.thread_with("account of {name}", name, spelling))
+  })
+
+  if @went_through(refusal, deserved) { @model.people.push(Person { name, company, added_by: by }) }
 }
 
 fn Game.post(edit self, author: Str) {
-  (answers, quotes, named) = (@some_messages(author, 1), @some_messages(author, 2), @some_people())
-  sources = answers + quotes
-  safe = cast.filter(name => sources.all(source => @model.reads(name, source)))
-  is_widest = not sources.is_empty() and @rng.below(4) > 0
-  audience = if is_widest { safe } else { cast.filter(name => name == author or named.has(name)) }
-  draft = Draft {
-    to: if is_widest { Audience.widest } else { :people(named) },
-    text: "{@model.said.size}",
-    answers: @model.numbers(author, answers),
-    quotes: @model.numbers(author, quotes).map(message => Quotation { message }),
+  (answers, quoted) = (@some_messages(author, 1), @some_messages(author, 2))
+  excerpts = quoted.map(message => @some_words(message))
+  quotes = List.filled_by(quoted.size, i => (quoted[i], excerpts[i] else text_of(quoted[i])))
+  (sources, strays) = (answers + quoted, @stray_numbers(author))
+  safe = @model.names().filter(name => sources.all(source => @model.reads(name, source)))
+
+  (group, is_widest) = (@some_group(), @one_in(12) or not (sources.is_empty() or @one_in(3)))
+  (named, misnamed) = if is_widest {
+    (safe, refusal_if(sources.is_empty(), "400 not_a_reply"))
+  } else {
+    @model.meant_by(group)
   }
 
-  (viewer, now) = (@viewer(author), @now)
-  is_sent = went_through(() => { _ = posting.post(edit @state.transcript, viewer, draft, now) })
-  expect is_sent == audience.all(name => safe.has(name))
-  if not is_sent { return }
-  for name in audience { @model.threads[name].push((@model.said.size, now)) }
-  @model.said.push(Said { author, answers, quotes })
+  to = @model.names().filter(name => name == author or named.has(name))
+  deserved = misnamed
+    + refusal_if(not strays.is_empty(), "400 unknown_message")
+    + refusal_if(to.any(name => not safe.has(name)), "409 audience_too_wide")
+    + refusal_if(quotes.any(it => not text_of(it.0).contains(it.1)), "400 misquoted")
+
+  numbers = @model.numbers(author, quoted)
+  draft = Draft {
+    to: match group {
+      _ if is_widest => Audience.widest
+      :everyone => :everyone
+      :people(names) => :people(names)
+      :companies(names) => :companies(names)
+    },
+    text: text_of(@model.said.size),
+    answers: @model.numbers(author, answers) + strays,
+    quotes: List.filled_by(numbers.size, i => Quotation {
+      message: numbers[i],
+      words: excerpts[i],
+    }),
+  }
+
+  (viewer, now, next) = (@viewer(author), @now, @model.threads[author].size + 1)
+  refusal = refusal_of(() => {
+    number = posting.post(edit @state.transcript, viewer, draft, now)
+    expect number == next
+  })
+
+  if not @went_through(refusal, deserved) { return }
+  for name in to { @model.threads[name].push((@model.said.size, now)) }
+  @model.said.push(Said { author, to, at: now, answers, quotes })
 }
 
 fn Game.ask(edit self, by: Str) {
-  (roots, to) = (@some_messages(by, 2), @some_people())
+  (roots, group, strays) = (@some_messages(by, 2), @some_group(), @stray_numbers(by))
   if roots.is_empty() { return }
+  (recipients, misnamed) = @model.meant_by(group)
   var shows = List<(Int, Text)>()
   for message in 0..@model.said.size {
     if not roots.any(root => @model.goes_with(message, root)) { continue }
-    for name in cast {
-      if to.has(name) and not @model.reads(name, message) { shows.push((message, name)) }
+    for name in recipients {
+      if not @model.reads(name, message) { shows.push((message, name)) }
     }
   }
 
+  deserved = misnamed
+    + refusal_if(not strays.is_empty(), "400 unknown_message")
+    + refusal_if(shows.is_empty(), "409 nothing_to_disclose")
+
   (viewer, id, now) = (@viewer(by), "{@model.asked.size}", @now)
-  proposal = Proposal { messages: @model.numbers(by, roots), to: :people(to) }
-  items = disclosure_plan.plan(@state.transcript, viewer, proposal)
-  expect went_through(() => @state.disclosures.request(viewer, id, items, now))
-    == not shows.is_empty()
-  if not shows.is_empty() {
-    @model.asked.push(Asked { by, shows, approvers: Set.of([Text(by)]) })
-  }
+  proposal = Proposal { messages: @model.numbers(by, roots) + strays, to: group }
+  refusal = refusal_of(() => {
+    preview = views.preview(@state.transcript, viewer, proposal)
+    @model.compare_items(by, preview.messages, shows)
+    items = disclosure_plan.plan(@state.transcript, viewer, proposal)
+    @state.disclosures.request(viewer, id, items, now)
+  })
+
+  if not @went_through(refusal, deserved) { return }
+  answers = Map.of_pairs([(Text(by), Consent.approved)])
+  @model.asked.push(Asked { by, at: now, shows, answers })
 }
 
 fn Game.answer(edit self, name: Str, at: Int, approves: Bool) {
   (viewer, asked) = (@viewer(name), copy @model.asked[at])
-  is_allowed = asked.is_open and @model.authors(asked).has(name)
-  expect went_through(() => @state.disclosures.answer(viewer, "{at}", approves)) == is_allowed
-  if not is_allowed { return }
-  edit approvers = @model.asked[at].approvers
-  if approves { approvers.add(name) } else { approvers.swap_remove(name) }
+  deserved: List<Text> = if @model.known(name, asked).shows.is_empty() {
+    ["404 "]
+  } else {
+    refusal_if(not @model.consents(asked).has(name), "403 not_an_author")
+      + refusal_if(asked.status is not :open, "409 closed")
+  }
+
+  refusal = refusal_of(() => @state.disclosures.answer(viewer, "{at}", approves))
+  if not @went_through(refusal, deserved) { return }
+  @model.asked[at].answers[name] = if approves { :approved } else { :declined }
 }
 
 fn Game.release(edit self, name: Str, at: Int) {
   (viewer, asked, now) = (@viewer(name), copy @model.asked[at], @now)
-  is_allowed = asked.is_open and asked.by == name and asked.approvers.has_all(@model.authors(asked))
-  expect went_through(() => @state.disclosures.release(edit @state.transcript, viewer, "{at}", now))
-    == is_allowed
-  if not is_allowed { return }
-  @model.asked[at].is_open = false
+
+  // Only the requester may learn that a consent is missing.
+  lacks_consent = @model.consents(asked).any((_, consent) => consent is not :approved)
+  deserved = @model.closing_refusals(name, asked)
+    + refusal_if(asked.by == name and lacks_consent, "409 consent_missing")
+
+  refusal =
+    refusal_of(() => @state.disclosures.release(edit @state.transcript, viewer, "{at}", now))
+  if not @went_through(refusal, deserved) { return }
+  @model.asked[at].status = :released
   for (message, reader) in asked.shows {
     if not @model.reads(reader, message) { @model.threads[reader].push((message, now)) }
   }
 }
 
 fn Game.withdraw(edit self, name: Str, at: Int) {
-  viewer = @viewer(name)
-  is_allowed = @model.asked[at].is_open and @model.asked[at].by == name
-  expect went_through(() => @state.disclosures.withdraw(viewer, "{at}")) == is_allowed
-  if is_allowed { @model.asked[at].is_open = false }
+  (viewer, deserved) = (@viewer(name), @model.closing_refusals(name, @model.asked[at]))
+  refusal = refusal_of(() => @state.disclosures.withdraw(viewer, "{at}"))
+  if @went_through(refusal, deserved) { @model.asked[at].status = :withdrawn }
 }
 
 // Takes one step, and returns who took it. A step on a disclosure is usually on an open one, by
 // someone who has a say in it.
 fn Game.step(edit self) -> Text {
   @now += 1s
-  (name, kind) = (@anyone(), @rng.below(20))
-  open = @model.asked.find_where(it => it.is_open)
-  if kind < 10 or open is none {
-    if kind < 9 { @post(name) } else { @ask(name) }
+  if @one_in(30) { swap(edit @model, edit @other) }
+  (name, kind) = (@one_of(@model.names()), @rng.below(22))
+  open = @model.asked.find_where(it => it.status is :open)
+  if kind < 12 or open is none {
+    if kind < 2 { @add(name) } else if kind < 11 { @post(name) } else { @ask(name) }
     return name
   }
 
-  is_stray = @rng.below(6) == 0
+  is_stray = @one_in(6)
   at = if is_stray { @rng.below(@model.asked.size) } else { open else panic("it's tested above") }
   asked = copy @model.asked[at]
-  awaited = @model.authors(asked).difference(asked.approvers).keys().first()
-  actor = if is_stray { name } else if kind < 15 { awaited else name } else { asked.by }
+  consents = @model.consents(asked)
+  awaited = consents.keys().filter(author => consents[author] is not :approved).first()
+  actor = if is_stray { name } else if kind < 17 { awaited else name } else { asked.by }
   match kind {
-    10..=13 => @answer(actor, at, true)
-    14 => @answer(actor, at, false)
-    15..=18 => @release(actor, at)
+    12..=15 => @answer(actor, at, true)
+    16 => @answer(actor, at, false)
+    17..=20 => @release(actor, at)
     else => @withdraw(actor, at)
   }
 
   actor
 }
 
-fn Game.compare_thread(self, name: Str) {
-  (viewer, thread) = (@viewer(name), @model.threads[name])
-  summary = views.thread(@state, viewer)
-  expect summary.message_count == thread.size and summary.last_activity == thread.last()?.1
+// ## Comparing
 
-  page = views.message_page(@state.transcript, viewer, 0, 100)
-  expect page.count == thread.size and page.messages.size == thread.size
-  for at, (message, _) in thread {
-    (shown, said) = (page.messages[at], @model.said[message])
-    expect shown.number == at + 1 and shown.text == "{message}" and shown.author == said.author
-    expect Set.of(shown.readers) == Set.of(cast.filter(reader => @model.reads(reader, message)))
-    expect shown.answers == @model.numbers(name, said.answers)
-    expect shown.quotes.map(quote => quote.number) == @model.numbers(name, said.quotes)
-    expect shown.quotes.map(quote => quote.words) == said.quotes.map(source => "{source}")
+fn Model.compare_summary(self, name: Str, summary: views.ThreadView) {
+  thread = @threads[name]
+  expect summary.message_count == thread.size and summary.last_activity == thread.last()?.1
+  expect summary.awaiting_your_consent
+    == @asked.count(asked => asked.status is :open and @consents(asked).get(name) == :waiting)
+  expect summary.participants.map(it => Person {
+    name: it.name,
+    company: it.company,
+    added_by: it.added_by,
+  }) == @people
+}
+
+fn Game.compare_summaries(self, name: Str) {
+  listed = views.thread_page(@state, "account of {name}", "", 100).threads
+  models = [@model, @other].filter(model => model.names().has(name))
+  expect listed.map(it => it.id).sorted() == models.map(it => it.id).sorted()
+  for model in models {
+    summary = views.thread(@state, @state.viewer("account of {name}", model.id))
+    model.compare_summary(name, summary)
+    expect listed.has(summary)
   }
+}
+
+fn Game.compare_messages(self, name: Str) {
+  (viewer, thread) = (@viewer(name), @model.threads[name])
+  var messages = List<views.MessageView>()
+  for after in 0..=thread.size by 20 {
+    page = views.message_page(@state.transcript, viewer, after, 20)
+    expect page.count == thread.size
+    messages.extend(page.messages)
+  }
+
+  expect messages.size == thread.size
+  for at, (message, arrived_at) in thread {
+    (shown, said) = (messages[at], @model.said[message])
+    readers = @model.names().filter(reader => @model.reads(reader, message))
+    expect shown.number == at + 1 and shown.text == text_of(message) and shown.author == said.author
+    expect shown.to == said.to and shown.readers.sorted() == readers.sorted()
+    expect shown.sent_at == said.at
+    expect shown.disclosed_at == if said.to.has(name) { none } else { some(arrived_at) }
+    expect shown.answers == @model.numbers(name, said.answers)
+    expect shown.quotes == said.quotes.map(((source, words)) => QuoteView {
+      number: @model.number(name, source) else panic("a quoted message is unreadable"),
+      author: @model.said[source].author,
+      words,
+    })
+  }
+
+  recent = thread.last_items(2).map(it => it.0)
+  expect views.reply_audience(@state.transcript, viewer, @model.numbers(name, recent)).people
+    == @model.names().filter(reader => recent.all(message => @model.reads(reader, message)))
+}
+
+fn Model.compare_items(self, name: Str, items: [views.ItemView], shows: [(Int, Text)]) {
+  var messages = shows.map(it => it.0)
+  messages.dedup()
+  expect items == messages.map(message => views.ItemView {
+    number: @number(name, message) else panic("a listed message is unreadable"),
+    author: @said[message].author,
+    text: text_of(message),
+    new_readers: shows.filter(it => it.0 == message).map(it => it.1),
+  })
 }
 
 fn Game.compare_disclosures(self, name: Str) {
   viewer = @viewer(name)
-  var ids = List<Text>()
+  var summaries = List<views.DisclosureView>()
   for at, asked in reverse @model.asked {
-    known = asked.shows.filter(it => asked.by == name or @model.said[it.0].author == name)
-    expect (@state.disclosures.find(viewer, "{at}") is none) == known.is_empty()
-    if known.is_empty() { continue }
-    ids.push("{at}")
+    known = @model.known(name, asked)
+    expect (@state.disclosures.find(viewer, "{at}") is none) == known.shows.is_empty()
+    if known.shows.is_empty() { continue }
+    summary = views.DisclosureView {
+      id: "{at}",
+      requested_by: asked.by,
+      requested_at: asked.at,
+      status: asked.status,
+      consents: @model.consents(known),
+    }
+
     shown = views.disclosure(@state, viewer, "{at}")
-    expect shown.messages?.flat_map(item => item.new_readers.map(reader => "{item.text} {reader}"))
-      == known.map(it => "{it.0} {it.1}")
-    expect Set.of(shown.consents.keys()) == @model.authors(Asked { ..asked, shows: known })
-    expect (shown.status is :open) == asked.is_open
+    expect views.DisclosureView { ..shown, messages: none } == summary
+    @model.compare_items(name, shown.messages else [], known.shows)
+    summaries.push(summary)
   }
 
-  expect views.disclosure_page(@state, viewer, "", 100).disclosures.map(it => it.id) == ids
+  expect views.disclosure_page(@state, viewer, "", 100).disclosures == summaries
 }
+
+const steps = 220
 
 test "a negotiation agrees with the model, and keeps the store's rules" (seed: u64) {
   set_time_limit(5m)
   var game = new_game(seed)
-  for _ in 0..150 {
+  for _ in 0..steps {
     before = copy game.state
-    var tx = saved_state.fake_tx(game.step(), game.now)
+    var tx = saved_state.fake_tx("account of {game.step()}", game.now)
     saved_state.run_rules(before, game.state, edit tx)
     expect tx.broken_rule is none
-    for name in cast {
-      game.compare_thread(name)
+    for name in cast { game.compare_summaries(name) }
+    for name in game.model.names() {
+      game.compare_messages(name)
       game.compare_disclosures(name)
     }
   }
 }
 
-test "the random steps often release an aside along with what others wrote" {
-  var found = 0
+fn Model.count_released(self, is_counted: fn(Asked) -> Bool) -> Int {
+  @asked.count(asked => asked.status is :released and is_counted(asked))
+}
+
+test "the random steps often release an aside with what others wrote, and meet every refusal" {
+  set_time_limit(2m)
+  var with_others = 0, to_late_joiner = 0, refusals = Set<Text>()
   for seed in 0..20 {
     var game = new_game(u64(seed))
-    for _ in 0..150 { _ = game.step() }
-    found += game.model.asked.count(asked => {
-      game.model.authors(asked).size > 1 and asked.shows.all(it => game.model.reads(it.1, it.0))
-    })
+    for _ in 0..steps { _ = game.step() }
+    refusals.add_all(game.refusals)
+    for model in [game.model, game.other] {
+      with_others += model.count_released(asked => model.consents(asked).size > 1)
+      to_late_joiner += model.count_released(asked => asked.shows.any(it => it.1 == "eve"))
+    }
   }
 
-  expect found >= 10
+  expect with_others >= 10 and to_late_joiner >= 10
+  expect refusals.size == 14
 }
