@@ -14,8 +14,34 @@ pub Group is Json
 pub type Audience = everyone | people(Names) | companies(Names) | widest
 pub Audience is Json
 
+// Whether each person or company that it names is in the thread.
+pub spec fn Group.is_in(self, thread: Thread) -> Bool {
+  match self {
+    :everyone => true
+    :people(names) => every name in names { thread.includes(name) }
+    :companies(companies) => every company in companies {
+      any person in thread.participants { person.company == company }
+    }
+  }
+}
+
+pub spec fn Group.means(self, thread: Thread, name: Str) -> Bool {
+  any person in thread.participants {
+    person.name == name and match self {
+      :everyone => true
+      :people(names) => names.has(name)
+      :companies(companies) => companies.has(person.company)
+    }
+  }
+}
+
 // Returns the names of the people that the group means now, in the order that they joined.
 pub fn Group.names_in(self, thread: Thread) -> List<Text> {
+  claim succeeds == @is_in(thread)
+  claim if succeeds {
+    every name: Text { result.has(name) == @means(thread, name) }
+  }
+
   match self {
     :everyone => thread.names()
     :people(names) => {
@@ -38,21 +64,23 @@ pub fn Group.names_in(self, thread: Thread) -> List<Text> {
   }
 }
 
-// Whether the audience names that person. "widest" names everyone that the reply's sources allow.
-pub spec fn Audience.may_mean(self, thread: Thread, name: Str) -> Bool {
-  any person in thread.participants {
-    person.name == name and match self {
-      :everyone | :widest => true
-      :people(names) => names.has(name)
-      :companies(companies) => companies.has(person.company)
-    }
+// The group that an audience names. "widest" names everyone, and the reply's sources narrow that.
+pub spec fn Audience.group(self) -> Group {
+  match self {
+    :everyone | :widest => :everyone
+    :people(names) => :people(names)
+    :companies(companies) => :companies(companies)
   }
 }
 
 // `sources` is the messages that are being answered or quoted.
 pub fn Audience.names_in(self, thread: Thread, sources: [Seen]) -> List<Text> {
+  claim succeeds == (@group().is_in(thread) and not (self is :widest and sources.is_empty()))
   claim if succeeds {
-    every name in result { @may_mean(thread, name) }
+    every name: Text {
+      result.has(name)
+        == (@group().means(thread, name) and (self is not :widest or reads_all(name, sources)))
+    }
   }
 
   match self {
@@ -71,12 +99,14 @@ pub fn Audience.names_in(self, thread: Thread, sources: [Seen]) -> List<Text> {
   }
 }
 
+pub spec fn reads_all(name: Str, sources: [Seen]) -> Bool {
+  every source in sources { source.readers.has(name) }
+}
+
 // The widest safe audience for a reply to all of `sources`.
 pub fn widest(thread: Thread, sources: [Seen]) -> List<Text> {
   claim every name: Text {
-    result.has(name)
-      == ((any person in thread.participants { person.name == name })
-        and every source in sources { source.readers.has(name) })
+    result.has(name) == (thread.includes(name) and reads_all(name, sources))
   }
 
   thread.names().filter(name => sources.all(source => source.readers.has(name)))

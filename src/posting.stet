@@ -15,9 +15,75 @@ pub type Quotations = List<Quotation> where it.size <= 10
 pub data Draft { to: Audience, text: Words, answers: Answers = [], quotes: Quotations = [] }
 pub Draft is Json
 
+// Whether that person can read every message that the draft answers or quotes.
+spec fn Draft.is_safe_for(self, transcript: Transcript, author: Viewer, name: Str) -> Bool {
+  (every number in @answers { transcript.shares(author, number, name) })
+    and every quotation in @quotes { transcript.shares(author, quotation.message, name) }
+}
+
+// Whether the draft is meant for that person.
+pub spec fn Draft.is_for(self, transcript: Transcript, author: Viewer, name: Str) -> Bool {
+  name == author.name
+    or (@to.group().means(author.thread, name)
+      and (@to is not :widest or @is_safe_for(transcript, author, name)))
+}
+
+// Whether the people, messages and words that the draft names are all there.
+spec fn Draft.is_well_formed(self, transcript: Transcript, author: Viewer) -> Bool {
+  @to.group().is_in(author.thread)
+    and not (@to is :widest and @answers.is_empty() and @quotes.is_empty())
+    and (every number in @answers { transcript.numbered(author, number) is not none })
+    and every quotation in @quotes {
+      transcript.numbered(author, quotation.message) is some(source)
+        and (quotation.words is not some(words) or source.message.text.contains(words))
+    }
+}
+
+spec fn Draft.may_be_sent(self, transcript: Transcript, author: Viewer) -> Bool {
+  @is_well_formed(transcript, author) and every name: Text {
+    if @is_for(transcript, author, name) { @is_safe_for(transcript, author, name) }
+  }
+}
+
+// Whether a quote is of that message, and has just those words, or else all of it.
+spec fn is_quote_of(quote: Quote, source: Seen, words: Words?) -> Bool {
+  quote.source == source.id
+    and quote.start <= quote.end <= source.message.text.size
+    and source.message.text.bytes[quote.start..quote.end] == (words else source.message.text).bytes
+}
+
+// Whether a message says what the draft does, and no more.
+spec fn Draft.became(self, message: Message, transcript: Transcript, author: Viewer) -> Bool {
+  message.author == author.name
+    and message.text == @text
+    and (every name: Text {
+      message.audience.has(name) == @is_for(transcript, author, name)
+    })
+    and (every id: MessageId {
+      message.answers.has(id)
+        == any number in @answers { transcript.numbered(author, number)?.id == id }
+    })
+    and message.quotes.size == @quotes.size
+    and every i, quotation in @quotes {
+      transcript.numbered(author, quotation.message) is some(source)
+        and is_quote_of(message.quotes[i], source, quotation.words)
+    }
+}
+
 // Returns the author's number for the message.
 pub fn post(edit transcript: Transcript, author: Viewer, draft: Draft, now: Moment) -> Int {
+  claim succeeds == draft.may_be_sent(old transcript, author)
   claim if fails { identical(transcript, old transcript) }
+
+  // It's saved as it was written, and everyone that it's meant for can read it.
+  claim every id: MessageId {
+    if succeeds and (old transcript).is_next(author.thread_id, id) {
+      transcript.sent(author.thread_id, id) is some(message)
+        and draft.became(message, old transcript, author)
+        and message.sent_at == now
+        and every name in message.audience { transcript.can_read(name, author.thread_id, id) }
+    }
+  }
 
   // Nobody gains anything but the new message, and only if it's meant for them and they could
   // already read all that it answers or quotes.
@@ -25,11 +91,8 @@ pub fn post(edit transcript: Transcript, author: Viewer, draft: Draft, now: Mome
     if transcript.can_read(name, thread, id) and not (old transcript).can_read(name, thread, id) {
       thread == author.thread_id
         and (old transcript).is_next(thread, id)
-        and (name == author.name or draft.to.may_mean(author.thread, name))
-        and (every number in draft.answers { (old transcript).shares(author, number, name) })
-        and every quotation in draft.quotes {
-          (old transcript).shares(author, quotation.message, name)
-        }
+        and draft.is_for(old transcript, author, name)
+        and draft.is_safe_for(old transcript, author, name)
     }
   }
 
@@ -42,9 +105,24 @@ pub fn post(edit transcript: Transcript, author: Viewer, draft: Draft, now: Mome
     }
   }
 
+  transcript.append(author.thread_id, compose(transcript, author, draft, now))
+  transcript.count(author)
+}
+
+// Returns the message that `post` would save, or fails with its refusal.
+pub fn compose(transcript: Transcript, author: Viewer, draft: Draft, now: Moment) -> Message {
+  claim succeeds == draft.may_be_sent(transcript, author)
+  claim if succeeds {
+    draft.became(result, transcript, author) and result.sent_at == now
+  }
+
   answered = draft.answers.map(number => transcript.named(author, number))
   quoted = draft.quotes.map(quotation => transcript.named(author, quotation.message))
-  message = Message {
+  prove every name: Text {
+    audiences.reads_all(name, answered + quoted) == draft.is_safe_for(transcript, author, name)
+  }
+
+  Message {
     author: author.name,
     audience: safe_audience(author, draft.to, answered + quoted),
     text: draft.text,
@@ -52,22 +130,26 @@ pub fn post(edit transcript: Transcript, author: Viewer, draft: Draft, now: Mome
     answers: Set.of(answered.map(source => source.id)).keys(),
     quotes: List.filled_by(quoted.size, i => quote_from(quoted[i], draft.quotes[i].words)),
   }
+}
 
-  transcript.append(author.thread_id, message)
-  transcript.count(author)
+spec fn is_addressed(name: Str, author: Viewer, to: Audience, sources: [Seen]) -> Bool {
+  name == author.name
+    or (to.group().means(author.thread, name)
+      and (to is not :widest or audiences.reads_all(name, sources)))
 }
 
 // An author is always in their own audience. One that's too wide is refused and not narrowed, so
 // that nobody thinks they've told someone who wasn't told.
 fn safe_audience(author: Viewer, to: Audience, sources: [Seen]) -> List<Text> {
-  claim if succeeds {
-    every name in result { name == author.name or to.may_mean(author.thread, name) }
-  }
+  claim succeeds
+    == (to.group().is_in(author.thread)
+      and not (to is :widest and sources.is_empty())
+      and every name: Text {
+        if is_addressed(name, author, to, sources) { audiences.reads_all(name, sources) }
+      })
 
   claim if succeeds {
-    every name in result {
-      every source in sources { source.readers.has(name) }
-    }
+    every name: Text { result.has(name) == is_addressed(name, author, to, sources) }
   }
 
   named = to.names_in(author.thread, sources)
@@ -84,6 +166,9 @@ fn safe_audience(author: Viewer, to: Audience, sources: [Seen]) -> List<Text> {
 }
 
 fn quote_from(source: Seen, words: Words?) -> Quote {
+  claim succeeds == (words is not some(wanted) or source.message.text.contains(wanted))
+  claim if succeeds { is_quote_of(result, source, words) }
+
   text = source.message.text
   excerpt = words else return Quote { source: source.id, start: 0, end: text.size }
   start = text.find_bytes(excerpt)

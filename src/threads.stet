@@ -33,13 +33,17 @@ pub ThreadIndexes is store.Indexes<Text, Thread> {
 
 pub fn Thread.names(self) -> List<Text> { @participants.map(person => person.name) }
 
+pub spec fn Thread.includes(self, name: Str) -> Bool {
+  any person in @participants { person.name == name }
+}
+
 // A participant who is looking at their thread.
 pub check Viewer {
   pub readonly thread_id: Text,
   pub readonly thread: Thread,
   pub readonly name: Text,
   pub readonly company: Label,
-}
+} where thread.participants.any(person => person.name == name)
 
 // Returns none if the account takes no part in the thread.
 pub fn viewer_for(account: Str, thread_id: Str, thread: Thread) -> Viewer? {

@@ -66,6 +66,10 @@ pub spec fn Transcript.can_read(self, name: Str, thread_id: Str, id: MessageId) 
   @readers.row((thread_id, id)) is some(readers) and readers.has(name)
 }
 
+pub spec fn Transcript.sent(self, thread_id: Str, id: MessageId) -> Message? {
+  @messages.row((thread_id, id))
+}
+
 // Whether that's the id that the thread's next message will get.
 pub spec fn Transcript.is_next(self, thread_id: Str, id: MessageId) -> Bool {
   Int(id) == @messages.count_under(thread_id) + 1
@@ -100,6 +104,8 @@ pub fn Transcript.numbered(self, viewer: Viewer, number: Int) -> Seen? {
 
 // Like `numbered`, for a number in a request's body or query.
 pub fn Transcript.named(self, viewer: Viewer, number: Int) -> Seen {
+  claim succeeds == (@numbered(viewer, number) is not none)
+  claim if succeeds { identical(@numbered(viewer, number), some(result)) }
   claim if succeeds {
     every name: Text { result.readers.has(name) == @shares(viewer, number, name) }
   }
@@ -144,6 +150,14 @@ pub fn Transcript.append(edit self, thread_id: Str, message: Message) {
     @can_read(name, thread, id)
       == ((old self).can_read(name, thread, id)
         or (thread == thread_id and (old self).is_next(thread, id) and message.audience.has(name)))
+  }
+
+  claim every thread: Text, id: MessageId {
+    if thread == thread_id and (old self).is_next(thread, id) {
+      (old self).sent(thread, id) is none and identical(@sent(thread, id), some(message))
+    } else {
+      identical(@sent(thread, id), (old self).sent(thread, id))
+    }
   }
 
   id = MessageId(@messages.count_under(thread_id) + 1)
