@@ -92,6 +92,8 @@ pub fn Transcript.find(self, viewer: Viewer, id: MessageId) -> Seen? {
     }
   }
 
+  claim if result is some(seen) { identical(@sent(viewer.thread_id, id), some(seen.message)) }
+
   readers = try @readers.get((viewer.thread_id, id))
   number = try readers.get(viewer.name)
   Seen { id, number, message: try @messages.get((viewer.thread_id, id)), readers }
