@@ -63,9 +63,20 @@ pub fn Disclosures.new() -> Disclosures { Disclosures {} }
 
 // ## Reading
 
+pub spec fn Disclosures.stored(self, thread_id: Str, id: Str) -> Disclosure? {
+  @rows.row((thread_id, id))
+}
+
+// Whether that person requested it, or was asked for their consent.
+pub spec fn Disclosure.involves(self, name: Str) -> Bool {
+  name == @requested_by or @consents.has(name)
+}
+
 // The requester knows all of a disclosure. An author knows only about their own messages, since
 // the others may be asides that quote them. Nobody else knows of it, not even its recipients.
 fn Disclosure.known_to(self, name: Str) -> Disclosure? {
+  claim (result is not none) == @involves(name)
+  claim if name == @requested_by { identical(result, some(self)) }
   claim if name != @requested_by and result is some(known) {
     (every item in known.items { item.author == name })
       and every author, _ in known.consents { author == name }
@@ -111,6 +122,25 @@ pub fn Disclosures.awaiting(self, viewer: Viewer) -> Int {
 
 // Asks each author for their consent. To ask is to give your own.
 pub fn Disclosures.request(edit self, requester: Viewer, id: Str, items: [Item], now: Moment) {
+  claim fails == items.is_empty()
+  claim if fails { identical(self, old self) }
+  claim @rows.differs_only_at(old @rows, (requester.thread_id, id))
+
+  // It's saved with just those items, and no consent is given but the requester's own.
+  claim if succeeds {
+    (old self).stored(requester.thread_id, id) is none
+      and @stored(requester.thread_id, id) is some(asked)
+      and asked.requested_by == requester.name
+      and asked.status is :open
+      and asked.items == items
+      and (every name: Text {
+        asked.consents.has(name) == any item in items { item.author == name }
+      })
+      and every name, consent in asked.consents {
+        consent == if name == requester.name { Consent.approved } else { :waiting }
+      }
+  }
+
   if items.is_empty() {
     fail error.conflict("They can already read all of that.", code: "nothing_to_disclose")
   }
@@ -127,6 +157,23 @@ pub fn Disclosures.request(edit self, requester: Viewer, id: Str, items: [Item],
 // Records an author's answer about all of their messages in a disclosure. They may change it
 // for as long as the disclosure is open.
 pub fn Disclosures.answer(edit self, author: Viewer, id: Str, approves: Bool) {
+  claim succeeds
+    == ((old self).stored(author.thread_id, id) is some(asked)
+      and asked.status is :open
+      and asked.consents.has(author.name))
+  claim if fails { identical(self, old self) }
+  claim @rows.differs_only_at(old @rows, (author.thread_id, id))
+
+  // It records the answer that was given, for that author alone.
+  claim if succeeds and (old self).stored(author.thread_id, id) is some(asked) {
+    @stored(author.thread_id, id) is some(answered)
+      and identical(answered, Disclosure { ..asked, consents: answered.consents })
+      and answered.consents.get(author.name) == if approves { Consent.approved } else { :declined }
+      and every name: Text {
+        name == author.name or answered.consents.get(name) == asked.consents.get(name)
+      }
+  }
+
   var disclosure = @whole(author, id)
   if not disclosure.consents.has(author.name) {
     fail error.forbidden("None of those messages is yours.", code: "not_an_author")
@@ -139,6 +186,18 @@ pub fn Disclosures.answer(edit self, author: Viewer, id: Str, approves: Bool) {
 
 spec fn lists(items: [Item], message: MessageId, name: Str) -> Bool {
   any item in items { item.message == message and item.new_readers.has(name) }
+}
+
+// Whether that disclosure has this status now, and is otherwise as it was.
+spec fn Disclosures.has_closed(
+  self,
+  before: Disclosures,
+  requester: Viewer,
+  id: Str,
+  status: Status,
+) -> Bool {
+  before.stored(requester.thread_id, id) is some(asked)
+    and identical(@stored(requester.thread_id, id), some(Disclosure { ..asked, status }))
 }
 
 // Shows every listed message to its new readers, or fails unless every author has approved.
@@ -166,6 +225,9 @@ pub fn Disclosures.release(
     }
   }
 
+  claim @rows.differs_only_at(old @rows, (requester.thread_id, id))
+  claim if succeeds { @has_closed(old self, requester, id, :released) }
+
   disclosure = @to_close(requester, id)
   if not disclosure.items.all(item => disclosure.consents.get(item.author) == :approved) {
     fail error.conflict("Not every author has approved.", code: "consent_missing")
@@ -185,6 +247,14 @@ pub fn Disclosures.release(
 }
 
 pub fn Disclosures.withdraw(edit self, requester: Viewer, id: Str) {
+  claim succeeds
+    == ((old self).stored(requester.thread_id, id) is some(asked)
+      and asked.status is :open
+      and asked.requested_by == requester.name)
+  claim if fails { identical(self, old self) }
+  claim @rows.differs_only_at(old @rows, (requester.thread_id, id))
+  claim if succeeds { @has_closed(old self, requester, id, :withdrawn) }
+
   disclosure = @to_close(requester, id)
   @rows.put((requester.thread_id, id), Disclosure { ..disclosure, status: :withdrawn })
 }

@@ -75,11 +75,40 @@ pub data MessageView {
 
 pub MessageView is Json
 
+// Whether this is the viewer's message of that number, and has no words, and no link, from a
+// message that they can't read.
+spec fn MessageView.shows(self, transcript: Transcript, viewer: Viewer, number: Int) -> Bool {
+  transcript.numbered(viewer, number) is some(seen) and @is_view_of(transcript, viewer, seen)
+}
+
+spec fn MessageView.is_view_of(self, transcript: Transcript, viewer: Viewer, seen: Seen) -> Bool {
+  sent = seen.message
+  (@number, @author, @text, @sent_at) == (seen.number, sent.author, sent.text, sent.sent_at)
+    and @to == sent.audience
+    and (every number: Int {
+      @answers.has(number)
+        == any id in sent.answers { transcript.find(viewer, id)?.number == number }
+    })
+    and @quotes.size == sent.quotes.size
+    and every i, quote in sent.quotes {
+      transcript.find(viewer, quote.source) is some(source)
+        and @quotes[i].number == source.number
+        and @quotes[i].author == source.message.author
+        and quote.start <= quote.end <= source.message.text.size
+        and @quotes[i].words.bytes == source.message.text.bytes[quote.start..quote.end]
+    }
+}
+
 pub fn message(transcript: Transcript, viewer: Viewer, number: Int) -> MessageView {
+  claim succeeds == (transcript.numbered(viewer, number) is not none)
+  claim if succeeds { result.shows(transcript, viewer, number) }
+
   message_view(transcript, viewer, error.found(transcript.numbered(viewer, number)))
 }
 
 fn message_view(transcript: Transcript, viewer: Viewer, seen: Seen) -> MessageView {
+  claim result.is_view_of(transcript, viewer, seen)
+
   Seen { number, message: sent, readers, .. } = seen
 
   // A disclosed message may answer one that stayed private, and then it seems not to.
@@ -119,6 +148,10 @@ pub fn message_page(
   after: Size,
   limit: PageSize,
 ) -> MessagePage {
+  claim result.count == transcript.count(viewer)
+  claim result.messages.size == max(0, min(limit, result.count - after))
+  claim every i, shown in result.messages { shown.shows(transcript, viewer, after + i + 1) }
+
   count = transcript.count(viewer)
   numbers = List.filled_by((count - after).clamp(0, limit), i => after + i + 1)
   found = numbers.map(
@@ -147,7 +180,23 @@ pub fn reply_audience(transcript: Transcript, viewer: Viewer, numbers: [Int]) ->
 
 pub data ItemView { number: Int, author: Text, text: Text, new_readers: List<Text> }
 
+// Whether that's each of the items, with its message's own words, and nothing else.
+spec fn shows_items(
+  shown: [ItemView],
+  transcript: Transcript,
+  viewer: Viewer,
+  items: [Item],
+) -> Bool {
+  shown.size == items.size and every i, item in items {
+    transcript.find(viewer, item.message) is some(seen)
+      and (shown[i].number, shown[i].text) == (seen.number, seen.message.text)
+      and (shown[i].author, shown[i].new_readers) == (item.author, item.new_readers)
+  }
+}
+
 fn item_views(transcript: Transcript, viewer: Viewer, items: [Item]) -> List<ItemView> {
+  claim shows_items(result, transcript, viewer, items)
+
   items.map(item => {
     seen = transcript.known(viewer, item.message)
     ItemView {
@@ -163,6 +212,10 @@ pub data Preview { messages: List<ItemView> }
 pub Preview is Json
 
 pub fn preview(transcript: Transcript, viewer: Viewer, proposal: Proposal) -> Preview {
+  claim if disclosure_plan.plan(transcript, viewer, proposal) returns items {
+    succeeds and shows_items(result.messages, transcript, viewer, items)
+  }
+
   items = disclosure_plan.plan(transcript, viewer, proposal)
   Preview { messages: item_views(transcript, viewer, items) }
 }
@@ -190,6 +243,16 @@ fn summary(id: Str, known: Disclosure) -> DisclosureView {
 }
 
 pub fn disclosure(state: State, viewer: Viewer, id: Str) -> DisclosureView {
+  claim succeeds == (state.disclosures.find(viewer, id) is not none)
+
+  // What an author is shown is what they'd be approving.
+  claim if succeeds and state.disclosures.find(viewer, id) is some(known) {
+    result.messages is some(shown)
+      and shows_items(shown, state.transcript, viewer, known.items)
+      and (result.requested_by, result.status) == (known.requested_by, known.status)
+      and identical(result.consents, known.consents)
+  }
+
   known = error.found(state.disclosures.find(viewer, id))
   DisclosureView {
     ..summary(id, known),
