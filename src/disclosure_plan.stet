@@ -3,7 +3,7 @@ import error
 import json { Json }
 import ./audiences { Group }
 import ./threads { Viewer }
-import ./transcript { MessageId, Transcript }
+import ./transcript { MessageId, Transcript, unknown_message }
 
 // A longer chain of quotations can be disclosed in parts, from its oldest end.
 pub const max_items = 200
@@ -59,7 +59,7 @@ pub spec fn Proposal.is_covered_by(
 }
 
 // Whether the people and messages that the proposal names are all there.
-spec fn Proposal.is_well_formed(self, transcript: Transcript, requester: Viewer) -> Bool {
+pub spec fn Proposal.is_well_formed(self, transcript: Transcript, requester: Viewer) -> Bool {
   @to.is_in(requester.thread)
     and every number in @messages { transcript.numbered(requester, number) is not none }
 }
@@ -120,8 +120,29 @@ pub fn plan(transcript: Transcript, requester: Viewer, proposal: Proposal) -> Li
     }
   }
 
+  // It's made only of what the requester can read, and a refusal is too.
+  claim if succeeds and proposal.to.names_in(requester.thread) returns recipients {
+    every item in result {
+      transcript.find(requester, item.message) is some(seen)
+        and item.new_readers == recipients.filter(name => not seen.readers.has(name))
+        and every quote in seen.message.quotes {
+          transcript.find(requester, quote.source) is not none
+        }
+    }
+  }
+
+  claim if fails refusal {
+    if proposal.to.names_in(requester.thread) fails unknown {
+      identical(refusal, unknown)
+    } else if transcript.first_unknown(requester, proposal.messages) is some(number) {
+      identical(refusal, unknown_message(number))
+    } else {
+      identical(refusal, too_many())
+    }
+  }
+
   recipients = proposal.to.names_in(requester.thread)
-  var to_visit = proposal.messages.map(number => transcript.named(requester, number).id)
+  var to_visit = transcript.named(requester, proposal.messages).map(chosen => chosen.id)
   var visited = Set<MessageId>(), items = List<Item>()
   while to_visit.pop() is some(id) {
     invariant items.size <= max_items and items.all_distinct(item => item.message)
@@ -129,6 +150,12 @@ pub fn plan(transcript: Transcript, requester: Viewer, proposal: Proposal) -> Li
       visited.has(item.message) and proposal.is_true_item(transcript, requester, item)
     }
 
+    invariant every item in items {
+      transcript.find(requester, item.message) is some(seen)
+        and item.new_readers == recipients.filter(name => not seen.readers.has(name))
+    }
+
+    invariant every done in visited { transcript.find(requester, done) is not none }
     invariant every done in visited {
       proposal.accounts_for(transcript, requester, items.map(item => item.message), done)
     }
@@ -164,10 +191,7 @@ pub fn plan(transcript: Transcript, requester: Viewer, proposal: Proposal) -> Li
         pigeonhole(items.map(item => item.message) + [id], each => each, ids)
       }
 
-      fail error.conflict(
-        "That would reveal over {max_items} messages. Disclose the older ones first.",
-        code: "too_many",
-      )
+      fail too_many()
     }
 
     items.push(Item { message: id, author: seen.message.author, new_readers })
@@ -182,4 +206,11 @@ pub fn plan(transcript: Transcript, requester: Viewer, proposal: Proposal) -> Li
   }
 
   oldest_first
+}
+
+fn too_many() -> error.Error {
+  error.conflict(
+    "That would reveal over {max_items} messages. Disclose the older ones first.",
+    code: "too_many",
+  )
 }

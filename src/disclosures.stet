@@ -35,10 +35,36 @@ data DisclosureIndexes {
 
 DisclosureIndexes is store.Indexes<(Text, Text), Disclosure> {
   fn add_keys(edit self, key: (Text, Text), disclosure: Disclosure) {
+    claim every thread: Text, name: Text {
+      @awaited.has((thread, name))
+        == ((old @awaited).has((thread, name)) or (thread == key.0 and disclosure.awaits(name)))
+    }
+
+    claim every thread: Text, name: Text, at: Moment {
+      @involved.has((thread, name, at))
+        == ((old @involved).has((thread, name, at))
+          or (thread == key.0 and at == disclosure.requested_at and disclosure.involves(name)))
+    }
+
     thread_id = key.0
     @requester.add(disclosure.requested_by)
     @involved.add((thread_id, disclosure.requested_by, disclosure.requested_at))
     for author, consent in disclosure.consents {
+      invariant every thread: Text, name: Text {
+        @awaited.has((thread, name))
+          == ((old @awaited).has((thread, name))
+            or (thread == key.0 and disclosure.awaits(name) and not _rest.has(name)))
+      }
+
+      invariant every thread: Text, name: Text, at: Moment {
+        @involved.has((thread, name, at))
+          == ((old @involved).has((thread, name, at))
+            or (thread == key.0
+              and at == disclosure.requested_at
+              and disclosure.involves(name)
+              and (name == disclosure.requested_by or not _rest.has(name))))
+      }
+
       if author == disclosure.requested_by { continue }
       @involved.add((thread_id, author, disclosure.requested_at))
       if consent is :waiting and disclosure.status is :open { @awaited.add((thread_id, author)) }
@@ -70,6 +96,10 @@ pub spec fn Disclosures.stored(self, thread_id: Str, id: Str) -> Disclosure? {
 // Whether that person requested it, or was asked for their consent.
 pub spec fn Disclosure.involves(self, name: Str) -> Bool {
   name == @requested_by or @consents.has(name)
+}
+
+spec fn Disclosure.awaits(self, name: Str) -> Bool {
+  @status is :open and name != @requested_by and @consents.get(name) == :waiting
 }
 
 // The requester knows all of a disclosure. An author knows only about their own messages, since
@@ -118,6 +148,27 @@ pub fn Disclosures.awaiting(self, viewer: Viewer) -> Int {
   @rows.count_by(it => it.awaited, (viewer.thread_id, viewer.name))
 }
 
+// Whether the viewer finds the same disclosures here as in `other`, has as many to answer, and has
+// the same ones in their part of the index that `page` walks.
+pub spec fn Disclosures.looks_like(self, other: Disclosures, viewer: Viewer) -> Bool {
+  @awaiting(viewer) == other.awaiting(viewer)
+    and (every id: Text { identical(@find(viewer, id), other.find(viewer, id)) })
+    and every key: (Text, Text), at: Moment {
+      @is_indexed(viewer, at, key) == other.is_indexed(viewer, at, key)
+    }
+}
+
+spec fn Disclosures.is_indexed(self, viewer: Viewer, at: Moment, key: (Text, Text)) -> Bool {
+  @rows.rows_with(it => it.involved, (viewer.thread_id, viewer.name, at)).has(key)
+}
+
+// Whether there's such a disclosure, and it involves the viewer.
+pub spec fn Disclosures.involves(self, viewer: Viewer, thread_id: Str, id: Str) -> Bool {
+  viewer.thread_id == thread_id
+    and @stored(thread_id, id) is some(row)
+    and row.involves(viewer.name)
+}
+
 // ## Writing
 
 // Asks each author for their consent. To ask is to give your own.
@@ -139,6 +190,10 @@ pub fn Disclosures.request(edit self, requester: Viewer, id: Str, items: [Item],
       and every name, consent in asked.consents {
         consent == if name == requester.name { Consent.approved } else { :waiting }
       }
+  }
+
+  claim every viewer: Viewer {
+    if not @involves(viewer, requester.thread_id, id) { @looks_like(old self, viewer) }
   }
 
   if items.is_empty() {
@@ -174,6 +229,15 @@ pub fn Disclosures.answer(edit self, author: Viewer, id: Str, approves: Bool) {
       }
   }
 
+  // Only its requester hears of the answer. Even the other authors don't.
+  claim every viewer: Viewer {
+    if viewer.thread_id != author.thread_id
+        or (viewer.name != author.name
+          and @stored(author.thread_id, id)?.requested_by != viewer.name) {
+      @looks_like(old self, viewer)
+    }
+  }
+
   var disclosure = @whole(author, id)
   if not disclosure.consents.has(author.name) {
     fail error.forbidden("None of those messages is yours.", code: "not_an_author")
@@ -186,6 +250,10 @@ pub fn Disclosures.answer(edit self, author: Viewer, id: Str, approves: Bool) {
 
 spec fn lists(items: [Item], message: MessageId, name: Str) -> Bool {
   any item in items { item.message == message and item.new_readers.has(name) }
+}
+
+pub spec fn reads_none(name: Str, items: [Item], transcript: Transcript, thread_id: Str) -> Bool {
+  every item in items { not transcript.can_read(name, thread_id, item.message) }
 }
 
 // Whether that disclosure has this status now, and is otherwise as it was.
@@ -228,6 +296,19 @@ pub fn Disclosures.release(
   claim @rows.differs_only_at(old @rows, (requester.thread_id, id))
   claim if succeeds { @has_closed(old self, requester, id, :released) }
 
+  claim every viewer: Viewer {
+    if not @involves(viewer, requester.thread_id, id) { @looks_like(old self, viewer) }
+  }
+
+  // To everyone who can read none of its messages afterward, the transcript is as it was.
+  claim every viewer: Viewer {
+    if (old self).stored(requester.thread_id, id) is some(asked)
+        and (viewer.thread_id != requester.thread_id
+          or reads_none(viewer.name, asked.items, transcript, requester.thread_id)) {
+      transcript.looks_like(old transcript, viewer)
+    }
+  }
+
   disclosure = @to_close(requester, id)
   if not disclosure.items.all(item => disclosure.consents.get(item.author) == :approved) {
     fail error.conflict("Not every author has approved.", code: "consent_missing")
@@ -238,6 +319,13 @@ pub fn Disclosures.release(
       transcript.can_read(name, thread, message)
         == ((old transcript).can_read(name, thread, message)
           or (thread == requester.thread_id and lists(disclosure.items[..done], message, name)))
+    }
+
+    invariant every viewer: Viewer {
+      if viewer.thread_id != requester.thread_id
+          or reads_none(viewer.name, disclosure.items[..done], transcript, requester.thread_id) {
+        transcript.looks_like(old transcript, viewer)
+      }
     }
 
     transcript.deliver(requester.thread_id, item.message, item.new_readers, now)
@@ -254,6 +342,9 @@ pub fn Disclosures.withdraw(edit self, requester: Viewer, id: Str) {
   claim if fails { identical(self, old self) }
   claim @rows.differs_only_at(old @rows, (requester.thread_id, id))
   claim if succeeds { @has_closed(old self, requester, id, :withdrawn) }
+  claim every viewer: Viewer {
+    if not @involves(viewer, requester.thread_id, id) { @looks_like(old self, viewer) }
+  }
 
   disclosure = @to_close(requester, id)
   @rows.put((requester.thread_id, id), Disclosure { ..disclosure, status: :withdrawn })

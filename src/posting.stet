@@ -116,19 +116,30 @@ pub fn compose(transcript: Transcript, author: Viewer, draft: Draft, now: Moment
     draft.became(result, transcript, author) and result.sent_at == now
   }
 
-  answered = draft.answers.map(number => transcript.named(author, number))
-  quoted = draft.quotes.map(quotation => transcript.named(author, quotation.message))
+  answered = transcript.named(author, draft.answers)
+  quoted = transcript.named(author, draft.quotes.map(quotation => quotation.message))
   prove every name: Text {
     audiences.reads_all(name, answered + quoted) == draft.is_safe_for(transcript, author, name)
   }
 
+  message_from(author, draft, answered, quoted, now)
+}
+
+// This isn't given the transcript, so it can't depend on a hidden message.
+fn message_from(
+  author: Viewer,
+  draft: Draft,
+  answered: [Seen],
+  quoted: [Seen],
+  now: Moment,
+) -> Message {
   Message {
     author: author.name,
     audience: safe_audience(author, draft.to, answered + quoted),
     text: draft.text,
     sent_at: now,
     answers: Set.of(answered.map(source => source.id)).keys(),
-    quotes: List.filled_by(quoted.size, i => quote_from(quoted[i], draft.quotes[i].words)),
+    quotes: quotes_from(quoted, draft.quotes),
   }
 }
 
@@ -163,6 +174,20 @@ fn safe_audience(author: Viewer, to: Audience, sources: [Seen]) -> List<Text> {
   }
 
   audience
+}
+
+fn quotes_from(sources: [Seen], quotations: [Quotation]) -> List<Quote> {
+  require sources.size == quotations.size
+  claim succeeds == every i, source in sources {
+    quotations[i].words is not some(words) or source.message.text.contains(words)
+  }
+
+  claim if succeeds {
+    result.size == sources.size
+      and every i, quote in result { is_quote_of(quote, sources[i], quotations[i].words) }
+  }
+
+  List.filled_by(sources.size, i => quote_from(sources[i], quotations[i].words))
 }
 
 fn quote_from(source: Seen, words: Words?) -> Quote {

@@ -1,9 +1,11 @@
-// Proves that an aside changes nothing in what an outsider is shown. `posting.post` claims that
-// the transcript looks to an outsider as it did before, and these show that their views then do
-// too. Nothing calls this code.
+// Proves that hidden things change nothing in what an outsider is shown. Sending a message, and
+// each step of a disclosure, claims who the tables then look the same to. These show that such a
+// person's views and refusals are the same too. Nothing calls this code.
 import error
+import ./disclosure_plan { Item, Proposal, plan }
+import ./posting { Draft }
 import ./state { State }
-import ./threads { Viewer }
+import ./threads { Thread, Viewer }
 import ./transcript { Transcript }
 import ./views { PageSize }
 
@@ -14,10 +16,32 @@ fn outcome<T>(view: fn() -> T fails error.Error) -> Outcome<T> {
   :shown(view() catch refusal { return :refused(refusal) })
 }
 
+spec fn look_alike(a: State, b: State, viewer: Viewer) -> Bool {
+  a.transcript.looks_like(b.transcript, viewer) and a.disclosures.looks_like(b.disclosures, viewer)
+}
+
+// ## Threads
+
 pub proof fn same_summary(a: State, b: State, viewer: Viewer) {
-  require a.transcript.looks_like(b.transcript, viewer), identical(a.disclosures, b.disclosures)
+  require look_alike(a, b, viewer)
   claim identical(views.thread(a, viewer), views.thread(b, viewer))
 }
+
+pub proof fn same_threads(a: State, b: State, account: Str, cursor: Str, limit: PageSize) {
+  require identical(a.threads, b.threads)
+  require every id: Text, thread: Thread {
+    if a.threads.row(id) == thread and threads.viewer_for(account, id, thread) is some(viewer) {
+      look_alike(a, b, viewer)
+    }
+  }
+
+  claim if views.thread_page(a, account, cursor, limit) returns first
+      and views.thread_page(b, account, cursor, limit) returns second {
+    identical(first, second)
+  }
+}
+
+// ## Messages
 
 pub proof fn same_message(a: Transcript, b: Transcript, viewer: Viewer, number: Int) {
   require a.looks_like(b, viewer)
@@ -37,17 +61,93 @@ pub proof fn same_page(a: Transcript, b: Transcript, viewer: Viewer, after: Size
 
 pub proof fn same_reply_audience(a: Transcript, b: Transcript, viewer: Viewer, numbers: [Int]) {
   require a.looks_like(b, viewer)
-  claim if views.reply_audience(a, viewer, numbers) returns first
-      and views.reply_audience(b, viewer, numbers) returns second {
+  claim if outcome(() => views.reply_audience(a, viewer, numbers)) returns first
+      and outcome(() => views.reply_audience(b, viewer, numbers)) returns second {
+    identical(first, second)
+  }
+
+  same_lookup(a, b, viewer, numbers)
+}
+
+// Any request that names messages finds the same ones, or is refused in the same words.
+pub proof fn same_lookup(a: Transcript, b: Transcript, viewer: Viewer, numbers: [Int]) {
+  require a.looks_like(b, viewer)
+  claim (a.named(viewer, numbers) succeeds) == (b.named(viewer, numbers) succeeds)
+  claim if a.named(viewer, numbers) returns first and b.named(viewer, numbers) returns second {
+    identical(first, second)
+  }
+
+  claim if a.named(viewer, numbers) fails first and b.named(viewer, numbers) fails second {
     identical(first, second)
   }
 }
 
-// Any request that names a message finds the same one, or is refused in the same words.
-pub proof fn same_lookup(a: Transcript, b: Transcript, viewer: Viewer, number: Int) {
+// The viewer's own draft becomes the same message, or gets the same refusal.
+pub proof fn same_draft(a: Transcript, b: Transcript, viewer: Viewer, draft: Draft, now: Moment) {
   require a.looks_like(b, viewer)
-  claim if outcome(() => a.named(viewer, number)) returns first
-      and outcome(() => b.named(viewer, number)) returns second {
+  claim if outcome(() => posting.compose(a, viewer, draft, now)) returns first
+      and outcome(() => posting.compose(b, viewer, draft, now)) returns second {
+    identical(first, second)
+  }
+
+  same_lookup(a, b, viewer, draft.answers)
+  same_lookup(a, b, viewer, draft.quotes.map(quotation => quotation.message))
+}
+
+// ## Disclosures
+
+proof fn covers_alike(
+  a: Transcript,
+  b: Transcript,
+  viewer: Viewer,
+  proposal: Proposal,
+  items: [Item],
+) {
+  require a.looks_like(b, viewer)
+  require every item in items {
+    a.find(viewer, item.message) is some(seen)
+      and every quote in seen.message.quotes { a.find(viewer, quote.source) is not none }
+  }
+
+  require proposal.is_covered_by(a, viewer, items.map(item => item.message))
+  claim proposal.is_covered_by(b, viewer, items.map(item => item.message))
+}
+
+pub proof fn same_plan(a: Transcript, b: Transcript, viewer: Viewer, proposal: Proposal) {
+  require a.looks_like(b, viewer)
+  claim if outcome(() => plan(a, viewer, proposal)) returns first
+      and outcome(() => plan(b, viewer, proposal)) returns second {
+    identical(first, second)
+  }
+
+  prove a.first_unknown(viewer, proposal.messages) == b.first_unknown(viewer, proposal.messages)
+
+  if plan(a, viewer, proposal) returns items { covers_alike(a, b, viewer, proposal, items) }
+  if plan(b, viewer, proposal) returns items { covers_alike(b, a, viewer, proposal, items) }
+  if plan(a, viewer, proposal) returns first and plan(b, viewer, proposal) returns second {
+    prove every item in first { second.map(it => it.message).has(item.message) }
+    prove every item in second { first.map(it => it.message).has(item.message) }
+    prove every item in first { second.has(item) }
+    prove every item in second { first.has(item) }
+    same_members_sorted(first, second, (x, y) => Int(x.message) < Int(y.message))
+    prove identical(first, second)
+  }
+}
+
+pub proof fn same_preview(a: Transcript, b: Transcript, viewer: Viewer, proposal: Proposal) {
+  require a.looks_like(b, viewer)
+  claim if outcome(() => views.preview(a, viewer, proposal)) returns first
+      and outcome(() => views.preview(b, viewer, proposal)) returns second {
+    identical(first, second)
+  }
+
+  same_plan(a, b, viewer, proposal)
+}
+
+pub proof fn same_disclosure(a: State, b: State, viewer: Viewer, id: Str) {
+  require look_alike(a, b, viewer)
+  claim if outcome(() => views.disclosure(a, viewer, id)) returns first
+      and outcome(() => views.disclosure(b, viewer, id)) returns second {
     identical(first, second)
   }
 }

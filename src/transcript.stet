@@ -104,16 +104,37 @@ pub fn Transcript.numbered(self, viewer: Viewer, number: Int) -> Seen? {
   @find(viewer, (try @arrivals.get((viewer.thread_id, viewer.name, number))).message)
 }
 
-// Like `numbered`, for a number in a request's body or query.
-pub fn Transcript.named(self, viewer: Viewer, number: Int) -> Seen {
-  claim succeeds == (@numbered(viewer, number) is not none)
-  claim if succeeds { identical(@numbered(viewer, number), some(result)) }
+pub spec fn Transcript.first_unknown(self, viewer: Viewer, numbers: [Int]) -> Int? {
+  numbers[try numbers.find_where(number => @numbered(viewer, number) is none)]
+}
+
+// Like `numbered`, for the numbers in a request's body or query.
+pub fn Transcript.named(self, viewer: Viewer, numbers: [Int]) -> List<Seen> {
+  claim succeeds == every number in numbers { @numbered(viewer, number) is not none }
   claim if succeeds {
-    every name: Text { result.readers.has(name) == @shares(viewer, number, name) }
+    result.size == numbers.size and every i, seen in result {
+      identical(@numbered(viewer, numbers[i]), some(seen))
+        and every name: Text { seen.readers.has(name) == @shares(viewer, numbers[i], name) }
+    }
   }
 
-  @numbered(viewer, number)
-    else fail error.bad_request("You have no message {number}.", code: "unknown_message")
+  claim if fails refusal {
+    @first_unknown(viewer, numbers) is some(number) and identical(refusal, unknown_message(number))
+  }
+
+  var found = List<Seen>()
+  for done, number in numbers {
+    invariant found.size == done
+      and every i, seen in found { identical(@numbered(viewer, numbers[i]), some(seen)) }
+
+    found.push(@numbered(viewer, number) else fail unknown_message(number))
+  }
+
+  found
+}
+
+pub fn unknown_message(number: Int) -> error.Error {
+  error.bad_request("You have no message {number}.", code: "unknown_message")
 }
 
 // Like `find`, for a message that the viewer has read before, or that's quoted in one they can
@@ -183,6 +204,12 @@ pub fn Transcript.deliver(edit self, thread_id: Str, id: MessageId, names: [Text
     @can_read(name, thread, message)
       == ((old self).can_read(name, thread, message)
         or (thread == thread_id and message == id and names.has(name)))
+  }
+
+  claim every viewer: Viewer {
+    if viewer.thread_id != thread_id or not @can_read(viewer.name, thread_id, id) {
+      @looks_like(old self, viewer)
+    }
   }
 
   var readers = @readers.get((thread_id, id)) else panic("every message has its readers")

@@ -51,8 +51,17 @@ pub ThreadPage is Json { writes_null = true }
 // The account's threads, with the one that was opened last first.
 pub fn thread_page(state: State, account: Str, cursor: Str, limit: PageSize) -> ThreadPage {
   rows = state.threads.all_by(it => it.participant).under(account).reversed()
-  page = rows.page(cursor, limit, (id, row) => thread(state, try viewer_for(account, id, row)))
-  ThreadPage { threads: page.items, next: page.next }
+
+  // The walk is kept apart from the summaries, so that it plainly reads nothing but the threads.
+  page = rows.page(cursor, limit, (id, row) => (Text(id), row))
+  summaries = page.items.map(((id, row)) => {
+    thread(
+      state,
+      viewer_for(account, id, row) else panic("a thread is indexed by its participants"),
+    )
+  })
+
+  ThreadPage { threads: summaries, next: page.next }
 }
 
 // ## Messages
@@ -172,7 +181,7 @@ pub fn reply_audience(transcript: Transcript, viewer: Viewer, numbers: [Int]) ->
     }
   }
 
-  sources = numbers.map(number => transcript.named(viewer, number))
+  sources = transcript.named(viewer, numbers)
   ReplyAudience { people: audiences.widest(viewer.thread, sources) }
 }
 
