@@ -131,6 +131,13 @@ pub fn Disclosures.find(self, viewer: Viewer, id: Str) -> Disclosure? {
   (try @rows.get((viewer.thread_id, id))).known_to(viewer.name)
 }
 
+// Whether that's the part of some thread's disclosure that this person may know of.
+pub spec fn Disclosures.has_part(self, name: Str, id: Str, part: Disclosure) -> Bool {
+  any thread_id: Text {
+    @stored(thread_id, id) is some(row) and identical(row.known_to(name), some(part))
+  }
+}
+
 // One page of the disclosures that the viewer knows of, newest first.
 pub fn Disclosures.page<T: Owned>(
   self,
@@ -183,6 +190,7 @@ pub fn Disclosures.request(edit self, requester: Viewer, id: Str, items: [Item],
       and @stored(requester.thread_id, id) is some(asked)
       and asked.requested_by == requester.name
       and asked.status is :open
+      and asked.requested_at == now
       and asked.items == items
       and (every name: Text {
         asked.consents.has(name) == any item in items { item.author == name }
@@ -194,6 +202,19 @@ pub fn Disclosures.request(edit self, requester: Viewer, id: Str, items: [Item],
 
   claim every viewer: Viewer {
     if not @involves(viewer, requester.thread_id, id) { @looks_like(old self, viewer) }
+  }
+
+  // What it adds to an author's count and list doesn't depend on the other items. The store counts
+  // no further than 1 << 50.
+  claim every viewer: Viewer {
+    if succeeds and @involves(viewer, requester.thread_id, id) and viewer.name != requester.name {
+      @awaiting(viewer) == min((old self).awaiting(viewer) + 1, 1 << 50)
+        and every key: (Text, Text), at: Moment {
+          @is_indexed(viewer, at, key)
+            == ((old self).is_indexed(viewer, at, key)
+              or (key == (requester.thread_id, id) and at == now))
+        }
+    }
   }
 
   if items.is_empty() {

@@ -450,6 +450,45 @@ test "an author who is asked for consent can't tell that an aside quotes them" {
   })
 }
 
+// Sam has disclosures of his own, from before and after, so that his list has pages and cursors.
+test "an outsider can't tell that disclosures were requested, answered, withdrawn and released" {
+  set_time_limit(5m)
+  two_worlds.run(with_server, worlds => {
+    deal = deal_with_asides()
+    _ = deal.say(deal.sam, people(["sam"]), "a note")
+    _ = deal.ask(deal.sam, 1, everyone)
+    wait(1h)
+    _ = worlds.secretly(owner: deal.ann, outsiders: [deal.sam], () => {
+      dropped = deal.path_of(deal.ask(deal.ann, 4, everyone))
+      expect consent(deal.al, dropped, false).status() == 204
+      expect deal.ann.post("{dropped}/withdraw", "").status() == 204
+      expect deal.ask(deal.ann, 3, people(["sam"])).status() == 201
+
+      asked = deal.ask(deal.ann, 4, people(["sue"]))
+      expect consent(deal.al, deal.path_of(asked), true).status() == 204
+      expect release(deal.ann, deal.path_of(asked)).status() == 204
+      asked
+    })
+
+    wait(1h)
+    _ = deal.ask(deal.sam, 1, people(["sue"]))
+    pages = "{deal.thread}/disclosures?limit=1"
+    last = deal.sam.get("{pages}&cursor={deal.sam.get(pages).text_at("next")}")
+    expect last.int_at("disclosures.size") == 1 and last.json_at("next") == "null"
+  })
+}
+
+test "an author can't tell what another author answered" {
+  set_time_limit(5m)
+  two_worlds.run(with_server, worlds => {
+    deal = deal_with_asides()
+    path = deal.path_of(deal.ask(deal.ann, 4, everyone))
+    _ = worlds.secretly(owner: deal.ann, outsiders: [deal.sue], () => consent(deal.al, path, true))
+    expect consent(deal.sue, path, true).status() == 204
+    expect release(deal.sue, path).status() == 403
+  })
+}
+
 // ## Races and failures
 
 test "messages that are sent at once get one number each, in the same order for everyone" {

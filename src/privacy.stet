@@ -3,6 +3,7 @@
 // person's views and refusals are the same too. Nothing calls this code.
 import error
 import ./disclosure_plan { Item, Proposal, plan }
+import ./disclosures { Disclosures }
 import ./posting { Draft }
 import ./state { State }
 import ./threads { Thread, Viewer }
@@ -150,4 +151,64 @@ pub proof fn same_disclosure(a: State, b: State, viewer: Viewer, id: Str) {
       and outcome(() => views.disclosure(b, viewer, id)) returns second {
     identical(first, second)
   }
+}
+
+// Every request that names a disclosure and may change it. Add a case for each new one.
+pub type Step = answer(approves: Bool) | release | withdraw
+
+fn take_step(edit state: State, viewer: Viewer, id: Str, step: Step, now: Moment) {
+  match step {
+    :answer(approves) => state.disclosures.answer(viewer, id, approves)
+    :release => state.disclosures.release(edit state.transcript, viewer, id, now)
+    :withdraw => state.disclosures.withdraw(viewer, id)
+  }
+}
+
+// Each of the viewer's own steps goes through in both, or gets the same refusal. So trying to
+// release a disclosure doesn't tell an author whether there are other authors, or what they
+// answered.
+pub fn same_refusal(
+  edit a: State,
+  edit b: State,
+  viewer: Viewer,
+  id: Str,
+  step: Step,
+  now: Moment,
+) -> ProofOnly<Bool> fails nothing {
+  proved require look_alike(a, b, viewer)
+  claim result
+
+  first = outcome(() => take_step(edit a, viewer, id, step, now))
+  second = outcome(() => take_step(edit b, viewer, id, step, now))
+  proof_only(identical(first, second))
+}
+
+// An author can't tell two requests apart if they list the same messages of theirs, whatever else
+// each one lists.
+pub fn same_when_asked(
+  edit a: Disclosures,
+  edit b: Disclosures,
+  author: Viewer,
+  requester: Viewer,
+  id: Str,
+  first: [Item],
+  second: [Item],
+  now: Moment,
+) fails nothing {
+  proved require a.looks_like(b, author) and author.name != requester.name
+  proved require first.filter(item => item.author == author.name)
+    == second.filter(item => item.author == author.name)
+  claim if (old a).awaiting(author) returns _
+      and (old b).awaiting(author) returns _
+      and a.awaiting(author) returns _
+      and b.awaiting(author) returns _ {
+    a.looks_like(b, author)
+  }
+
+  prove (any item in first { item.author == author.name })
+    == any item in second { item.author == author.name }
+
+  // Only the requester sees whether it's refused.
+  a.request(requester, id, first, now) catch _ {}
+  b.request(requester, id, second, now) catch _ {}
 }

@@ -278,6 +278,13 @@ pub fn disclosure_page(
   cursor: Str,
   limit: PageSize,
 ) -> DisclosurePage {
+  claim every shown in result.disclosures {
+    any known: Disclosure {
+      state.disclosures.has_part(viewer.name, shown.id, known)
+        and identical(shown, summary(shown.id, known))
+    }
+  }
+
   page = state.disclosures.page(viewer, cursor, limit, summary)
   DisclosurePage { disclosures: page.items, next: page.next }
 }
