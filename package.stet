@@ -10,3 +10,5 @@ limits src/main.stet
   only src/posting may use src/transcript.Transcript.append
   only src/disclosures may use src/transcript.Transcript.deliver, src/transcript.Transcript.has_reached
   only src/state may use src/disclosures.Disclosures.has_granted
+  // So that every write has to prove the rules in src/invariants.stet.
+  nobody may use saved_state.Tx.skip_proof

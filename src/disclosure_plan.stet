@@ -17,6 +17,24 @@ pub Proposal is Json
 // One message to reveal, and the recipients who couldn't read it when that was proposed.
 pub data Item { message: MessageId, author: Text, new_readers: List<Text> }
 
+pub spec fn lists(items: [Item], message: MessageId, name: Str) -> Bool {
+  any item in items { item.message == message and item.new_readers.has(name) }
+}
+
+// Whether each item names its message's true author, and none would leave a new reader with a
+// quotation that they can't read.
+pub spec fn is_sound(items: [Item], transcript: Transcript, thread_id: Str) -> Bool {
+  every item in items {
+    transcript.sent(thread_id, item.message) is some(message)
+      and item.author == message.author
+      and every name in item.new_readers {
+        every quote in message.quotes {
+          transcript.can_read(name, thread_id, quote.source) or lists(items, quote.source, name)
+        }
+      }
+  }
+}
+
 // Whether the proposal would show that message to someone who can't yet read it.
 spec fn Proposal.is_new_to(
   self,
@@ -92,6 +110,8 @@ pub fn plan(transcript: Transcript, requester: Viewer, proposal: Proposal) -> Li
   claim if succeeds {
     proposal.is_covered_by(transcript, requester, result.map(item => item.message))
   }
+
+  claim if succeeds { is_sound(result, transcript, requester.thread_id) }
 
   // Nothing is extra: each item is in every list that has nothing missing.
   claim every ids: List<MessageId> {

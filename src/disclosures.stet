@@ -3,7 +3,7 @@
 import error
 import server/saved_state { Tx }
 import server/store
-import ./disclosure_plan { Item }
+import ./disclosure_plan { Item, lists }
 import ./threads { Viewer }
 import ./transcript { MessageId, Transcript }
 
@@ -269,10 +269,6 @@ pub fn Disclosures.answer(edit self, author: Viewer, id: Str, approves: Bool) {
   @rows.put((author.thread_id, id), disclosure)
 }
 
-spec fn lists(items: [Item], message: MessageId, name: Str) -> Bool {
-  any item in items { item.message == message and item.new_readers.has(name) }
-}
-
 pub spec fn reads_none(name: Str, items: [Item], transcript: Transcript, thread_id: Str) -> Bool {
   every item in items { not transcript.can_read(name, thread_id, item.message) }
 }
@@ -328,6 +324,10 @@ pub fn Disclosures.release(
           or reads_none(viewer.name, asked.items, transcript, requester.thread_id)) {
       transcript.looks_like(old transcript, viewer)
     }
+  }
+
+  claim every thread: Text, message: MessageId {
+    identical(transcript.sent(thread, message), (old transcript).sent(thread, message))
   }
 
   disclosure = @to_close(requester, id)

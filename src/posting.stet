@@ -85,6 +85,19 @@ pub fn post(edit transcript: Transcript, author: Viewer, draft: Draft, now: Mome
     }
   }
 
+  // No other message changes, and nobody loses one.
+  claim every thread: Text, id: MessageId {
+    if succeeds and thread == author.thread_id and (old transcript).is_next(thread, id) {
+      (old transcript).sent(thread, id) is none
+    } else {
+      identical(transcript.sent(thread, id), (old transcript).sent(thread, id))
+    }
+  }
+
+  claim every name: Text, thread: Text, id: MessageId {
+    if (old transcript).can_read(name, thread, id) { transcript.can_read(name, thread, id) }
+  }
+
   // Nobody gains anything but the new message, and only if it's meant for them and they could
   // already read all that it answers or quotes.
   claim every name: Text, thread: Text, id: MessageId {

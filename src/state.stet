@@ -5,6 +5,7 @@ import error
 import server/saved_state { Tx }
 import server/store
 import ./disclosures { Disclosures }
+import ./invariants
 import ./threads { Thread, ThreadIndexes, Viewer, viewer_for }
 import ./transcript { Transcript }
 
@@ -40,13 +41,15 @@ pub State is saved_state.Stored {
       now is some(thread) and (was is not some(earlier) or keeps_participants(earlier, thread))
     })
 
-    tx.guard_rule("a thread keeps its participants", only_grows)
+    kept_only_grows = tx.keeps_rule("a thread keeps its participants", only_grows)
+    proved require kept_only_grows
 
     by_participant = threads.all_old_rows(before.threads, thread => {
       thread.participants.any(person => person.account == tx.user_id)
     })
 
-    tx.guard_rule("only a participant can change a thread", by_participant)
+    kept_by_participant = tx.keeps_rule("only a participant can change a thread", by_participant)
+    proved require kept_by_participant
 
     tx.guard_rule(
       "a member opens a limited number of threads",
@@ -68,6 +71,13 @@ pub State is saved_state.Stored {
       transcript,
       is_caller: (thread_id, name) => before.goes_by(caller, thread_id, name),
     )
+
+    // Only tests skip these, since package.stet lets no route call `skip_proof`.
+    if not tx.skips_proof {
+      proved require if invariants.is_valid(before) { invariants.is_valid(after) }
+      proved require invariants.keeps_messages(before, after, caller)
+      proved require invariants.keeps_consents(before, after, caller)
+    }
   }
 }
 

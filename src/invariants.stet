@@ -1,0 +1,101 @@
+// What's true of the stored data whatever happens. `State.rules` has each write prove these, so
+// they cover any route that's added later too. They never run, and share no code with the guards.
+import ./disclosure_plan
+import ./state { State }
+import ./transcript { MessageId }
+
+// ## Every state
+
+pub spec fn is_valid(state: State) -> Bool {
+  has_unique_names(state)
+    and has_consent(state)
+    and has_readable_quotes(state)
+    and has_sound_disclosures(state)
+}
+
+pub proof fn new_state_is_valid() { claim is_valid(State {}) }
+
+// Messages and consents go by name, so two accounts that shared one would share those too.
+spec fn has_unique_names(state: State) -> Bool {
+  every thread_id: Text {
+    if state.threads.row(thread_id) is some(thread) {
+      thread.participants.all_distinct(person => person.name)
+    }
+  }
+}
+
+// Whoever can read a message was sent it, or else its author agreed to show it to them.
+spec fn has_consent(state: State) -> Bool {
+  every name: Text, thread_id: Text, id: MessageId {
+    if state.transcript.can_read(name, thread_id, id) {
+      state.transcript.sent(thread_id, id) is some(message)
+        and (message.audience.has(name) or is_disclosed(state, thread_id, id, message.author, name))
+    }
+  }
+}
+
+spec fn is_disclosed(state: State, thread_id: Str, id: MessageId, author: Str, name: Str) -> Bool {
+  any key: Text {
+    state.disclosures.stored(thread_id, key) is some(disclosure)
+      and disclosure.status is :released
+      and disclosure.consents.get(author) == :approved
+      and disclosure_plan.lists(disclosure.items, id, name)
+  }
+}
+
+// Whoever can read a message can read all that it quotes, so the rule above covers quotations.
+spec fn has_readable_quotes(state: State) -> Bool {
+  every name: Text, thread_id: Text, id: MessageId {
+    if state.transcript.can_read(name, thread_id, id)
+        and state.transcript.sent(thread_id, id) is some(message) {
+      every quote in message.quotes { state.transcript.can_read(name, thread_id, quote.source) }
+    }
+  }
+}
+
+spec fn has_sound_disclosures(state: State) -> Bool {
+  every thread_id: Text, key: Text {
+    if state.disclosures.stored(thread_id, key) is some(disclosure) {
+      disclosure_plan.is_sound(disclosure.items, state.transcript, thread_id)
+    }
+  }
+}
+
+// ## Every change
+
+// Messages stay as they were, and a new one is by whoever made the change.
+pub spec fn keeps_messages(before: State, after: State, account: Str) -> Bool {
+  every thread_id: Text, id: MessageId {
+    if before.transcript.sent(thread_id, id) is some(earlier) {
+      identical(after.transcript.sent(thread_id, id), some(earlier))
+    } else {
+      after.transcript.sent(thread_id, id) is not some(new)
+        or goes_by(before, account, thread_id, new.author)
+    }
+  }
+}
+
+// A consent is given only by its own author, and what it covers never changes. Once a disclosure
+// is closed, nothing in it does.
+pub spec fn keeps_consents(before: State, after: State, account: Str) -> Bool {
+  every thread_id: Text, key: Text {
+    match (before.disclosures.stored(thread_id, key), after.disclosures.stored(thread_id, key)) {
+      (none, none) => true
+      (some(_), none) => false
+      (none, some(new)) => every author, consent in new.consents {
+        consent is :waiting or goes_by(before, account, thread_id, author)
+      }
+      (some(was), some(now)) => now.items == was.items
+        and (was.status is :open or identical(now, was))
+        and every author: Text {
+          now.consents.get(author) == was.consents.get(author)
+            or goes_by(before, account, thread_id, author)
+        }
+    }
+  }
+}
+
+spec fn goes_by(state: State, account: Str, thread_id: Str, name: Str) -> Bool {
+  state.threads.row(thread_id) is some(thread)
+    and any person in thread.participants { person.account == account and person.name == name }
+}
