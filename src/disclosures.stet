@@ -330,6 +330,9 @@ pub fn Disclosures.release(
     identical(transcript.sent(thread, message), (old transcript).sent(thread, message))
   }
 
+  claim transcript.keeps_numbers(old transcript)
+  claim if (old transcript).is_seamless() { transcript.is_seamless() }
+
   disclosure = @to_close(requester, id)
   if not disclosure.items.all(item => disclosure.consents.get(item.author) == :approved) {
     fail error.conflict("Not every author has approved.", code: "consent_missing")
@@ -348,6 +351,9 @@ pub fn Disclosures.release(
         transcript.looks_like(old transcript, viewer)
       }
     }
+
+    invariant transcript.keeps_numbers(old transcript)
+    invariant if (old transcript).is_seamless() { transcript.is_seamless() }
 
     transcript.deliver(requester.thread_id, item.message, item.new_readers, now)
   }

@@ -8,9 +8,11 @@ import ./transcript { MessageId }
 
 pub spec fn is_valid(state: State) -> Bool {
   has_unique_names(state)
+    and state.transcript.is_seamless()
     and has_consent(state)
     and has_readable_quotes(state)
     and has_sound_disclosures(state)
+    and has_whole_releases(state)
 }
 
 pub proof fn new_state_is_valid() { claim is_valid(State {}) }
@@ -53,10 +55,24 @@ spec fn has_readable_quotes(state: State) -> Bool {
   }
 }
 
-spec fn has_sound_disclosures(state: State) -> Bool {
+pub spec fn has_sound_disclosures(state: State) -> Bool {
   every thread_id: Text, key: Text {
     if state.disclosures.stored(thread_id, key) is some(disclosure) {
       disclosure_plan.is_sound(disclosure.items, state.transcript, thread_id)
+    }
+  }
+}
+
+// Each message of a released disclosure was approved, and has reached all of its new readers.
+pub spec fn has_whole_releases(state: State) -> Bool {
+  every thread_id: Text, key: Text {
+    if state.disclosures.stored(thread_id, key) is some(disclosure)
+        and disclosure.status is :released {
+      every item in disclosure.items {
+        disclosure.consents.get(item.author) == :approved and every name in item.new_readers {
+          state.transcript.can_read(name, thread_id, item.message)
+        }
+      }
     }
   }
 }
@@ -75,17 +91,19 @@ pub spec fn keeps_messages(before: State, after: State, account: Str) -> Bool {
   }
 }
 
-// A consent is given only by its own author, and what it covers never changes. Once a disclosure
-// is closed, nothing in it does.
+// A consent is given only by its own author, and what it covers never changes. Only its
+// requester closes a disclosure, and then nothing in it changes.
 pub spec fn keeps_consents(before: State, after: State, account: Str) -> Bool {
   every thread_id: Text, key: Text {
     match (before.disclosures.stored(thread_id, key), after.disclosures.stored(thread_id, key)) {
       (none, none) => true
       (some(_), none) => false
-      (none, some(new)) => every author, consent in new.consents {
-        consent is :waiting or goes_by(before, account, thread_id, author)
-      }
-      (some(was), some(now)) => now.items == was.items
+      (none, some(new)) => goes_by(before, account, thread_id, new.requested_by)
+        and every author, consent in new.consents {
+          consent is :waiting or author == new.requested_by
+        }
+      (some(was), some(now)) => (now.items, now.requested_by) == (was.items, was.requested_by)
+        and (now.status == was.status or goes_by(before, account, thread_id, was.requested_by))
         and (was.status is :open or identical(now, was))
         and every author: Text {
           now.consents.get(author) == was.consents.get(author)

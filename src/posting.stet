@@ -98,6 +98,13 @@ pub fn post(edit transcript: Transcript, author: Viewer, draft: Draft, now: Mome
     if (old transcript).can_read(name, thread, id) { transcript.can_read(name, thread, id) }
   }
 
+  claim transcript.keeps_numbers(old transcript)
+  claim if (old transcript).is_seamless() { transcript.is_seamless() }
+  claim if succeeds and (old transcript).is_seamless() {
+    transcript.numbered(author, result) is some(seen)
+      and (old transcript).is_next(author.thread_id, seen.id)
+  }
+
   // Nobody gains anything but the new message, and only if it's meant for them and they could
   // already read all that it answers or quotes.
   claim every name: Text, thread: Text, id: MessageId {

@@ -74,8 +74,11 @@ pub State is saved_state.Stored {
 
     // Only tests skip these, since package.stet lets no route call `skip_proof`.
     if not tx.skips_proof {
+      proved require if invariants.is_valid(before) { invariants.has_sound_disclosures(after) }
+      proved require if invariants.is_valid(before) { invariants.has_whole_releases(after) }
       proved require if invariants.is_valid(before) { invariants.is_valid(after) }
       proved require invariants.keeps_messages(before, after, caller)
+      proved require transcript.keeps_numbers(before.transcript)
       proved require invariants.keeps_consents(before, after, caller)
     }
   }

@@ -54,6 +54,13 @@ pub fn viewer_for(account: Str, thread_id: Str, thread: Thread) -> Viewer? {
 // Returns the thread with one more participant. Anyone may bring in a new company, but only a
 // company's own people may add to it, since a newcomer hears what's said to that company.
 pub fn Viewer.thread_with(self, account: Str, name: Str, company: Label) -> Thread {
+  // Nobody can plant a listener in someone else's company.
+  claim if succeeds {
+    result.participants.last() is some(added)
+      and (added.company == @company
+        or every person in @thread.participants { person.company != added.company })
+  }
+
   people = @thread.participants
   if people.any(person => person.account == account or person.name == name) {
     fail error.conflict("They already take part in this thread.", code: "already_participant")

@@ -159,6 +159,48 @@ pub spec fn Transcript.looks_like(self, other: Transcript, viewer: Viewer) -> Bo
     and every id: MessageId { identical(@find(viewer, id), other.find(viewer, id)) }
 }
 
+// Whether each reader's numbers run from 1 with no gaps, and name each message that they can read
+// once.
+pub spec fn Transcript.is_seamless(self) -> Bool {
+  has_no_gaps(@arrivals) and every thread: Text, id: MessageId {
+    numbers_agree(@arrivals, thread, id, @readers.row((thread, id)))
+  }
+}
+
+spec fn has_no_gaps(arrivals: Arrivals) -> Bool {
+  every thread: Text, name: Text, number: Int {
+    (arrivals.row((thread, name, number)) is not none)
+      == (1 <= number <= arrivals.count_in(:under((thread, name))))
+  }
+}
+
+spec fn numbers_agree(
+  arrivals: Arrivals,
+  thread_id: Str,
+  id: MessageId,
+  readers: Readers?,
+) -> Bool {
+  every name: Text, number: Int {
+    (arrivals.row((thread_id, name, number))?.message == id) == (readers?.get(name) == number)
+  }
+}
+
+// Whether every number from `before` still names the same message, which came at the same time.
+pub spec fn Transcript.keeps_numbers(self, before: Transcript) -> Bool {
+  keeps_arrivals(@arrivals, before.arrivals)
+}
+
+spec fn keeps_arrivals(now: Arrivals, before: Arrivals) -> Bool {
+  every thread: Text, name: Text, number: Int {
+    before.row((thread, name, number)) is not some(arrival)
+      or now.row((thread, name, number)) == arrival
+  }
+}
+
+spec fn adds_only(now: Arrivals, before: Arrivals, arrival: Arrival) -> Bool {
+  every key: (Text, Text, Int) { now.row(key) == before.row(key) or now.row(key) == arrival }
+}
+
 // ## Writing
 
 // Adds a message to the end of the thread of each person in its audience.
@@ -183,10 +225,35 @@ pub fn Transcript.append(edit self, thread_id: Str, message: Message) {
     }
   }
 
+  claim @keeps_numbers(old self)
+  claim if (old self).is_seamless() { @is_seamless() }
+
+  claim every viewer: Viewer {
+    if (old self).is_seamless()
+        and viewer.thread_id == thread_id
+        and message.audience.has(viewer.name) {
+      @numbered(viewer, @count(viewer)) is some(last) and (old self).is_next(thread_id, last.id)
+    }
+  }
+
   id = MessageId(@messages.count_under(thread_id) + 1)
   @messages.insert((thread_id, id), message)
   @readers.insert((thread_id, id), Map())
   @deliver(thread_id, id, message.audience, message.sent_at)
+  prove every viewer: Viewer {
+    if (old self).is_seamless()
+        and viewer.thread_id == thread_id
+        and message.audience.has(viewer.name) {
+      @arrivals.row((thread_id, viewer.name, @count(viewer)))?.message == id
+    }
+  } by {
+    if @readers.row((thread_id, id))?.get(viewer.name) is some(number) {
+      prove @arrivals.row((thread_id, viewer.name, number))?.message == id
+      prove (old @arrivals).row((thread_id, viewer.name, number)) is none
+      prove (old self).count(viewer) < number <= @count(viewer)
+      prove (old @arrivals).row((thread_id, viewer.name, @count(viewer))) is none
+    }
+  }
 }
 
 // Adds a message to the end of each person's thread, unless they already have it. package.stet says
@@ -212,11 +279,33 @@ pub fn Transcript.deliver(edit self, thread_id: Str, id: MessageId, names: [Text
     }
   }
 
+  claim @keeps_numbers(old self)
+  claim if (old self).is_seamless() { @is_seamless() }
+
+  claim adds_only(@arrivals, old @arrivals, Arrival { message: id, at: now })
+
   var readers = @readers.get((thread_id, id)) else panic("every message has its readers")
   spec earlier = readers
   for done, name in names {
     invariant every other: Text {
       readers.has(other) == (earlier.has(other) or names[..done].has(other))
+    }
+
+    invariant keeps_arrivals(@arrivals, old @arrivals)
+    invariant adds_only(@arrivals, old @arrivals, Arrival { message: id, at: now })
+    invariant if (old self).is_seamless() {
+      has_no_gaps(@arrivals) and every thread: Text, message: MessageId {
+        numbers_agree(
+          @arrivals,
+          thread,
+          message,
+          if thread == thread_id and message == id {
+            some(readers)
+          } else {
+            @readers.row((thread, message))
+          },
+        )
+      }
     }
 
     if readers.has(name) { continue }
@@ -231,6 +320,11 @@ fn add_arrival(edit arrivals: Arrivals, thread_id: Str, reader: Str, arrival: Ar
   claim every name: Text, thread: Text {
     if thread != thread_id or name != reader { same_arrivals(arrivals, old arrivals, thread, name) }
   }
+
+  claim (old arrivals).row((thread_id, reader, result)) is none
+  claim arrivals.row((thread_id, reader, result)) == arrival
+  claim arrivals.differs_only_at(old arrivals, (thread_id, reader, result))
+  claim if has_no_gaps(old arrivals) { has_no_gaps(arrivals) }
 
   number = arrivals.count_under((thread_id, reader)) + 1
   arrivals.insert((thread_id, reader, number), arrival)
