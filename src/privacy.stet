@@ -66,8 +66,6 @@ pub proof fn same_reply_audience(a: Transcript, b: Transcript, viewer: Viewer, n
       and outcome(() => views.reply_audience(b, viewer, numbers)) returns second {
     identical(first, second)
   }
-
-  same_lookup(a, b, viewer, numbers)
 }
 
 // Any request that names messages finds the same ones, or is refused in the same words.
@@ -131,7 +129,6 @@ pub proof fn same_plan(a: Transcript, b: Transcript, viewer: Viewer, proposal: P
     prove every item in first { second.has(item) }
     prove every item in second { first.has(item) }
     same_members_sorted(first, second, (x, y) => Int(x.message) < Int(y.message))
-    prove identical(first, second)
   }
 }
 
