@@ -518,6 +518,23 @@ test "when a release races with an author's change of mind, just one of them suc
   })
 }
 
+test "someone who joins as a message is sent reads it only if its author was told so" {
+  with_server(() => {
+    (deal, eve) = (open_deal(), sign_up("eve"))
+    replies = simulate(only: [], () => tasks.map_index(2, i => {
+      if i == 0 {
+        deal.say(deal.sue, everyone, "ask 9")
+      } else {
+        add(deal.al, deal.thread, "eve", "Acme")
+      }
+    }))
+
+    expect replies.map(reply => reply.status()) == [201, 201]
+    is_named = replies[0].json_at("to").contains(`"eve"`)
+    expect deal.read_by(eve) == if is_named { "1 ask 9" } else { "" }
+  })
+}
+
 test "two disclosures that are released at once show each message once" {
   with_server(() => {
     deal = deal_with_asides()
@@ -552,6 +569,18 @@ test "whatever fails, a release shows all of its messages or none" {
     expect deal.read_by(deal.sam) == if is_released { "1 floor 8, 2 take it, 3 agreed" } else { "" }
     expect deal.read_by(deal.sue)
       == if is_released { "1 floor 8, 2 take it, 3 agreed" } else { "1 floor 8" }
+  })
+}
+
+test "whatever fails, a consent that was taken back stays taken back" {
+  with_server(() => {
+    deal = deal_with_asides()
+    path = deal.approved_disclosure()
+    reply = simulate(() => consent(deal.al, path, false))
+    is_declined = deal.al.get(path).text_at("consents.al") == "declined"
+    expect is_declined or reply.end is not :status(204)
+    expect release(deal.ann, path).status() == if is_declined { 409 } else { 204 }
+    expect deal.sam.get(deal.thread).int_at("message_count") == if is_declined { 0 } else { 3 }
   })
 }
 
