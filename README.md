@@ -73,31 +73,72 @@ disclosure up to 200 messages, and a page up to 100 items. One account may open 
 
 ## What's proved, checked and tested
 
-Proved for all inputs, for calls that don't panic, and taking the store and sign-in on trust:
+The proofs cover all inputs, for calls that don't panic. They take the store and sign-in on trust.
 
-- Sending a message gives nobody anything but that message. It goes only to its author and to people
-  that it names, and only if they can already read all that it answers or quotes.
-- For anyone who can't read the new message, these stay exactly as they were: a thread's summary,
-  with its count and time, each message, each page of messages and each reply audience. So does the
-  refusal of a number that they don't have.
-- The audience that's offered for a reply is exactly the participants who can read all its sources.
+**Proved for every route that writes,** including any that's added later, starting from an empty
+store (`State.rules` and src/invariants.stet):
+
+- Whoever can read a message was sent it, or is named for it in a released disclosure that its
+  author approved. They can also read all that it quotes.
+- Nobody writes, requests, consents or closes a disclosure in another's name. What a disclosure lists
+  never changes, and once it's closed, nothing in it does.
+- Each message of a released disclosure was approved, and has reached all who were named for it.
+- A message never changes. Each reader's numbers run from 1 with no gaps, name each of their messages
+  once, and never change.
+- Only a participant changes a thread, nobody drops out of one, and no two in it share a name.
+
+**Proved of the functions that the routes call:**
+
+- A draft is accepted exactly when the people, messages and words that it names are there, and all
+  that it's for can read what it answers or quotes. "widest" also has to be a reply. It's saved as
+  it was written, and reaches its author and everyone that it's for, and nobody else. A refused one
+  changes nothing.
+- "widest", and the audience that's offered for a reply, are exactly the participants who can read
+  all its sources.
+- A message is shown with its own author, audience, time and words. Its quotations have their
+  sources' words, and neither they nor its answers point to a message that the reader can't read.
+- A preview or a request lists the chosen messages and all that the listed ones quote, apart from
+  those that every recipient can already read, and nothing else. Each comes once, oldest first, with
+  its true author and just the named recipients who can't yet read it. Working that out is refused
+  only for an unknown person, company or number, or for over 200 messages.
+- A request saves its list with no consent but the requester's own. Each other author is shown all of
+  their own messages in it, and nobody else's messages or consents. Their answer is saved as given.
 - A release succeeds exactly when its requester asks, it's still open, and each listed message's
   author has approved. It then gives the listed messages to the listed people, and nothing to anyone
   else. A refused release changes nothing.
-- The part of a disclosure that's picked out for an author, other than its requester, has all of
-  their messages in it, and nobody else's messages or consents.
+- A newcomer joins the company of whoever added them, or one whose name, as it's spelled, nobody in
+  the thread has.
 
-Checked on every change, which isn't saved if it fails: a message has no reader outside its audience
-without its author's released consent, its readers can read all that it quotes, only an author sets
-their consent, a disclosure's list never changes, and messages and their numbers stay as they were.
+**Proved of what's hidden** (src/privacy.stet). These leave a person's views exactly as they were:
 
-Only tested:
+- a message that they can't read
+- a request or a withdrawal, unless they're its requester or one of its authors
+- a release, with the same exceptions, if they can read none of its messages afterward
+- an author's answer, unless they're that author or the requester
 
-- That a disclosure lists the right quoted messages, that a safe message is accepted, and that
-  numbers and quotations are shown rightly. Long random negotiations are compared with a plain model.
-- That the routes themselves, including the lists of threads and disclosures, hide an aside, and that
-  a request for consent does too. Outsiders try every route in worlds with and without the secret.
-- Who may add a participant, and what happens in races, crashes and disk failures.
+Nor can an author tell apart two requests by one person that list the same messages of theirs. The
+views are the list of threads, a thread's summary, a message, a page of messages, a reply audience, a
+preview and a disclosure. They include any refusal of those, and any that the functions above give to
+that person's own draft, proposal, answer, release or withdrawal.
+
+For the list of disclosures, the proof stops at the store's paging. The person's part of the index is
+unchanged, and so is each disclosure as they know it, and a page shows only such parts. Which of them
+are on a page, their order and the cursor are only tested.
+
+**Checked on every change,** which isn't saved if it fails: the three quotas, which aren't proved, and
+the rules above for every route, except that names are unique and that each message has a number.
+
+**Only tested:**
+
+- That each route passes the right caller and inputs to those functions, and sends their answer.
+  Outsiders try every route in worlds with and without an aside, a disclosure or an answer.
+- That the checks on every change never refuse a fair one, and that no request panics.
+- A message's `readers` and `disclosed_at`, the values of `last_activity` and
+  `awaiting_your_consent`, the order in which a release's messages arrive, that the lists of threads
+  and disclosures are complete, and which code a refusal has. Long random negotiations, with several
+  companies, late joiners and two threads, are compared with a plain model after every step.
+- That another spelling of a company's name counts as the same company.
+- What happens in races, crashes and disk failures.
 - The largest requests and replies, on the built server.
 
 Nothing stops a reader from retyping what they've read. Nor does anything hide how long a request

@@ -77,19 +77,14 @@ pub spec fn Proposal.is_covered_by(
 }
 
 // Whether the people and messages that the proposal names are all there.
-pub spec fn Proposal.is_well_formed(self, transcript: Transcript, requester: Viewer) -> Bool {
+spec fn Proposal.is_well_formed(self, transcript: Transcript, requester: Viewer) -> Bool {
   @to.is_in(requester.thread)
     and every number in @messages { transcript.numbered(requester, number) is not none }
 }
 
 // Whether an item is a message that the requester can read, with its true author, and with just the
 // recipients that it's new to.
-pub spec fn Proposal.is_true_item(
-  self,
-  transcript: Transcript,
-  requester: Viewer,
-  item: Item,
-) -> Bool {
+spec fn Proposal.is_true_item(self, transcript: Transcript, requester: Viewer, item: Item) -> Bool {
   transcript.can_read(requester.name, requester.thread_id, item.message)
     and transcript.sent(requester.thread_id, item.message) is some(message)
     and item.author == message.author
@@ -111,6 +106,7 @@ pub fn plan(transcript: Transcript, requester: Viewer, proposal: Proposal) -> Li
     proposal.is_covered_by(transcript, requester, result.map(item => item.message))
   }
 
+  // Releasing it would put nobody's words in front of someone that they weren't asked about.
   claim if succeeds { is_sound(result, transcript, requester.thread_id) }
 
   // Nothing is extra: each item is in every list that has nothing missing.

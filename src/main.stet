@@ -4,17 +4,22 @@
 //
 // What must never happen, and what stops it:
 // - Words reach someone without their author's consent. transcript.stet gives out a message only to
-//   its readers, its rules refuse any other reader, and `posting.post` claims who gains one.
+//   its readers, and every write has to prove who those may be (invariants.stet).
 // - An outsider sees a trace of an aside. Numbers, counts and times are kept for each reader, and
-//   privacy.stet proves that an aside doesn't change their views.
-// - A thread has a gap, or points to a hidden message. The transcript's rules refuse a gap or an
-//   unreadable quotation, and `views.message` leaves out a hidden answer.
-// - A reply is offered the wrong audience. `views.reply_audience` claims the right one.
-// - A disclosure reveals more or less than was approved. `Disclosures.release` claims that it
-//   doesn't, and the rules in disclosures.stet keep its list and its consents from being forged.
-// - A request for consent gives away an aside. An author gets only `Disclosure.known_to`.
-// - A message is changed or lost. The transcript's rules refuse that, and the store syncs each
+//   privacy.stet proves that neither an aside nor its disclosure to others changes their views.
+// - A thread has a gap, or points to a hidden message. Every write has to prove that there's no gap
+//   or unreadable quotation, and `views.message` claims that it leaves out a hidden answer.
+// - A reply is offered the wrong audience, or goes to one. `views.reply_audience` and
+//   `posting.post` claim the right one.
+// - A disclosure reveals more or less than was approved. `disclosure_plan.plan` claims what it
+//   lists, `Disclosures.release` claims that it shows just that, and every write has to prove that
+//   no list or consent is forged.
+// - A request for consent gives away an aside. An author gets only `Disclosure.known_to`, and
+//   privacy.stet proves that the rest makes no difference to them.
+// - A message is changed or lost. Every write has to prove that none is, and the store syncs each
 //   change.
+//
+// `State.rules` also guards the stored data as the server runs.
 
 import cores
 import settings

@@ -72,7 +72,8 @@ pub State is saved_state.Stored {
       is_caller: (thread_id, name) => before.goes_by(caller, thread_id, name),
     )
 
-    // Only tests skip these, since package.stet lets no route call `skip_proof`.
+    // Only tests skip these, since package.stet lets no route call `skip_proof`. The first two
+    // are parts of the third, which is too large to prove in one step.
     if not tx.skips_proof {
       proved require if invariants.is_valid(before) { invariants.has_sound_disclosures(after) }
       proved require if invariants.is_valid(before) { invariants.has_whole_releases(after) }
