@@ -80,11 +80,11 @@ store (`State.rules` and src/invariants.stet):
 
 - Whoever can read a message was sent it, or is named for it in a released disclosure that its
   author approved. They can also read all that it quotes.
-- Nobody writes, requests, consents or closes a disclosure in another's name. What a disclosure lists
-  never changes, and once it's closed, nothing in it does.
+- Nobody writes, requests, consents or closes a disclosure in another's name. What a disclosure
+  lists never changes, and once it's closed, nothing in it does.
 - Each message of a released disclosure was approved, and has reached all who were named for it.
-- A message never changes. Each reader's numbers run from 1 with no gaps, name each of their messages
-  once, and never change.
+- A message never changes. Each reader's numbers run from 1 with no gaps, name each of their
+  messages once, and never change.
 - Only a participant changes a thread, nobody drops out of one, and no two in it share a name.
 
 **Proved of the functions that the routes call:**
@@ -101,8 +101,9 @@ store (`State.rules` and src/invariants.stet):
   those that every recipient can already read, and nothing else. Each comes once, oldest first, with
   its true author and just the named recipients who can't yet read it. Working that out is refused
   only for an unknown person, company or number, or for over 200 messages.
-- A request saves its list with no consent but the requester's own. Each other author is shown all of
-  their own messages in it, and nobody else's messages or consents. Their answer is saved as given.
+- A request saves its list with no consent but the requester's own. Each other author is shown all
+  of their own messages in it, and nobody else's messages or consents. Their answer is saved as
+  given.
 - A release succeeds exactly when its requester asks, it's still open, and each listed message's
   author has approved. It then gives the listed messages to the listed people, and nothing to anyone
   else. A refused release changes nothing.
@@ -116,17 +117,18 @@ store (`State.rules` and src/invariants.stet):
 - a release, with the same exceptions, if they can read none of its messages afterward
 - an author's answer, unless they're that author or the requester
 
-Nor can an author tell apart two requests by one person that list the same messages of theirs. The
-views are the list of threads, a thread's summary, a message, a page of messages, a reply audience, a
-preview and a disclosure. They include any refusal of those, and any that the functions above give to
-that person's own draft, proposal, answer, release or withdrawal.
+Nor can an author tell apart two requests that list the same messages of theirs, and differ only in
+what else they list. The views are the list of threads, a thread's summary, a message, a page of
+messages, a reply audience, a preview and a disclosure. They include any refusal of those, and any
+that the functions above give to that person's own draft, proposal, answer, release or withdrawal.
 
-For the list of disclosures, the proof stops at the store's paging. The person's part of the index is
-unchanged, and so is each disclosure as they know it, and a page shows only such parts. Which of them
-are on a page, their order and the cursor are only tested.
+For the list of disclosures, the proof stops at the store's paging. The person's part of the index
+is unchanged, and so is each disclosure as they know it, and a page shows only such parts. Which of
+them are on a page, their order and the cursor are only tested.
 
-**Checked on every change,** which isn't saved if it fails: the three quotas, which aren't proved, and
-the rules above for every route, except that names are unique and that each message has a number.
+**Checked on every change,** which isn't saved if it fails: the three quotas, which aren't proved,
+and the rules above for every route, except that names are unique and that each message has a
+number.
 
 **Only tested:**
 
