@@ -5,6 +5,7 @@ import server/access_test { Customer }
 import server/request_search
 import server/scenarios { Reply, TestClient, anonymous, as_user, wait }
 import server/two_worlds
+import ./threads
 
 with scenarios
 
@@ -428,6 +429,32 @@ test "a consent to everyone doesn't cover someone who joins afterward" {
     _ = add(deal.ann, deal.thread, "eve", "Acme")
     expect release(deal.ann, path).status() == 204
     expect deal.read_by(eve) == ""
+  })
+}
+
+// Each of these requests takes 40 bytes to send, and stores 10,000 names for good.
+test "one account can't fill the server with the largest disclosures" {
+  set_time_limit(5m)
+  with_server(() => {
+    deal = open_deal()
+    for i in 4..threads.max_participants {
+      _ = sign_up("clerk{i}")
+      expect add(deal.ann, deal.thread, "clerk{i}", "Acme").status() == 201
+    }
+
+    _ = deal.say(deal.al, people(["ann"]), "take it")
+    for number in 1..200 {
+      _ = deal.say(deal.ann, people(["ann"]), "note", quoting(number))
+    }
+
+    path = deal.path_of(deal.ask(deal.ann, 200, everyone))
+    for _ in 1..100 { expect deal.ask(deal.ann, 200, everyone).status() == 201 }
+    expect deal.ask(deal.ann, 200, everyone).status() == 409
+
+    // That stops nobody else, and none of the disclosures that were already requested.
+    expect deal.ask(deal.al, 1, everyone).status() == 201
+    expect consent(deal.al, path, true).status() == 204
+    expect release(deal.ann, path).status() == 204
   })
 }
 
