@@ -82,8 +82,31 @@ test "a message is granted only once it's approved and released, and only as it 
 
 test "a member requests at most 10,000 disclosures" {
   count = each(10_000, 10_001)
+  expect may_request(count, asked()) == (count == 10_000)
+}
+
+fn longest_name(person: Int) -> Text { "{person}".pad_start(64, 'n') }
+
+// Whether Ann may request this many disclosures that are just like `row`.
+fn may_request(count: Int, row: Disclosure) -> Bool {
   var after = Disclosures {}, tx = saved_state.fake_tx("ann", Moment.epoch())
-  for i in 0..count { after.rows.insert(("t", "{i}"), asked()) }
+  for i in 0..count { after.rows.insert(("t", "{i}"), row) }
   after.guard_rules(Disclosures {}, edit tx, Transcript.new(), (_, name) => name == "ann")
-  expect (tx.broken_rule is none) == (count == 10_000)
+  tx.broken_rule is none
+}
+
+// A row's printed size stands for what it takes to store, so that a new field counts too.
+test "whatever their shape, a member may request 100 disclosures, but not 100 MB of them" {
+  set_time_limit(120s)
+  (messages, recipients) = (each(1, 10, 200), each(1, 10, 49))
+  new_readers = List.filled_by(recipients, i => longest_name(i + 1))
+  items = List.filled_by(messages, i => Item {
+    message: MessageId(i + 1),
+    author: longest_name(0),
+    new_readers,
+  })
+
+  row = Disclosure { ..asked(), items }
+  expect may_request(100, row)
+  expect not may_request(min(100_000_000 / "{row}".size, 20_000), row)
 }
