@@ -69,7 +69,8 @@ as $sue $t/messages
 
 A thread has up to 50 people. A message has up to 10,000 bytes, 20 answers and 10 quotations, a
 disclosure up to 200 messages, and a page up to 100 items. One account may open 1,000 threads, send
-100,000 messages and request 10,000 disclosures.
+100,000 messages and request 10,000 disclosures. Those may list 1,000,000 names in all, counting the
+author and the new readers of each message, which is 100 of the largest.
 
 ## What's proved, checked and tested
 

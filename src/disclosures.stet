@@ -9,6 +9,9 @@ import ./transcript { MessageId, Transcript }
 
 const max_requested = 10_000
 
+// A short request can list 10,000 names, so a member's disclosures are limited by size as well.
+const max_names_listed = 1_000_000
+
 pub type Consent = waiting | approved | declined
 
 // Only the requester moves a disclosure on. If the last consent did, an author who approved and saw
@@ -24,10 +27,12 @@ pub data Disclosure {
   status: Status = :open,
 }
 
-// Each tuple begins with a thread's id. `granted` goes on with a message, the author who approved,
-// and a person that it was released to.
+// `names_listed` adds up the authors and new readers in each requester's disclosures. Each tuple
+// begins with a thread's id. `granted` goes on with a message, the author who approved, and a
+// person that it was released to.
 data DisclosureIndexes {
   requester: store.Index<Text>,
+  names_listed: store.Index<Text>,
   involved: store.Index<(Text, Text, Moment)>,
   awaited: store.Index<(Text, Text)>,
   granted: store.Index<(Text, MessageId, Text, Text)>,
@@ -48,6 +53,8 @@ DisclosureIndexes is store.Indexes<(Text, Text), Disclosure> {
 
     thread_id = key.0
     @requester.add(disclosure.requested_by)
+    names = disclosure.items.sum(item => 1 + item.new_readers.size)
+    @names_listed.add_amount(disclosure.requested_by, names)
     @involved.add((thread_id, disclosure.requested_by, disclosure.requested_at))
     for author, consent in disclosure.consents {
       invariant every thread: Text, name: Text {
@@ -456,7 +463,10 @@ pub fn Disclosures.guard_rules(
   within_quota = rows.all_new_values(
     before.rows,
     row => row.requested_by,
-    name => { rows.count_by(it => it.requester, name) <= max_requested },
+    name => {
+      rows.count_by(it => it.requester, name) <= max_requested
+        and rows.sum_by(it => it.names_listed, name) <= max_names_listed
+    },
   )
   tx.guard_rule(
     "a member requests a limited number of disclosures",

@@ -110,3 +110,17 @@ test "whatever their shape, a member may request 100 disclosures, but not 100 MB
   expect may_request(100, row)
   expect not may_request(min(100_000_000 / "{row}".size, 20_000), row)
 }
+
+// An earlier build may have saved more than the quota allows.
+test "a requester's quota never stops an author from taking back their consent" {
+  var before = Disclosures {}, tx = saved_state.fake_tx("al", Moment.epoch())
+  for i in 0..=10_000 { before.rows.insert(("t", "{i}"), approved()) }
+  var after = copy before
+  after.rows.put(("t", "0"), Disclosure {
+    ..asked(),
+    consents: Map.of_pairs([("al", Consent.declined)]),
+  })
+
+  after.guard_rules(before, edit tx, Transcript.new(), (_, name) => name == "al")
+  expect tx.broken_rule is none
+}
