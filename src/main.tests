@@ -84,6 +84,17 @@ test "only a company's own people can add to it, however it's spelled" {
   })
 }
 
+test "nobody can be added under a company or a name that looks just like another's" {
+  with_server(() => {
+    Deal { thread, ann, sue, .. } = open_deal()
+    for name in ["eve", "Sue Smith", "Sue  Smith"] { _ = sign_up(name) }
+    expect add(sue, thread, "Sue Smith", "Globex").status() == 201
+    (name, company) = each(("eve", "Globex\u{200b}"), ("Sue  Smith", "Acme"))
+    expect add(ann, thread, name, company).status() == 409
+    expect sue.get(thread).int_at("participants.size") == 5
+  })
+}
+
 test "threads are listed newest first, in pages" {
   with_server(() => {
     ann = sign_up("ann")
