@@ -10,3 +10,61 @@ test "a thread takes 50 participants, and no more" {
     }
   }
 }
+
+// Ann, in a thread with Sue Smith of Globex Ltd.
+fn buyer() -> Viewer {
+  participants: List<Participant> = [
+    Participant { account: "ann", name: "ann", company: "Acme" },
+    Participant { account: "sue", name: "Sue Smith", company: "Globex Ltd", added_by: "ann" },
+  ]
+
+  viewer_for("ann", "t", Thread { title: "Sale", opened_at: Moment.epoch(), participants })
+    else panic("Ann takes part")
+}
+
+// Every character that Unicode says is a space, a format or invisible, and the blank symbols.
+fn blank_chars() -> List<Char> {
+  var chars: List<Char> = ['\u{2800}', '\u{fffc}', '\u{1d159}']
+  for property in ["White_Space", "Cf", "Default_Ignorable_Code_Point"] {
+    ranges = unicode.property_ranges(property) else panic("Unicode has that property")
+    for range in ranges.chunks(2) {
+      for code in range[0]..=range[1] { chars.push(Char.of(u32(code)) else panic("it's a Char")) }
+    }
+  }
+
+  chars
+}
+
+// The text with a blank at its start, inside a word, in place of its space, beside that, or last.
+fn disguises(text: Str, blank: Char) -> List<Text> {
+  [
+    "{blank}{text}",
+    "{text[..1]}{blank}{text[1..]}",
+    text.replace(" ", "{blank}"),
+    text.replace(" ", " {blank}"),
+    "{text}{blank}",
+  ]
+}
+
+test "no blank character, wherever it's put, makes another company or another person" {
+  set_time_limit(120s)
+  ann = buyer()
+  for blank in blank_chars() {
+    for company in disguises("Globex Ltd", blank).filter_map(text => Label.of(text)) {
+      expect ann.thread_with("eve", "eve", company) fails error.Error { .. }
+    }
+
+    for name in disguises("Sue Smith", blank) {
+      expect ann.thread_with("eve", name, "Acme") fails error.Error { .. }
+    }
+  }
+}
+
+test "another form of a letter doesn't make another company, but another letter does" {
+  expect buyer().thread_with("eve", "eve", each("Ｇlobex Ltd", "Globex Ⅼtⅾ")) fails error.Error {
+    ..,
+  }
+
+  company: Label = each("Globex", "Globex Ltd 2", "Glöbex Ltd", "環球")
+  expect buyer().thread_with("eve", "Sue Smyth", company).participants[2].company == company
+}
