@@ -40,6 +40,9 @@ SPEC.md is a short brief. These are the choices that its owner is likeliest to w
   have one of their own.
 - Adding someone ignores the case of their name and of an existing company's. An audience has to
   spell both as the thread does.
+- A newcomer gets 409 `look_alike` if their name, or a new company's, differs from one in the thread
+  only in spaces, invisible characters or a letter's form, such as its width. So "Jo Ann" and
+  "Joann" can't share a thread.
 - An author is always in their own audience, so naming only yourself makes a private note.
 - "everyone", a company and "widest" are worked out as the message is saved, so they include someone
   who was added a moment before. The response says who got it.

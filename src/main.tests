@@ -90,7 +90,7 @@ test "nobody can be added under a company or a name that looks just like another
     for name in ["eve", "Sue Smith", "Sue  Smith"] { _ = sign_up(name) }
     expect add(sue, thread, "Sue Smith", "Globex").status() == 201
     (name, company) = each(("eve", "Globex\u{200b}"), ("Sue  Smith", "Acme"))
-    expect add(ann, thread, name, company).status() == 409
+    expect refusal(add(ann, thread, name, company)) == "409 look_alike"
     expect sue.get(thread).int_at("participants.size") == 5
   })
 }

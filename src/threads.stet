@@ -75,12 +75,42 @@ pub fn Viewer.thread_with(self, account: Str, name: Str, company: Label) -> Thre
     fail error.forbidden("Only a company's own people can add to it.", code: "not_your_company")
   }
 
+  if people.any(person => {
+    looks_the_same(person.name, name)
+      or (not is_colleague and looks_the_same(person.company, company))
+  }) {
+    fail error.conflict(
+      "That name or company could be mistaken for another in this thread.",
+      code: "look_alike",
+    )
+  }
+
   spelling = if is_colleague { @company } else { company }
   newcomer = Participant { account, name, company: spelling, added_by: @name }
   Thread { ..@thread, participants: people + [newcomer] }
 }
 
 fn is_same_company(a: Str, b: Str) -> Bool { unicode.name_key(a) == unicode.name_key(b) }
+
+// This is only a reason to refuse. If it made two companies one, it could put a stranger in yours.
+fn looks_the_same(a: Str, b: Str) -> Bool { visible_key(a) == visible_key(b) }
+
+fn visible_key(text: Str) -> Text {
+  var visible = ""
+  for char in unicode.nfkc(text).chars {
+    if not is_blank(char) { visible.push_char(char) }
+  }
+
+  unicode.name_key(visible)
+}
+
+// The last three are symbols that are drawn as nothing, such as the empty Braille cell.
+fn is_blank(char: Char) -> Bool {
+  char.is_space()
+    or unicode.category(char) is :format
+    or unicode.is_default_ignorable(char)
+    or char is '\u{2800}' | '\u{fffc}' | '\u{1d159}'
+}
 
 expect is_label("Müller & Söhne")
 expect not is_label(" ") and not is_label("Acme\nGlobex") and not is_label("a".repeat(201))
