@@ -95,6 +95,15 @@ test "nobody can be added under a company or a name that looks just like another
   })
 }
 
+// Other writers wait while a name is looked up, and one with this many accents is slow to compare.
+test "a huge name is refused before it's looked up" {
+  with_server(() => {
+    Deal { thread, ann, .. } = open_deal()
+    name = "a" + "\u{301}\u{316}".repeat(10_000)
+    expect refusal(add(ann, thread, name, "Acme")) == "400 bad_request"
+  })
+}
+
 test "threads are listed newest first, in pages" {
   with_server(() => {
     ann = sign_up("ann")
