@@ -660,6 +660,32 @@ fn set_up_customer(name: Str) -> Customer {
   Customer { people: [owner, seller], leavers: [(spare, spare.new_request("POST", "/logout", ""))] }
 }
 
+// Every text that a write takes, with % in its place.
+const text_inputs: List<(Text, Text)> = [
+  ("", `{"title":"%","company":"Acme"}`),
+  ("", `{"title":"Sale","company":"%"}`),
+  ("/none/participants", `{"name":"%","company":"Acme"}`),
+  ("/none/participants", `{"name":"al","company":"%"}`),
+  ("/none/messages", `{"to":"everyone","text":"%"}`),
+  ("/none/messages", `{"to":"everyone","text":"hi","quotes":[{"message":1,"words":"%"}]}`),
+  ("/none/messages", `{"to":{"people":["%"]},"text":"hi"}`),
+  ("/none/messages", `{"to":{"companies":["%"]},"text":"hi"}`),
+  ("/none/disclosures", `{"messages":[1],"to":{"people":["%"]}}`),
+  ("/none/disclosures", `{"messages":[1],"to":{"companies":["%"]}}`),
+]
+
+// There's no such thread, so a request that gets as far as the store gets 404.
+test "no text that's longer than a message gets into a change" {
+  with_server(() => {
+    ann = sign_up("ann")
+    for (path, body) in text_inputs {
+      expect ann.post("/threads{path}", body.replace("%", "a".repeat(200))).status()
+        == if path.is_empty() { 201 } else { 404 }
+      expect ann.post("/threads{path}", body.replace("%", "a".repeat(10_001))).status() == 400
+    }
+  })
+}
+
 test "each route keeps negotiations apart" {
   set_time_limit(5m)
 
