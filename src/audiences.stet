@@ -1,10 +1,12 @@
 // Who a message is for.
 import error
 import json { Json }
-import ./threads { Thread }
+import ./threads { Thread, max_name_bytes }
 import ./transcript { Seen }
 
-pub type Names = List<Text> where 1 <= it.size <= threads.max_participants
+pub type Names = List<Text>
+  where 1 <= it.size <= threads.max_participants and it.all(name => name.size <= max_name_bytes),
+    "must be 1 to 50 names, each of at most 200 bytes"
 
 // In JSON, that's "everyone", {"people": […]} or {"companies": […]}.
 pub type Group = everyone | people(Names) | companies(Names)

@@ -36,7 +36,8 @@ fn show(caller: SignedIn<Text>, request: Request, id: Str) -> ThreadView {
   database.read(request, state => views.thread(state, state.viewer(caller.id, id)))
 }
 
-data Newcomer is Json { name: Text, company: Label }
+type Name = Text where it.size <= threads.max_name_bytes
+data Newcomer is Json { name: Name, company: Label }
 
 fn add_participant(caller: SignedIn<Text>, request: Request, id: Str, new: Newcomer) -> Response {
   database.write(request, caller, (state, tx) => {

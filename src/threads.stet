@@ -5,6 +5,10 @@ import server/store
 
 pub const max_participants = 50
 
+// The longest that a request may spell a person or a company. An account's name has up to 64 bytes,
+// but may be typed in three times as many.
+pub const max_name_bytes = 200
+
 // A title, or a company's name.
 pub type Label = Text where is_label(it), "must be one line of 1 to 200 bytes"
 
