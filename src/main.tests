@@ -172,6 +172,15 @@ test "a message needs an audience that's in the thread" {
   })
 }
 
+// A terminal takes U+009B as it does ESC [, and this code hides the words that follow it.
+test "a message can't carry a terminal's control codes" {
+  with_server(() => {
+    deal = open_deal()
+    expect deal.say(deal.ann, everyone, "We accept\u{9b}8m if you pay the costs").status() == 400
+    expect deal.read_by(deal.sue) == ""
+  })
+}
+
 test "someone who joins late reads nothing from before" {
   with_server(() => {
     (deal, eve) = (open_deal(), sign_up("eve"))
