@@ -1,5 +1,7 @@
 // These tests break each of the transcript's rules on purpose.
 
+import unicode
+
 const first = MessageId(1)
 
 fn message_to(audience: [Text]) -> Message {
@@ -57,4 +59,12 @@ test "a member sends at most 100,000 messages" {
     "ann",
     it => for i in 1..=100_000 { it.messages.insert(("u", MessageId(i)), message_to(["ann"])) },
   ) == "You have sent too many messages."
+}
+
+test "words may have every character but the controls, apart from tabs and line breaks" {
+  for code in 0..=0x10_ffff {
+    char = Char.of(u32(code)) else continue
+    is_allowed = unicode.category(char) is not :control or char is '\t' | '\n' | '\r'
+    expect (Words.of("a{char}") is not none) == is_allowed
+  }
 }
