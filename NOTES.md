@@ -50,6 +50,7 @@ SPEC.md is a short brief. These are the choices that its owner is likeliest to w
   quotations, and for an author who quotes their own aside: they have to disclose it first.
 - Someone that a message was disclosed to is then a reader like any other. They can reply to it,
   quote it and ask to disclose it further, which needs its author's consent again.
+- A message can have tabs and line breaks, but no other control characters.
 - Quoted words have to appear in their source exactly, or the message gets 400 `misquoted`.
 - Any reader of a message may request its disclosure. That counts as consent for their own messages.
 - An author gives one answer for all their messages in a disclosure, and may change it until it's

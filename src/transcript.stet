@@ -19,18 +19,20 @@ pub type Words = Text
     "must be 1 to 10,000 bytes, with no control characters but tabs and line breaks"
 
 fn is_words(text: Str) -> Bool {
-  1 <= text.size <= 10_000 and text.bytes.all(byte => byte >= ' ' or byte is '\t' | '\n' | '\r')
+  1 <= text.size <= 10_000
+    and text.chars.all(char => char is '\t' | '\n' | '\r' | ' '..='~' or char >= '\u{a0}')
 }
 
 // A range of another message's bytes. The words aren't copied, so they can only be shown to someone
 // who can read that message.
 pub data Quote { source: MessageId, start: Size, end: Size }
 
-// `audience` is the people that it was sent to, including its author.
+// `audience` is the people that it was sent to, including its author. `text` isn't Words, so that a
+// stricter rule for new messages leaves the saved ones readable.
 pub data Message {
   author: Text,
   audience: List<Text>,
-  text: Words,
+  text: Text,
   sent_at: Moment,
   answers: List<MessageId> = [],
   quotes: List<Quote> = [],
