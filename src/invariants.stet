@@ -2,6 +2,7 @@
 // they cover any route that's added later too. They never run, and share no code with the guards.
 import ./disclosure_plan
 import ./state { State }
+import ./threads { Viewer }
 import ./transcript { MessageId }
 
 // ## Every state
@@ -74,6 +75,22 @@ pub spec fn has_whole_releases(state: State) -> Bool {
         }
       }
     }
+  }
+}
+
+// The claims about views take a message and its number from `numbered` and `find`. This says that
+// those hold nothing back, and give the reader's own number and not one that counts asides.
+pub proof fn reader_gets_whole_thread(state: State, viewer: Viewer, number: Int, id: MessageId) {
+  require is_valid(state)
+
+  spec transcript = state.transcript
+  claim (transcript.numbered(viewer, number) is not none)
+    == (1 <= number <= transcript.count(viewer))
+  claim if transcript.numbered(viewer, number) is some(seen) { seen.number == number }
+  claim (transcript.find(viewer, id) is not none)
+    == transcript.can_read(viewer.name, viewer.thread_id, id)
+  claim if transcript.find(viewer, id) is some(seen) {
+    transcript.numbered(viewer, seen.number)?.id == id
   }
 }
 

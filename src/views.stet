@@ -94,6 +94,7 @@ spec fn MessageView.is_view_of(self, transcript: Transcript, viewer: Viewer, see
   sent = seen.message
   (@number, @author, @text, @sent_at) == (seen.number, sent.author, sent.text, sent.sent_at)
     and @to == sent.audience
+    and (every name: Text { @readers.has(name) == seen.readers.has(name) })
     and (every number: Int {
       @answers.has(number)
         == any id in sent.answers { transcript.find(viewer, id)?.number == number }
