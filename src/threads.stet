@@ -51,6 +51,15 @@ pub check Viewer {
 
 // Returns none if the account takes no part in the thread.
 pub fn viewer_for(account: Str, thread_id: Str, thread: Thread) -> Viewer? {
+  claim (result is not none) == any person in thread.participants { person.account == account }
+  claim if result is some(viewer) {
+    viewer.thread_id == thread_id
+      and identical(viewer.thread, thread)
+      and any person in thread.participants {
+        (person.account, person.name, person.company) == (account, viewer.name, viewer.company)
+      }
+  }
+
   person = try thread.participants.first_where(each => each.account == account)
   Viewer { thread_id, thread, name: person.name, company: person.company }
 }
@@ -63,6 +72,14 @@ pub fn Viewer.thread_with(self, account: Str, name: Str, company: Label) -> Thre
     result.participants.last() is some(added)
       and (added.company == @company
         or every person in @thread.participants { person.company != added.company })
+  }
+
+  // Just that account is let in, under that name, and everyone can see who did it.
+  claim if succeeds {
+    result.participants.last() is some(added)
+      and result.participants == @thread.participants + [added]
+      and (added.account, added.name) == (account, name)
+      and added.added_by == @name
   }
 
   people = @thread.participants
