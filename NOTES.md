@@ -17,6 +17,18 @@ SPEC.md is a short brief. These are the choices that its owner is likeliest to w
   can now read it.
 - **Can anyone leave a thread, or close their account?** No. The brief doesn't say what would
   become of their words, or of the consent that only they can give.
+- **Should people and companies be verified?** They aren't. The buyer can add a listener as "Globex"
+  first, who then adds the seller, and hears what she sends to her own company. Or he can add one to
+  "GIobex", with a capital I, or under a name with a Cyrillic letter. Only `added_by` gives that
+  away. The alternative is invitations that have to be accepted, and companies that own their names.
+- **May anyone sign up?** Yes, 600 an hour from one address. One account's quotas come to over 2 GB
+  and nothing is ever deleted, so a few strangers could fill the server, or someone's list of
+  threads. The alternative is sign-up by invitation.
+- **May a message change the direction of its text?** Yes, since Arabic and Hebrew need some of
+  those marks. So a client that doesn't show them may display "81" as "18". They could be refused.
+- **Does a response's timing have to be hidden too?** It isn't. An author's view of a request took
+  1.1 ms when it also listed 199 messages for 49 people, and 0.4 ms when it didn't. Hiding that
+  would take a separate row for each author.
 
 ## What must always hold
 
@@ -40,8 +52,8 @@ SPEC.md is a short brief. These are the choices that its owner is likeliest to w
   have one of their own.
 - Adding someone ignores the case of their name and of an existing company's. An audience has to
   spell both as the thread does.
-- A newcomer gets 409 `look_alike` if their name, or a new company's, differs from one in the thread
-  only in spaces, invisible characters or a letter's form, such as its width. So "Jo Ann" and
+- Adding someone gets 409 `look_alike` if their name, or a new company's, differs from one in the
+  thread only in spaces, invisible characters or a letter's form, such as its width. So "Jo Ann" and
   "Joann" can't share a thread.
 - An author is always in their own audience, so naming only yourself makes a private note.
 - "everyone", a company and "widest" are worked out as the message is saved, so they include someone

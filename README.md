@@ -65,7 +65,8 @@ as $sue $t/messages
   `[{"message": 1, "words": "The roof"}]`, where leaving out `words` quotes the whole message.
 - **A refusal** has a code in `error`, and a `message`. What you may not know of gets the same
   refusal as what doesn't exist.
-- **A write** that's retried with the same `idempotency-key` header is done once.
+- **A write** that's retried within a day with the same `idempotency-key` header is done once. If
+  its response was too large to keep, the retry gets 409 `already_done`.
 
 A thread has up to 50 people. A message has up to 10,000 bytes, 20 answers and 10 quotations, a
 disclosure up to 200 messages, and a page up to 100 items. One account may open 1,000 threads, send
@@ -96,8 +97,9 @@ store (`State.rules` and src/invariants.stet):
   changes nothing.
 - "widest", and the audience that's offered for a reply, are exactly the participants who can read
   all its sources.
-- A message is shown with its own author, audience, time and words. Its quotations have their
-  sources' words, and neither they nor its answers point to a message that the reader can't read.
+- A reader can fetch every message that they can read, under their own number for it. It's shown
+  with its own author, audience, readers, time and words. Its quotations have their sources' words,
+  and neither they nor its answers point to a message that the reader can't read.
 - A preview or a request lists the chosen messages and all that the listed ones quote, apart from
   those that every recipient can already read, and nothing else. Each comes once, oldest first, with
   its true author and just the named recipients who can't yet read it. Working that out is refused
@@ -109,7 +111,7 @@ store (`State.rules` and src/invariants.stet):
   author has approved. It then gives the listed messages to the listed people, and nothing to anyone
   else. A refused release changes nothing.
 - A newcomer joins the company of whoever added them, or one whose name, as it's spelled, nobody in
-  the thread has.
+  the thread has. They're saved with who added them, and a caller reads as their own participant.
 
 **Proved of what's hidden** (src/privacy.stet). These leave a person's views exactly as they were:
 
@@ -123,24 +125,29 @@ what else they list. The views are the list of threads, a thread's summary, a me
 messages, a reply audience, a preview and a disclosure. They include any refusal of those, and any
 that the functions above give to that person's own draft, proposal, answer, release or withdrawal.
 
+Each of those proofs compares the views just before and just after one step. They don't cover what's
+sent later, whose place in the whole thread does count the asides. That a message's number never
+shows that place is proved, but that nothing else shows it, such as a refusal's words, is only
+tested.
+
 For the list of disclosures, the proof stops at the store's paging. The person's part of the index
 is unchanged, and so is each disclosure as they know it, and a page shows only such parts. Which of
 them are on a page, their order and the cursor are only tested.
 
-**Checked on every change,** which isn't saved if it fails: the three quotas, which aren't proved,
-and the rules above for every route, except that names are unique and that each message has a
-number.
+**Checked on every change,** which isn't saved if it fails: the quotas, which aren't proved, and the
+rules above for every route, except that names are unique and that each message has a number.
 
 **Only tested:**
 
 - That each route passes the right caller and inputs to those functions, and sends their answer.
   Outsiders try every route in worlds with and without an aside, a disclosure or an answer.
 - That the checks on every change never refuse a fair one, and that no request panics.
-- A message's `readers` and `disclosed_at`, the values of `last_activity` and
-  `awaiting_your_consent`, the order in which a release's messages arrive, that the lists of threads
-  and disclosures are complete, and which code a refusal has. Long random negotiations, with several
-  companies, late joiners and two threads, are compared with a plain model after every step.
-- That another spelling of a company's name counts as the same company.
+- A message's `disclosed_at`, the values of `last_activity` and `awaiting_your_consent`, the order
+  in which a release's messages arrive, that the lists of threads and disclosures are complete, and
+  which code a refusal has. Long random negotiations, with several companies, late joiners and two
+  threads, are compared with a plain model after every step.
+- That another spelling of a company's name counts as the same company, and that a newcomer's
+  company or name can't differ from another in blank characters alone.
 - What happens in races, crashes and disk failures.
 - The largest requests and replies, on the built server.
 
