@@ -111,7 +111,7 @@ store (`State.rules` and src/invariants.stet):
   author has approved. It then gives the listed messages to the listed people, and nothing to anyone
   else. A refused release changes nothing.
 - A newcomer joins the company of whoever added them, or one whose name, as it's spelled, nobody in
-  the thread has. They're saved with who added them, and a caller reads as their own participant.
+  the thread has. They're saved with their own account, and with who added them.
 
 **Proved of what's hidden** (src/privacy.stet). These leave a person's views exactly as they were:
 
