@@ -3,7 +3,18 @@
 An HTTP service where several companies discuss a contract in one thread, with private asides woven
 in. Each reader gets a seamless thread of their own, with no trace of the asides that they aren't
 part of. An aside can be disclosed later, if its author and the authors that it quotes all agree.
-SPEC.md has the brief, and NOTES.md has the rules and the open questions.
+SPEC.md has the brief, and NOTES.md has the rules.
+
+## Before you rely on it
+
+- **People and companies aren't verified, so check who is in a company before you write to it.** The
+  buyer can add a listener as "Globex" first, who then adds the seller, and hears what she sends to
+  her own company. Or he can add one to "GIobex", with a capital I, or under a name with a Cyrillic
+  letter. The thread's `participants` show each person's company, and who added them.
+- **Anyone who can reach the server may sign up.** One account's quotas come to over 2 GB, so a few
+  strangers could fill the server, or someone's list of threads.
+- **Marks that change the direction of text are passed on as written,** since Arabic and Hebrew need
+  some of them. A client that doesn't show them may display "81" as "18".
 
 ## Running it
 
