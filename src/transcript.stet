@@ -1,5 +1,6 @@
 // Every thread's messages, and who can read each one. The tables are private, so other modules get
-// a message only through a Viewer who can read it.
+// a message only through a Viewer who can read it, and an excerpt of one only through a Viewer who
+// can read a message that quotes it.
 //
 // Each reader has their own numbering, which counts the messages in the order that they reached
 // that reader. Callers name messages by those numbers alone, so a hidden message leaves no gap, and
@@ -23,9 +24,12 @@ fn is_words(text: Str) -> Bool {
     and text.chars.all(char => char is '\t' | '\n' | '\r' | ' '..='~' or char >= '\u{a0}')
 }
 
-// A range of another message's bytes. The words aren't copied, so they can only be shown to someone
-// who can read that message.
+// A range of another message's bytes. The words aren't copied, so only `Transcript.quoted` has them
+// for someone who can't read that message.
 pub data Quote { source: MessageId, start: Size, end: Size }
+
+// A quotation that isn't whole is an excerpt.
+pub fn Quote.is_whole(self, source: Message) -> Bool { @start == 0 and @end == source.text.size }
 
 // `audience` is the people that it was sent to, including its author. `text` isn't Words, so that a
 // stricter rule for new messages leaves the saved ones readable.
@@ -139,10 +143,31 @@ pub fn unknown_message(number: Int) -> error.Error {
   error.bad_request("You have no message {number}.", code: "unknown_message")
 }
 
-// Like `find`, for a message that the viewer has read before, or that's quoted in one they can
-// read.
+// Like `find`, for a message that the viewer has read before, or that's quoted whole in one they
+// can read.
 pub fn Transcript.known(self, viewer: Viewer, id: MessageId) -> Seen {
-  @find(viewer, id) else panic("a reader keeps their messages, and can read what those quote")
+  @find(viewer, id) else panic("a reader keeps their messages, and can read what those quote whole")
+}
+
+// A quotation as one person is shown it. If they can't read its source, they have no number for it,
+// and this is all that they may know of it.
+pub data Quoted { number: Int?, author: Text, words: Text }
+
+// The viewer has to be able to read the quotation's source, or else `quoted_in`, which has it.
+pub fn Transcript.quoted(self, viewer: Viewer, quote: Quote, quoted_in: MessageId?) -> Quoted {
+  if @find(viewer, quote.source) is some(seen) { return quote.cut_from(seen.message, seen.number) }
+
+  if not (quoted_in is some(id) and @known(viewer, id).message.quotes.has(quote)) {
+    panic("an excerpt is read in a message that quotes it")
+  }
+
+  source = @messages.get((viewer.thread_id, quote.source)) else panic("a quotation has a source")
+  if quote.is_whole(source) { panic("a reader can read what their messages quote whole") }
+  quote.cut_from(source, none)
+}
+
+fn Quote.cut_from(self, source: Message, number: Int?) -> Quoted {
+  Quoted { number, author: source.author, words: source.text[@start..@end] }
 }
 
 // How many messages the viewer can read, which is also the number of their last one.

@@ -1,6 +1,7 @@
 // These tests break each of the transcript's rules on purpose.
 
 import unicode
+import ./threads { Participant, Thread }
 
 const first = MessageId(1)
 
@@ -51,6 +52,23 @@ test "a reader's numbers count just the messages that they can read" {
   arrival = Arrival { message: first, at: Moment.epoch() }
   expect broken_rule("ann", it => it.arrivals.insert(("t", each("sue", "al"), 2), arrival))
     == "a reader's numbers count just the messages that they can read"
+}
+
+test "an excerpt has a number only for those who can read its source" {
+  participants = ["ann", "sue"].map(name => Participant { account: name, name, company: "Acme" })
+  thread = Thread { title: "Sale", opened_at: Moment.epoch(), participants }
+  sue = threads.viewer_for("sue", "t", thread) else panic("Sue takes part")
+
+  quote = Quote { source: first, start: 0, end: 3 }
+  var sent = Transcript {}
+  sent.append("t", message_to(["ann"]))
+  sent.append("t", Message { ..message_to(["ann"]), quotes: [quote] })
+  sent.deliver("t", MessageId(2), ["sue"], Moment.epoch())
+  expect sent.quoted(sue, quote, MessageId(2))
+    == Quoted { number: none, author: "ann", words: "pay" }
+
+  sent.deliver("t", first, ["sue"], Moment.epoch())
+  expect sent.quoted(sue, quote, none) == Quoted { number: 2, author: "ann", words: "pay" }
 }
 
 test "a member sends at most 100,000 messages" {

@@ -7,7 +7,7 @@ import ./disclosure_plan { Item, Proposal }
 import ./disclosures { Consent, Disclosure, Status }
 import ./state { State }
 import ./threads { Viewer, viewer_for }
-import ./transcript { Quote, Seen, Transcript }
+import ./transcript { Quoted, Seen, Transcript }
 
 pub type PageSize = Int where 1 <= it <= 100
 
@@ -66,7 +66,9 @@ pub fn thread_page(state: State, account: Str, cursor: Str, limit: PageSize) -> 
 
 // ## Messages
 
-pub data QuoteView { number: Int, author: Text, words: Text }
+// `number` is null if the viewer can't read the source.
+pub data QuoteView { number: Int?, author: Text, words: Text }
+pub QuoteView is Json { writes_null = true }
 
 // `to` is the original audience, and `readers` adds those that it's been disclosed to. If the
 // viewer is one of those, `disclosed_at` says when.
@@ -136,16 +138,12 @@ fn message_view(transcript: Transcript, viewer: Viewer, seen: Seen) -> MessageVi
       transcript.arrived_at(viewer, number)
     },
     answers: answered.filter_map(source => source?.number),
-    quotes: sent.quotes.map(quote => quote_view(quote, transcript.known(viewer, quote.source))),
+    quotes: sent.quotes.map(quote => quote_view(transcript.quoted(viewer, quote, seen.id))),
   }
 }
 
-fn quote_view(quote: Quote, source: Seen) -> QuoteView {
-  QuoteView {
-    number: source.number,
-    author: source.message.author,
-    words: source.message.text[quote.start..quote.end],
-  }
+fn quote_view(take quoted: Quoted) -> QuoteView {
+  QuoteView { number: quoted.number, author: quoted.author, words: quoted.words }
 }
 
 // `count` is how many there are on all the pages together.
