@@ -9,6 +9,7 @@ limits src/main.stet
   // These take no Viewer, so they're for sending, releasing and the store's rules alone.
   only src/posting may use src/transcript.Transcript.append
   only src/disclosures may use src/transcript.Transcript.deliver, src/transcript.Transcript.has_reached
+  only src/disclosures may use src/transcript.Transcript.may_see_quotes
   only src/state may use src/disclosures.Disclosures.has_granted
   // So that every write has to prove the rules in src/invariants.stet.
   nobody may use saved_state.Tx.skip_proof

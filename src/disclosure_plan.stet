@@ -2,6 +2,7 @@
 import error
 import json { Json }
 import ./audiences { Group }
+import ./excerpts { Excerpt }
 import ./threads { Viewer }
 import ./transcript { MessageId, Transcript, unknown_message }
 
@@ -16,6 +17,9 @@ pub Proposal is Json
 
 // One message to reveal, and the recipients who couldn't read it when that was proposed.
 pub data Item { message: MessageId, author: Text, new_readers: List<Text> }
+
+// All that a disclosure would reveal.
+pub data Plan { items: List<Item>, excerpts: List<Excerpt> }
 
 pub spec fn lists(items: [Item], message: MessageId, name: Str) -> Bool {
   any item in items { item.message == message and item.new_readers.has(name) }
@@ -94,9 +98,13 @@ spec fn Proposal.is_true_item(self, transcript: Transcript, requester: Viewer, i
     }
 }
 
+pub fn plan(transcript: Transcript, requester: Viewer, proposal: Proposal) -> Plan {
+  Plan { items: items_for(transcript, requester, proposal), excerpts: [] }
+}
+
 // Lists the proposed messages and all that they quote, directly or not, from oldest to newest. It
 // leaves out those that every recipient can already read.
-pub fn plan(transcript: Transcript, requester: Viewer, proposal: Proposal) -> List<Item> {
+pub fn items_for(transcript: Transcript, requester: Viewer, proposal: Proposal) -> List<Item> {
   claim if succeeds {
     every item in result { proposal.is_true_item(transcript, requester, item) }
   }

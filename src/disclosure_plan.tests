@@ -21,7 +21,7 @@ test "a plan has at most 200 messages, and counts each once however often it's q
     })
   }
 
-  expect plan(sent, ann, Proposal { messages: [200, 7], to: :everyone }).size == 200
+  expect plan(sent, ann, Proposal { messages: [200, 7], to: :everyone }).items.size == 200
   expect plan(sent, ann, Proposal { messages: [201], to: :everyone }) fails error.Error {
     status: 409,
     ..,

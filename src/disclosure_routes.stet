@@ -27,8 +27,8 @@ fn ask(caller: SignedIn<Text>, request: Request, id: Str, proposal: Proposal) ->
   disclosure = new_id()
   database.write(request, caller, (state, tx) => {
     requester = state.viewer(tx.user_id, id)
-    items = disclosure_plan.plan(state.transcript, requester, proposal)
-    state.disclosures.request(requester, disclosure, items, tx.now)
+    plan = disclosure_plan.plan(state.transcript, requester, proposal)
+    state.disclosures.request(requester, disclosure, plan, tx.now)
     http.json_of(201, views.disclosure(state, requester, disclosure))
   })
 }

@@ -3,9 +3,10 @@
 import error
 import server/saved_state { Tx }
 import server/store
-import ./disclosure_plan { Item, lists }
+import ./disclosure_plan { Item, Plan, lists }
+import ./excerpts { Excerpt }
 import ./threads { Viewer }
-import ./transcript { MessageId, Transcript }
+import ./transcript { MessageId, Quote, Transcript }
 
 const max_requested = 10_000
 
@@ -18,13 +19,14 @@ pub type Consent = waiting | approved | declined
 // nothing happen would know that there were other messages, and other authors.
 pub type Status = open | released | withdrawn
 
-// `consents` has an entry for each author of an item.
+// `consents` has an entry for each author of an item or an excerpt.
 pub data Disclosure {
   requested_by: Text,
   requested_at: Moment,
   items: List<Item>,
   consents: Map<Text, Consent>,
   status: Status = :open,
+  excerpts: List<Excerpt> = [],
 }
 
 // `names_listed` adds up the authors and new readers in each requester's disclosures. Each tuple
@@ -54,6 +56,7 @@ DisclosureIndexes is store.Indexes<(Text, Text), Disclosure> {
     thread_id = key.0
     @requester.add(disclosure.requested_by)
     names = disclosure.items.sum(item => 1 + item.new_readers.size)
+      + disclosure.excerpts.sum(excerpt => 1 + excerpt.new_readers.size)
     @names_listed.add_amount(disclosure.requested_by, names)
     @involved.add((thread_id, disclosure.requested_by, disclosure.requested_at))
     for author, consent in disclosure.consents {
@@ -109,13 +112,15 @@ spec fn Disclosure.awaits(self, name: Str) -> Bool {
   @status is :open and name != @requested_by and @consents.get(name) == :waiting
 }
 
-// The requester knows all of a disclosure. An author knows only about their own messages, since
-// the others may be asides that quote them. Nobody else knows of it, not even its recipients.
+// The requester knows all of a disclosure. An author knows only about their own messages and
+// excerpts, since the rest may be asides that quote them. Nobody else knows of it, not even its
+// recipients.
 fn Disclosure.known_to(self, name: Str) -> Disclosure? {
   claim (result is not none) == @involves(name)
   claim if name == @requested_by { identical(result, some(self)) }
   claim if name != @requested_by and result is some(known) {
     (every item in known.items { item.author == name })
+      and (every excerpt in known.excerpts { excerpt.author == name })
       and every author, _ in known.consents { author == name }
   }
 
@@ -125,11 +130,18 @@ fn Disclosure.known_to(self, name: Str) -> Disclosure? {
     }
   }
 
+  claim if result is some(known) {
+    every excerpt in @excerpts {
+      if excerpt.author == name { known.excerpts.has(excerpt) }
+    }
+  }
+
   if name == @requested_by { return self }
   consent = try @consents.get(name)
   Disclosure {
     ..self,
     items: @items.filter(item => item.author == name),
+    excerpts: @excerpts.filter(excerpt => excerpt.author == name),
     consents: Map.of_pairs([(name, consent)]),
   }
 }
@@ -186,21 +198,24 @@ pub spec fn Disclosures.involves(self, viewer: Viewer, thread_id: Str, id: Str) 
 // ## Writing
 
 // Asks each author for their consent. To ask is to give your own.
-pub fn Disclosures.request(edit self, requester: Viewer, id: Str, items: [Item], now: Moment) {
-  claim fails == items.is_empty()
+pub fn Disclosures.request(edit self, requester: Viewer, id: Str, plan: Plan, now: Moment) {
+  claim fails == (plan.items.is_empty() and plan.excerpts.is_empty())
   claim if fails { identical(self, old self) }
   claim @rows.differs_only_at(old @rows, (requester.thread_id, id))
 
-  // It's saved with just those items, and no consent is given but the requester's own.
+  // It's saved with just that list, and no consent is given but the requester's own.
   claim if succeeds {
     (old self).stored(requester.thread_id, id) is none
       and @stored(requester.thread_id, id) is some(asked)
       and asked.requested_by == requester.name
       and asked.status is :open
       and asked.requested_at == now
-      and asked.items == items
+      and asked.items == plan.items
+      and asked.excerpts == plan.excerpts
       and (every name: Text {
-        asked.consents.has(name) == any item in items { item.author == name }
+        asked.consents.has(name)
+          == ((any item in plan.items { item.author == name })
+            or any excerpt in plan.excerpts { excerpt.author == name })
       })
       and every name, consent in asked.consents {
         consent == if name == requester.name { Consent.approved } else { :waiting }
@@ -211,8 +226,8 @@ pub fn Disclosures.request(edit self, requester: Viewer, id: Str, items: [Item],
     if not @involves(viewer, requester.thread_id, id) { @looks_like(old self, viewer) }
   }
 
-  // What it adds to an author's count and list doesn't depend on the other items. The store counts
-  // no further than 1 << 50.
+  // What it adds to an author's count and list doesn't depend on what else it lists. The store
+  // counts no further than 1 << 50.
   claim every viewer: Viewer {
     if succeeds and @involves(viewer, requester.thread_id, id) and viewer.name != requester.name {
       @awaiting(viewer) == min((old self).awaiting(viewer) + 1, 1 << 50)
@@ -224,21 +239,29 @@ pub fn Disclosures.request(edit self, requester: Viewer, id: Str, items: [Item],
     }
   }
 
-  if items.is_empty() {
+  Plan { items, excerpts } = plan
+  if items.is_empty() and excerpts.is_empty() {
     fail error.conflict("They can already read all of that.", code: "nothing_to_disclose")
   }
 
   var consents = Map<Text, Consent>()
-  for item in items {
-    consents[item.author] = if item.author == requester.name { :approved } else { :waiting }
+  for author in items.map(item => item.author) + excerpts.map(excerpt => excerpt.author) {
+    consents[author] = if author == requester.name { :approved } else { :waiting }
   }
 
-  disclosure = Disclosure { requested_by: requester.name, requested_at: now, items, consents }
+  disclosure = Disclosure {
+    requested_by: requester.name,
+    requested_at: now,
+    items,
+    excerpts,
+    consents,
+  }
+
   @rows.insert((requester.thread_id, id), disclosure)
 }
 
-// Records an author's answer about all of their messages in a disclosure. They may change it
-// for as long as the disclosure is open.
+// Records an author's answer about all of their messages and excerpts in a disclosure. They may
+// change it for as long as the disclosure is open.
 pub fn Disclosures.answer(edit self, author: Viewer, id: Str, approves: Bool) {
   claim succeeds
     == ((old self).stored(author.thread_id, id) is some(asked)
@@ -292,7 +315,8 @@ spec fn Disclosures.has_closed(
     and identical(@stored(requester.thread_id, id), some(Disclosure { ..asked, status }))
 }
 
-// Shows every listed message to its new readers, or fails unless every author has approved.
+// Shows every listed message to its new readers, or fails unless every author has approved. The
+// excerpts are read in those messages, so their sources are left alone.
 pub fn Disclosures.release(
   edit self,
   edit transcript: Transcript,
@@ -308,7 +332,8 @@ pub fn Disclosures.release(
     == (old @rows.row((requester.thread_id, id)) is some(asked)
       and asked.status is :open
       and asked.requested_by == requester.name
-      and every item in asked.items { asked.consents.get(item.author) == :approved })
+      and (every item in asked.items { asked.consents.get(item.author) == :approved })
+      and every excerpt in asked.excerpts { asked.consents.get(excerpt.author) == :approved })
   claim if succeeds and old @rows.row((requester.thread_id, id)) is some(asked) {
     every name: Text, thread: Text, message: MessageId {
       transcript.can_read(name, thread, message)
@@ -341,7 +366,10 @@ pub fn Disclosures.release(
   claim if (old transcript).is_seamless() { transcript.is_seamless() }
 
   disclosure = @to_close(requester, id)
-  if not disclosure.items.all(item => disclosure.consents.get(item.author) == :approved) {
+  if not disclosure.items.all(item => disclosure.consents.get(item.author) == :approved)
+      or not disclosure.excerpts.all(
+        excerpt => disclosure.consents.get(excerpt.author) == :approved
+      ) {
     fail error.conflict("Not every author has approved.", code: "consent_missing")
   }
 
@@ -414,6 +442,15 @@ pub fn Disclosures.has_granted(self, key: (Text, MessageId), author: Str, reader
   @rows.count_by(it => it.granted, (key.0, key.1, author, reader)) > 0
 }
 
+// The people that `author` has agreed to show that quotation to.
+fn Disclosure.approved_for(self, quote: Quote, author: Str) -> List<Text> {
+  if @consents.get(author) != :approved { return [] }
+  excerpt =
+    @excerpts.first_where(it => it.sources.any(source => source.quote == quote)) else return []
+  if excerpt.author != author { return [] }
+  excerpt.readers_of(excerpt.sources.filter(source => source.quote == quote))
+}
+
 // The part of `State.rules` that's about this table. `is_caller` says whether a name in a thread is
 // that of the person who is making the change.
 pub fn Disclosures.guard_rules(
@@ -427,8 +464,9 @@ pub fn Disclosures.guard_rules(
 
   is_fixed = rows.all_changes(before.rows, ((thread_id, _), was, now) => match (was, now) {
     (none, some(new)) => is_caller(thread_id, new.requested_by)
-    (some(earlier), some(later)) =>
-      earlier.requested_by == later.requested_by and earlier.items == later.items
+    (some(earlier), some(later)) => earlier.requested_by == later.requested_by
+      and earlier.items == later.items
+      and earlier.excerpts == later.excerpts
     (_, none) => false
   })
 
@@ -459,6 +497,19 @@ pub fn Disclosures.guard_rules(
   })
 
   tx.guard_rule("a released disclosure was approved and shown in full", is_complete)
+
+  // A message leaves its audience only by a release, so with the transcript's rules, this covers
+  // every quotation. An index of granted excerpts would take far more room than the quota counts.
+  quotes_approved = rows.all_changes(before.rows, ((thread_id, _), _, now) => {
+    now is some(disclosure)
+      and (disclosure.status is not :released or disclosure.items.all(item => {
+        transcript.may_see_quotes(thread_id, item.message, item.new_readers, (quote, author) => {
+          disclosure.approved_for(quote, author)
+        })
+      }))
+  })
+
+  tx.guard_rule("an excerpt is shown only with its author's consent", quotes_approved)
 
   within_quota = rows.all_new_values(
     before.rows,

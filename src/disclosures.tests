@@ -1,4 +1,5 @@
 // These tests break each of the disclosures' rules on purpose.
+import ./excerpts { Source }
 import ./transcript { Message }
 
 // Ann asks to show Sue a message of Al's.
@@ -15,8 +16,28 @@ fn approved() -> Disclosure {
   Disclosure { ..asked(), consents: Map.of_pairs([("al", Consent.approved)]) }
 }
 
+const pay = Quote { source: MessageId(2), start: 0, end: 3 }
+
+// Lex has agreed that Ann's message may show Sue and Sam a word of his.
+fn with_excerpt() -> Disclosure {
+  new_readers: List<Text> = ["sue", "sam"]
+  Disclosure {
+    ..asked(),
+    items: [Item { message: MessageId(3), author: "ann", new_readers }],
+    excerpts: [
+      Excerpt {
+        author: "lex",
+        new_readers,
+        sources: [Source { quote: pay, is_for: [true, true] }],
+      },
+    ],
+    consents: Map.of_pairs([("ann", Consent.approved), ("lex", Consent.approved)]),
+  }
+}
+
 // Returns the words of the first rule that `caller` would break by changing a row, or "" for none.
-// `readers` is who can read Al's message afterward.
+// `readers` is who can read Al's message afterward. Ann's, which quotes Lex, has reached Sue and
+// Sam.
 fn broken_rule(
   caller: Str,
   was: Disclosure?,
@@ -25,6 +46,21 @@ fn broken_rule(
 ) -> Text {
   var sent = Transcript.new()
   sent.append("t", Message { author: "al", audience: readers, text: "x", sent_at: Moment.epoch() })
+  sent.append("t", Message {
+    author: "lex",
+    audience: ["lex", "ann"],
+    text: "pay 8",
+    sent_at: Moment.epoch(),
+  })
+
+  sent.append("t", Message {
+    author: "ann",
+    audience: ["ann", "sue", "sam"],
+    text: "x",
+    sent_at: Moment.epoch(),
+    quotes: [pay],
+  })
+
   var before = Disclosures {}
   var after = Disclosures {}
   var tx = saved_state.fake_tx(caller, Moment.epoch())
@@ -42,6 +78,7 @@ test "a disclosure stays as its requester made it" {
   expect broken_rule("al", none, asked()) == rule
   expect broken_rule("ann", approved(), wider) == rule
   expect broken_rule("ann", approved(), none) == rule
+  expect broken_rule("ann", Disclosure { ..with_excerpt(), excerpts: [] }, with_excerpt()) == rule
 }
 
 test "only an author can give or take back their consent" {
@@ -65,6 +102,24 @@ test "a released disclosure was approved and shown in full" {
   rule = "a released disclosure was approved and shown in full"
   expect broken_rule("ann", asked(), Disclosure { ..asked(), status: :released }) == rule
   expect broken_rule("ann", approved(), released(), readers: ["al"]) == rule
+}
+
+// Returns the rule that Ann would break by releasing `with_excerpt`, had it been saved with this
+// edit.
+fn broken_by_release(make_edit: fn(edit Disclosure)) -> Text {
+  var row = with_excerpt()
+  make_edit(edit row)
+  broken_rule("ann", row, Disclosure { ..row, status: :released })
+}
+
+test "an excerpt is shown only with its author's consent" {
+  rule = "an excerpt is shown only with its author's consent"
+  expect broken_by_release(_ => {}) == ""
+  expect broken_by_release(row => row.consents["lex"] = :waiting) == rule
+  expect broken_by_release(row => row.excerpts.clear()) == rule
+  expect broken_by_release(row => row.excerpts[0].author = "ann") == rule
+  expect broken_by_release(row => row.excerpts[0].sources[0].is_for[1] = false) == rule
+  expect broken_by_release(row => row.excerpts[0].sources[0].quote.end = 2) == rule
 }
 
 test "a message is granted only once it's approved and released, and only as it was listed" {
@@ -109,6 +164,18 @@ test "whatever their shape, a member may request 100 disclosures, but not 100 MB
   row = Disclosure { ..asked(), items }
   expect may_request(100, row)
   expect not may_request(min(100_000_000 / "{row}".size, 20_000), row)
+}
+
+test "an excerpt counts toward the quota as a message does, however many sources it has" {
+  new_readers = List.filled_by(49, i => "{i}")
+  sources = List.filled(each(1, 3), Source { quote: pay, is_for: List.filled(49, true) })
+  row = Disclosure {
+    ..asked(),
+    items: List.filled(100, Item { message: MessageId(3), author: "ann", new_readers }),
+    excerpts: List.filled(100, Excerpt { author: "lex", new_readers, sources }),
+  }
+
+  expect may_request(100, row) and not may_request(101, row)
 }
 
 // An earlier build may have saved more than the quota allows.

@@ -281,8 +281,8 @@ fn Game.ask(edit self, by: Str) {
   refusal = refusal_of(() => {
     preview = views.preview(@state.transcript, viewer, proposal)
     @model.compare_items(by, preview.messages, shows)
-    items = disclosure_plan.plan(@state.transcript, viewer, proposal)
-    @state.disclosures.request(viewer, id, items, now)
+    plan = disclosure_plan.plan(@state.transcript, viewer, proposal)
+    @state.disclosures.request(viewer, id, plan, now)
   })
 
   if not @went_through(refusal, deserved) { return }

@@ -2,7 +2,7 @@
 // each step of a disclosure, claims who the tables then look the same to. These show that such a
 // person's views and refusals are the same too. Nothing calls this code.
 import error
-import ./disclosure_plan { Item, Proposal, plan }
+import ./disclosure_plan { Item, Plan, Proposal, items_for, plan }
 import ./disclosures { Disclosures }
 import ./posting { Draft }
 import ./state { State }
@@ -112,6 +112,27 @@ proof fn covers_alike(
   claim proposal.is_covered_by(b, viewer, items.map(item => item.message))
 }
 
+proof fn same_items(a: Transcript, b: Transcript, viewer: Viewer, proposal: Proposal) {
+  require a.looks_like(b, viewer)
+  claim if outcome(() => items_for(a, viewer, proposal)) returns first
+      and outcome(() => items_for(b, viewer, proposal)) returns second {
+    identical(first, second)
+  }
+
+  prove a.first_unknown(viewer, proposal.messages) == b.first_unknown(viewer, proposal.messages)
+
+  if items_for(a, viewer, proposal) returns items { covers_alike(a, b, viewer, proposal, items) }
+  if items_for(b, viewer, proposal) returns items { covers_alike(b, a, viewer, proposal, items) }
+  if items_for(a, viewer, proposal) returns first
+      and items_for(b, viewer, proposal) returns second {
+    prove every item in first { second.map(it => it.message).has(item.message) }
+    prove every item in second { first.map(it => it.message).has(item.message) }
+    prove every item in first { second.has(item) }
+    prove every item in second { first.has(item) }
+    same_members_sorted(first, second, (x, y) => Int(x.message) < Int(y.message))
+  }
+}
+
 pub proof fn same_plan(a: Transcript, b: Transcript, viewer: Viewer, proposal: Proposal) {
   require a.looks_like(b, viewer)
   claim if outcome(() => plan(a, viewer, proposal)) returns first
@@ -119,17 +140,7 @@ pub proof fn same_plan(a: Transcript, b: Transcript, viewer: Viewer, proposal: P
     identical(first, second)
   }
 
-  prove a.first_unknown(viewer, proposal.messages) == b.first_unknown(viewer, proposal.messages)
-
-  if plan(a, viewer, proposal) returns items { covers_alike(a, b, viewer, proposal, items) }
-  if plan(b, viewer, proposal) returns items { covers_alike(b, a, viewer, proposal, items) }
-  if plan(a, viewer, proposal) returns first and plan(b, viewer, proposal) returns second {
-    prove every item in first { second.map(it => it.message).has(item.message) }
-    prove every item in second { first.map(it => it.message).has(item.message) }
-    prove every item in first { second.has(item) }
-    prove every item in second { first.has(item) }
-    same_members_sorted(first, second, (x, y) => Int(x.message) < Int(y.message))
-  }
+  same_items(a, b, viewer, proposal)
 }
 
 pub proof fn same_preview(a: Transcript, b: Transcript, viewer: Viewer, proposal: Proposal) {
@@ -180,21 +191,23 @@ pub fn same_refusal(
   proof_only(identical(first, second))
 }
 
-// An author can't tell two requests apart if they list the same messages of theirs, whatever else
-// each one lists.
+// An author can't tell two requests apart if they list the same messages and excerpts of theirs,
+// whatever else each one lists.
 pub fn same_when_asked(
   edit a: Disclosures,
   edit b: Disclosures,
   author: Viewer,
   requester: Viewer,
   id: Str,
-  first: [Item],
-  second: [Item],
+  first: Plan,
+  second: Plan,
   now: Moment,
 ) fails nothing {
   proved require a.looks_like(b, author) and author.name != requester.name
-  proved require first.filter(item => item.author == author.name)
-    == second.filter(item => item.author == author.name)
+  proved require first.items.filter(item => item.author == author.name)
+    == second.items.filter(item => item.author == author.name)
+  proved require first.excerpts.filter(excerpt => excerpt.author == author.name)
+    == second.excerpts.filter(excerpt => excerpt.author == author.name)
   claim if (old a).awaiting(author) returns _
       and (old b).awaiting(author) returns _
       and a.awaiting(author) returns _
@@ -202,8 +215,10 @@ pub fn same_when_asked(
     a.looks_like(b, author)
   }
 
-  prove (any item in first { item.author == author.name })
-    == any item in second { item.author == author.name }
+  prove (any item in first.items { item.author == author.name })
+    == any item in second.items { item.author == author.name }
+  prove (any excerpt in first.excerpts { excerpt.author == author.name })
+    == any excerpt in second.excerpts { excerpt.author == author.name }
 
   // Only the requester sees whether it's refused.
   a.request(requester, id, first, now) catch _ {}

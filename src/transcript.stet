@@ -372,6 +372,24 @@ pub fn Transcript.has_reached(self, thread_id: Str, id: MessageId, names: [Text]
   @readers.get((thread_id, id)) is some(readers) and names.all(name => readers.has(name))
 }
 
+// Returns whether each of these people can read the source of each quotation in a message, or else
+// is among those that its author has approved it for.
+pub fn Transcript.may_see_quotes(
+  self,
+  thread_id: Str,
+  id: MessageId,
+  names: [Text],
+  approved_for: fn(Quote, Str) -> List<Text>,
+) -> Bool {
+  @messages.get((thread_id, id)) is some(message) and message.quotes.all(quote => {
+    readers = @readers.get((thread_id, quote.source)) else return false
+    if names.all(name => readers.has(name)) { return true }
+    source = @messages.get((thread_id, quote.source)) else return false
+    approved = approved_for(quote, source.author)
+    names.all(name => readers.has(name) or approved.has(name))
+  })
+}
+
 // The part of `State.rules` that's about these tables. `is_caller` says whether a name in a thread
 // is that of the person who is making the change. `has_granted` says whether a message's author
 // has disclosed it to a reader.
@@ -416,11 +434,16 @@ pub fn Transcript.guard_rules(
       and messages.get((thread_id, id)) is some(message)
       and message.quotes.all(quote => {
         readers.get((thread_id, quote.source)) is some(theirs)
-          and numbers.all((name, _) => theirs.has(name))
+          and (numbers.all((name, _) => theirs.has(name))
+            or (message.audience.all(name => theirs.has(name))
+              and messages.read((thread_id, quote.source), it => quote.is_whole(it)) == false))
       })
   })
 
-  tx.guard_rule("a message's readers can read what it quotes", quotes_readable)
+  tx.guard_rule(
+    "a message's readers can read what it quotes, but for disclosed excerpts",
+    quotes_readable,
+  )
 
   no_gaps = arrivals.all_changes(before.arrivals, ((thread_id, name, number), _, now) => {
     now is some(arrival)

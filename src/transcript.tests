@@ -40,12 +40,26 @@ test "a message leaves its audience only with its author's consent" {
     == "a message leaves its audience only with its author's consent"
 }
 
-test "a message's readers can read what it quotes" {
+test "a message's readers can read what it quotes, but for disclosed excerpts" {
   quotes: List<Quote> = [Quote { source: first, start: 0, end: 3 }]
   expect broken_rule("ann", it => it.append("t", Message { ..message_to(["ann", "al"]), quotes }))
     == ""
   expect broken_rule("ann", it => it.append("t", Message { ..message_to(["ann", "sue"]), quotes }))
-    == "a message's readers can read what it quotes"
+    == "a message's readers can read what it quotes, but for disclosed excerpts"
+}
+
+test "a message can be disclosed without the source of an excerpt, but not of a whole quotation" {
+  end = each(4, 5)
+  quotes: List<Quote> = [Quote { source: first, start: 0, end }]
+  expect broken_rule("ann", it => {
+    it.append("t", Message { ..message_to(["ann"]), quotes })
+    it.deliver("t", MessageId(2), ["sam"], Moment.epoch())
+  })
+    == if end == 4 {
+      ""
+    } else {
+      "a message's readers can read what it quotes, but for disclosed excerpts"
+    }
 }
 
 test "a reader's numbers count just the messages that they can read" {

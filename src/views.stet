@@ -220,12 +220,12 @@ pub data Preview { messages: List<ItemView> }
 pub Preview is Json
 
 pub fn preview(transcript: Transcript, viewer: Viewer, proposal: Proposal) -> Preview {
-  claim if disclosure_plan.plan(transcript, viewer, proposal) returns items {
-    succeeds and shows_items(result.messages, transcript, viewer, items)
+  claim if disclosure_plan.plan(transcript, viewer, proposal) returns plan {
+    succeeds and shows_items(result.messages, transcript, viewer, plan.items)
   }
 
-  items = disclosure_plan.plan(transcript, viewer, proposal)
-  Preview { messages: item_views(transcript, viewer, items) }
+  plan = disclosure_plan.plan(transcript, viewer, proposal)
+  Preview { messages: item_views(transcript, viewer, plan.items) }
 }
 
 // A summary leaves out `messages`.
