@@ -2,11 +2,12 @@
 import error
 import json { Json }
 import ./audiences { Group }
-import ./excerpts { Excerpt }
+import ./excerpts { Excerpt, Mention }
 import ./threads { Viewer }
-import ./transcript { MessageId, Transcript, unknown_message }
+import ./transcript { MessageId, Quote, Transcript, unknown_message }
 
-// A longer chain of quotations can be disclosed in parts, from its oldest end.
+// This counts messages and excerpts together. A longer chain of quotations can be disclosed in
+// parts, from its oldest end.
 pub const max_items = 200
 
 pub type Numbers = List<Int> where 1 <= it.size <= max_items
@@ -99,11 +100,40 @@ spec fn Proposal.is_true_item(self, transcript: Transcript, requester: Viewer, i
 }
 
 pub fn plan(transcript: Transcript, requester: Viewer, proposal: Proposal) -> Plan {
-  Plan { items: items_for(transcript, requester, proposal), excerpts: [] }
+  items = items_for(transcript, requester, proposal)
+  mentions = items.flat_map(item => {
+    quotes = transcript.known(requester, item.message).message.quotes
+    quotes.filter_map(quote => mention(transcript, requester, items, item, quote))
+  })
+
+  entries = excerpts.entries(mentions, requester.thread.names())
+  if items.size + entries.size > max_items { fail too_many() }
+  Plan { items, excerpts: entries.map(entry => entry.to_excerpt()) }
 }
 
-// Lists the proposed messages and all that they quote, directly or not, from oldest to newest. It
-// leaves out those that every recipient can already read.
+// Returns those of an item's new readers who need consent to see one of its quotations, or none if
+// none of them does.
+fn mention(
+  transcript: Transcript,
+  requester: Viewer,
+  items: [Item],
+  item: Item,
+  quote: Quote,
+) -> Mention? {
+  // A listed source goes whole to every recipient who can't yet read it.
+  if items.any(other => other.message == quote.source) { return none }
+
+  quoted = transcript.quoted(requester, quote, item.message)
+  new_readers = match transcript.find(requester, quote.source) {
+    some(source) => item.new_readers.filter(name => not source.readers.has(name))
+    none => item.new_readers.filter(name => name != quoted.author)  // Its readers are a secret.
+  }
+
+  if new_readers.is_empty() { none } else { Mention { quote, quoted, new_readers } }
+}
+
+// Lists the proposed messages and all that they quote whole, directly or not, from oldest to
+// newest. It leaves out those that every recipient can already read.
 pub fn items_for(transcript: Transcript, requester: Viewer, proposal: Proposal) -> List<Item> {
   claim if succeeds {
     every item in result { proposal.is_true_item(transcript, requester, item) }
@@ -206,7 +236,7 @@ pub fn items_for(transcript: Transcript, requester: Viewer, proposal: Proposal) 
     seen = transcript.known(requester, id)
     new_readers = recipients.filter(name => not seen.readers.has(name))
 
-    // Whoever can read a message can already read what it quotes.
+    // Whoever can read a message can already read what it quotes whole.
     if new_readers.is_empty() { continue }
     if items.size >= max_items {
       prove every ids: List<MessageId> {
@@ -219,7 +249,8 @@ pub fn items_for(transcript: Transcript, requester: Viewer, proposal: Proposal) 
     }
 
     items.push(Item { message: id, author: seen.message.author, new_readers })
-    to_visit.extend(seen.message.quotes.map(quote => quote.source))
+    whole = seen.message.quotes.filter(quote => transcript.is_whole(requester, quote))
+    to_visit.extend(whole.map(quote => quote.source))
   }
 
   spec listed = items.map(item => item.message)
@@ -234,7 +265,7 @@ pub fn items_for(transcript: Transcript, requester: Viewer, proposal: Proposal) 
 
 fn too_many() -> error.Error {
   error.conflict(
-    "That would reveal over {max_items} messages. Disclose the older ones first.",
+    "That would reveal over {max_items} messages and excerpts. Disclose the older ones first.",
     code: "too_many",
   )
 }

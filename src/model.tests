@@ -30,11 +30,15 @@ data Said {
 
 fn text_of(message: Int) -> Text { "№{message}: pay €{message * 7}" }
 
+// Some words of a message, and one person who would be shown them.
+data Shown { source: Int, words: Text, to: Text }
+
 // `shows` has each message and each person that it would be new to.
 data Asked {
   by: Text,
   at: Moment,
   shows: List<(Int, Text)>,
+  excerpts: List<Shown>,
   answers: Map<Text, Consent>,
   status: Status = :open,
 }
@@ -63,21 +67,49 @@ fn Model.numbers(self, name: Str, messages: [Int]) -> List<Int> {
 fn Model.goes_with(self, message: Int, root: Int) -> Bool {
   var reached = Set.of([root])
   for each in reverse 0..=root {
-    if reached.has(each) { reached.extend(@said[each].quotes.map(it => it.0)) }
+    whole = @said[each].quotes.filter(((source, words)) => words == text_of(source))
+    if reached.has(each) { reached.extend(whole.map(it => it.0)) }
   }
 
   reached.has(message)
 }
 
+// The excerpts that go with `shows`, if `by` asks for it.
+fn Model.excerpts(self, by: Str, shows: [(Int, Text)]) -> List<Shown> {
+  var shown = List<Shown>()
+  for (message, name) in shows {
+    for (source, words) in @said[message].quotes {
+      is_taken_off = if @reads(by, source) {
+        @reads(name, source) or shows.has((source, name))
+      } else {
+        name == @said[source].author
+      }
+
+      if words != text_of(source) and not is_taken_off {
+        shown.push(Shown { source, words, to: name })
+      }
+    }
+  }
+
+  shown
+}
+
 fn Model.consents(self, asked: Asked) -> Map<Text, Consent> {
-  authors = asked.shows.map(it => @said[it.0].author)
+  authors =
+    asked.shows.map(it => @said[it.0].author) + asked.excerpts.map(it => @said[it.source].author)
   Map.of(authors, author => (author, asked.answers.get(author) else Consent.waiting))
 }
 
 // The part of a disclosure that a person may know of.
 fn Model.known(self, name: Str, asked: Asked) -> Asked {
-  Asked { ..asked, shows: asked.shows.filter(it => asked.by == name or @said[it.0].author == name) }
+  Asked {
+    ..asked,
+    shows: asked.shows.filter(it => asked.by == name or @said[it.0].author == name),
+    excerpts: asked.excerpts.filter(it => asked.by == name or @said[it.source].author == name),
+  }
 }
+
+fn Asked.is_empty(self) -> Bool { @shows.is_empty() and @excerpts.is_empty() }
 
 // Who a group means now, and the refusals that it deserves.
 fn Model.meant_by(self, group: Group) -> (List<Text>, List<Text>) {
@@ -103,7 +135,7 @@ fn refusal_if(applies: Bool, refusal: Str) -> List<Text> {
 
 // The refusals that a person deserves for releasing or withdrawing a disclosure.
 fn Model.closing_refusals(self, name: Str, asked: Asked) -> List<Text> {
-  if @known(name, asked).shows.is_empty() { return ["404 "] }
+  if @known(name, asked).is_empty() { return ["404 "] }
   refusal_if(asked.by != name, "403 not_the_requester")
     + refusal_if(asked.status is not :open, "409 closed")
 }
@@ -171,6 +203,17 @@ fn Game.some_messages(edit self, name: Str, most: Int) -> List<Int> {
   recent
 }
 
+// What to disclose. Often that includes messages with an excerpt whose source the person can't
+// read, or else with any excerpt.
+fn Game.some_roots(edit self, name: Str) -> List<Int> {
+  recent = @some_messages(name, 2)
+  if @one_in(2) { return recent }
+  all = @model.threads[name].map(it => it.0)
+  passed_on = all.filter(it => @model.said[it].quotes.any(quote => not @model.reads(name, quote.0)))
+  excerpting = all.filter(it => @model.said[it].quotes.any(quote => quote.1 != text_of(quote.0)))
+  recent + if passed_on.is_empty() { excerpting.last_items(4) } else { passed_on.last_items(4) }
+}
+
 // Now and then, a number just outside a person's thread.
 fn Game.stray_numbers(edit self, name: Str) -> List<Int> {
   match @rng.below(50) {
@@ -215,7 +258,8 @@ fn Game.add(edit self, by: Str) {
 
 fn Game.post(edit self, author: Str) {
   (answers, quoted) = (@some_messages(author, 1), @some_messages(author, 2))
-  excerpts = quoted.map(message => @some_words(message))
+  is_alike = @one_in(4)  // Every message has this word.
+  excerpts = quoted.map(message => if is_alike { some(Text("pay")) } else { @some_words(message) })
   quotes = List.filled_by(quoted.size, i => (quoted[i], excerpts[i] else text_of(quoted[i])))
   (sources, strays) = (answers + quoted, @stray_numbers(author))
   safe = @model.names().filter(name => sources.all(source => @model.reads(name, source)))
@@ -261,7 +305,7 @@ fn Game.post(edit self, author: Str) {
 }
 
 fn Game.ask(edit self, by: Str) {
-  (roots, group, strays) = (@some_messages(by, 2), @some_group(), @stray_numbers(by))
+  (roots, group, strays) = (@some_roots(by), @some_group(), @stray_numbers(by))
   if roots.is_empty() { return }
   (recipients, misnamed) = @model.meant_by(group)
   var shows = List<(Int, Text)>()
@@ -272,6 +316,7 @@ fn Game.ask(edit self, by: Str) {
     }
   }
 
+  excerpts = @model.excerpts(by, shows)
   deserved = misnamed
     + refusal_if(not strays.is_empty(), "400 unknown_message")
     + refusal_if(shows.is_empty(), "409 nothing_to_disclose")
@@ -281,18 +326,20 @@ fn Game.ask(edit self, by: Str) {
   refusal = refusal_of(() => {
     preview = views.preview(@state.transcript, viewer, proposal)
     @model.compare_items(by, preview.messages, shows)
+    expect preview.excerpts == @model.excerpt_views(by, excerpts)
     plan = disclosure_plan.plan(@state.transcript, viewer, proposal)
+    expect plan.excerpts.size == preview.excerpts.size
     @state.disclosures.request(viewer, id, plan, now)
   })
 
   if not @went_through(refusal, deserved) { return }
   answers = Map.of_pairs([(Text(by), Consent.approved)])
-  @model.asked.push(Asked { by, at: now, shows, answers })
+  @model.asked.push(Asked { by, at: now, shows, excerpts, answers })
 }
 
 fn Game.answer(edit self, name: Str, at: Int, approves: Bool) {
   (viewer, asked) = (@viewer(name), copy @model.asked[at])
-  deserved: List<Text> = if @model.known(name, asked).shows.is_empty() {
+  deserved: List<Text> = if @model.known(name, asked).is_empty() {
     ["404 "]
   } else {
     refusal_if(not @model.consents(asked).has(name), "403 not_an_author")
@@ -380,6 +427,15 @@ fn Game.compare_summaries(self, name: Str) {
   }
 }
 
+// The harm, stated without the rules for what's listed.
+fn Model.may_see(self, name: Str, source: Int, words: Str) -> Bool {
+  @said[source].to.has(name) or @asked.any(asked => {
+    asked.status is :released
+      and asked.answers.get(@said[source].author) == :approved
+      and (asked.shows.has((source, name)) or asked.excerpts.has(Shown { source, words, to: name }))
+  })
+}
+
 fn Game.compare_messages(self, name: Str) {
   (viewer, thread) = (@viewer(name), @model.threads[name])
   var messages = List<views.MessageView>()
@@ -399,10 +455,12 @@ fn Game.compare_messages(self, name: Str) {
     expect shown.disclosed_at == if said.to.has(name) { none } else { some(arrived_at) }
     expect shown.answers == @model.numbers(name, said.answers)
     expect shown.quotes == said.quotes.map(((source, words)) => QuoteView {
-      number: @model.number(name, source) else panic("a quoted message is unreadable"),
+      number: @model.number(name, source),
       author: @model.said[source].author,
       words,
     })
+
+    expect said.quotes.all(((source, words)) => @model.may_see(name, source, words))
   }
 
   recent = thread.last_items(2).map(it => it.0)
@@ -421,13 +479,30 @@ fn Model.compare_items(self, name: Str, items: [views.ItemView], shows: [(Int, T
   })
 }
 
+// 0 stands for a null number.
+fn Model.entry(self, name: Str, shown: Shown) -> (Text, Text, Int) {
+  (@said[shown.source].author, shown.words, @number(name, shown.source) else 0)
+}
+
+fn Model.excerpt_views(self, name: Str, excerpts: [Shown]) -> List<views.ExcerptView> {
+  var entries = excerpts.map(it => @entry(name, it)).sorted()
+  entries.dedup()
+  entries.map(entry => views.ExcerptView {
+    number: if entry.2 == 0 { none } else { entry.2 },
+    author: entry.0,
+    words: entry.1,
+    new_readers: @names()
+      .filter(to => excerpts.any(it => it.to == to and @entry(name, it) == entry)),
+  })
+}
+
 fn Game.compare_disclosures(self, name: Str) {
   viewer = @viewer(name)
   var summaries = List<views.DisclosureView>()
   for at, asked in reverse @model.asked {
     known = @model.known(name, asked)
-    expect (@state.disclosures.find(viewer, "{at}") is none) == known.shows.is_empty()
-    if known.shows.is_empty() { continue }
+    expect (@state.disclosures.find(viewer, "{at}") is none) == known.is_empty()
+    if known.is_empty() { continue }
     summary = views.DisclosureView {
       id: "{at}",
       requested_by: asked.by,
@@ -437,8 +512,9 @@ fn Game.compare_disclosures(self, name: Str) {
     }
 
     shown = views.disclosure(@state, viewer, "{at}")
-    expect views.DisclosureView { ..shown, messages: none } == summary
+    expect views.DisclosureView { ..shown, messages: none, excerpts: none } == summary
     @model.compare_items(name, shown.messages else [], known.shows)
+    expect shown.excerpts == @model.excerpt_views(name, known.excerpts)
     summaries.push(summary)
   }
 
@@ -469,7 +545,12 @@ fn Model.count_released(self, is_counted: fn(Asked) -> Bool) -> Int {
 
 test "the random steps often release an aside with what others wrote, and meet every refusal" {
   set_time_limit(2m)
-  var with_others = 0, to_late_joiner = 0, refusals = Set<Text>()
+  var with_others = 0
+  var to_late_joiner = 0
+  var with_excerpts = 0
+  var passed_on = 0
+  var merged = 0
+  var refusals = Set<Text>()
   for seed in 0..20 {
     var game = new_game(u64(seed))
     for _ in 0..steps { _ = game.step() }
@@ -477,9 +558,18 @@ test "the random steps often release an aside with what others wrote, and meet e
     for model in [game.model, game.other] {
       with_others += model.count_released(asked => model.consents(asked).size > 1)
       to_late_joiner += model.count_released(asked => asked.shows.any(it => it.1 == "eve"))
+      merged += model.asked.count(asked => asked.excerpts.any(a => asked.excerpts.any(b => {
+        a.source != b.source and model.entry(asked.by, a) == model.entry(asked.by, b)
+      })))
+
+      with_excerpts += model.count_released(asked => not asked.excerpts.is_empty())
+      passed_on += model.asked.count(
+        asked => asked.excerpts.any(it => not model.reads(asked.by, it.source))
+      )
     }
   }
 
   expect with_others >= 10 and to_late_joiner >= 10
+  expect with_excerpts >= 10 and passed_on >= 10 and merged >= 1
   expect refusals.size == 14
 }

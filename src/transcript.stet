@@ -166,6 +166,11 @@ pub fn Transcript.quoted(self, viewer: Viewer, quote: Quote, quoted_in: MessageI
   quote.cut_from(source, none)
 }
 
+// Whether that's all of a message that the viewer can read.
+pub fn Transcript.is_whole(self, viewer: Viewer, quote: Quote) -> Bool {
+  @find(viewer, quote.source) is some(source) and quote.is_whole(source.message)
+}
+
 fn Quote.cut_from(self, source: Message, number: Int?) -> Quoted {
   Quoted { number, author: source.author, words: source.text[@start..@end] }
 }

@@ -5,6 +5,7 @@ import json { Json }
 import ./audiences
 import ./disclosure_plan { Item, Proposal }
 import ./disclosures { Consent, Disclosure, Status }
+import ./excerpts { Excerpt, Mention }
 import ./state { State }
 import ./threads { Viewer, viewer_for }
 import ./transcript { Quoted, Seen, Transcript }
@@ -216,7 +217,37 @@ fn item_views(transcript: Transcript, viewer: Viewer, items: [Item]) -> List<Ite
   })
 }
 
-pub data Preview { messages: List<ItemView> }
+// `number` is null if the viewer can't read the source.
+pub data ExcerptView { number: Int?, author: Text, words: Text, new_readers: List<Text> }
+pub ExcerptView is Json { writes_null = true }
+
+// An author reads an excerpt in its source, and a requester in one of `items`. Either may know more
+// of the sources than the requester did at first, so the entries are worked out afresh.
+fn excerpt_views(
+  transcript: Transcript,
+  viewer: Viewer,
+  items: [Item],
+  listed: [Excerpt],
+) -> List<ExcerptView> {
+  messages = items.map(item => transcript.known(viewer, item.message))
+  mentions = listed.flat_map(excerpt => excerpt.sources.map(source => {
+    quoted_in = messages.first_where(seen => seen.message.quotes.has(source.quote))?.id
+    Mention {
+      quote: source.quote,
+      quoted: transcript.quoted(viewer, source.quote, quoted_in),
+      new_readers: excerpt.readers_of([source]),
+    }
+  }))
+
+  excerpts.entries(mentions, viewer.thread.names()).map(entry => ExcerptView {
+    number: entry.quoted.number,
+    author: entry.quoted.author,
+    words: entry.quoted.words,
+    new_readers: entry.new_readers,
+  })
+}
+
+pub data Preview { messages: List<ItemView>, excerpts: List<ExcerptView> }
 pub Preview is Json
 
 pub fn preview(transcript: Transcript, viewer: Viewer, proposal: Proposal) -> Preview {
@@ -225,10 +256,13 @@ pub fn preview(transcript: Transcript, viewer: Viewer, proposal: Proposal) -> Pr
   }
 
   plan = disclosure_plan.plan(transcript, viewer, proposal)
-  Preview { messages: item_views(transcript, viewer, plan.items) }
+  Preview {
+    messages: item_views(transcript, viewer, plan.items),
+    excerpts: excerpt_views(transcript, viewer, plan.items, plan.excerpts),
+  }
 }
 
-// A summary leaves out `messages`.
+// A summary leaves out `messages` and `excerpts`.
 pub data DisclosureView {
   id: Text,
   requested_by: Text,
@@ -236,6 +270,7 @@ pub data DisclosureView {
   status: Status,
   consents: Map<Text, Consent>,
   messages: List<ItemView>? = none,
+  excerpts: List<ExcerptView>? = none,
 }
 
 pub DisclosureView is Json
@@ -265,6 +300,7 @@ pub fn disclosure(state: State, viewer: Viewer, id: Str) -> DisclosureView {
   DisclosureView {
     ..summary(id, known),
     messages: item_views(state.transcript, viewer, known.items),
+    excerpts: excerpt_views(state.transcript, viewer, known.items, known.excerpts),
   }
 }
 
