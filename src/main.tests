@@ -1,9 +1,9 @@
 // These tests run the real server on a simulated network, disk and clock.
-import json
+import json { Json }
 import tasks
 import server/access_test { Customer }
 import server/request_search
-import server/scenarios { Reply, TestClient, anonymous, as_user, wait }
+import server/scenarios { Reply, TestClient, anonymous, as_user, kill, start, wait }
 import server/two_worlds
 import ./threads
 
@@ -542,6 +542,192 @@ test "an author can't tell what another author answered" {
     _ = worlds.secretly(owner: deal.ann, outsiders: [deal.sue], () => consent(deal.al, path, true))
     expect consent(deal.sue, path, true).status() == 204
     expect release(deal.sue, path).status() == 403
+  })
+}
+
+// ## Excerpts
+
+const advice = "The roof is unsound. Walk away above 8.5."
+const acme = `{"companies":["Acme"]}`
+const globex = `{"companies":["Globex"]}`
+
+data Quotation is Json { message: Int, words: Text }
+
+fn quoting_words(quotes: [(Int, Str)]) -> Text {
+  ",\"quotes\":" + json.encode(quotes.map(((message, words)) => Quotation { message, words }))
+}
+
+fn proposal_of(numbers: [Int], to: Str) -> Text { "\{\"messages\":{numbers},\"to\":{to}}" }
+
+fn Deal.preview_all(self, by: TestClient, numbers: [Int], to: Str) -> Reply {
+  by.post("{@thread}/disclosure-preview", proposal_of(numbers, to))
+}
+
+fn Deal.ask_all(self, by: TestClient, numbers: [Int], to: Str) -> Reply {
+  by.post("{@thread}/disclosures", proposal_of(numbers, to))
+}
+
+// The excerpts that a preview or a disclosure lists, as in `null lex: roof ["sue"]`.
+fn excerpts(reply: Reply) -> Text {
+  List
+    .filled_by(reply.int_at("excerpts.size"), i => {
+      at = "excerpts.{i}"
+      (number, author) = (reply.json_at("{at}.number"), reply.text_at("{at}.author"))
+      "{number} {author}: {reply.text_at("{at}.words")} {reply.json_at("{at}.new_readers")}"
+    })
+    .join(", ")
+}
+
+// Releases a disclosure that waits for nobody but `author`.
+fn Deal.approve_and_release(self, by: TestClient, author: TestClient, asked: Reply) {
+  expect consent(author, @path_of(asked), true).status() == 204
+  expect release(by, @path_of(asked)).status() == 204
+}
+
+// Lex, whom this returns too, has advised Acme. Ann has sent Al an aside that quotes three words of
+// that. For Ann and Al, those are messages 1 and 2.
+fn deal_with_advice() -> (Deal, TestClient) {
+  (ann, al, lex) = (sign_up("ann"), sign_up("al"), sign_up("lex"))
+  (sue, sam) = (sign_up("sue"), sign_up("sam"))
+  deal = Deal { thread: open_thread(ann, "Sale of the mill", "Acme"), ann, al, sue, sam }
+  for name in ["al", "lex"] { expect add(ann, deal.thread, name, "Acme").status() == 201 }
+  expect add(ann, deal.thread, "sue", "Globex").status() == 201
+  expect add(sue, deal.thread, "sam", "Globex").status() == 201
+  _ = deal.say(lex, acme, advice)
+  _ = deal.say(ann, people(["al"]), "Then 7 is fair.", quoting_words([(1, "roof is unsound")]))
+  (deal, lex)
+}
+
+test "a preview lists an excerpt for those who wouldn't have its source" {
+  with_server(() => {
+    (deal, _) = deal_with_advice()
+    alone = deal.preview(deal.ann, 2, people(["sue"]))
+    expect listed(alone) == `Then 7 is fair. ["sue"]`
+    expect alone.json_at("excerpts")
+      == `[{"number":1,"author":"lex","words":"roof is unsound","new_readers":["sue"]}]`
+
+    both = deal.preview_all(deal.ann, [1, 2], people(["sue"]))
+    expect listed(both) == advice + ` ["sue"], Then 7 is fair. ["sue"]`
+    expect both.json_at("excerpts") == "[]"
+
+    to_author = deal.preview(deal.ann, 2, people(["lex"]))
+    expect listed(to_author) == `Then 7 is fair. ["lex"]` and excerpts(to_author) == ""
+  })
+}
+
+test "an excerpt needs its author's consent, and its reader gets nothing else of the source" {
+  with_server(() => {
+    (deal, lex) = deal_with_advice()
+    asked = deal.ask(deal.ann, 2, people(["sue"]))
+    path = deal.path_of(asked)
+    expect excerpts(asked) == `1 lex: roof is unsound ["sue"]`
+    expect lex.get(deal.thread).int_at("awaiting_your_consent") == 1
+    his = lex.get(path)
+    expect his.json_at("messages") == "[]" and excerpts(his) == excerpts(asked)
+    expect his.json_at("consents") == `{"lex":"waiting"}`
+    expect not lex.get("{deal.thread}/disclosures").contains("excerpts")
+    expect refusal(release(deal.ann, path)) == "409 consent_missing"
+
+    deal.approve_and_release(deal.ann, lex, asked)
+    expect deal.sue.get(deal.thread).int_at("message_count") == 1
+    expect deal.read_by(deal.sue) == "1 Then 7 is fair."
+    expect deal.message(deal.sue, 1).json_at("quotes")
+      == `[{"number":null,"author":"lex","words":"roof is unsound"}]`
+    for page in ["", "/messages", "/messages/1", "/messages/2", "/disclosures"] {
+      expect not deal.sue.get(deal.thread + page).contains("Walk away")
+    }
+
+    expect deal.sue.get(path).status() == 404
+    expect deal.message(lex, 1).json_at("readers") == `["ann","al","lex"]`
+
+    // She can quote the message's own text, but not the excerpt in it.
+    expect deal.say(deal.sue, widest, "No.", quoting_words([(1, "7 is fair")])).json_at("to")
+      == `["ann","al","sue"]`
+    expect refusal(deal.say(deal.sue, widest, "No.", quoting_words([(1, "roof is unsound")])))
+      == "400 misquoted"
+
+    // Nor does she learn who else can read its source.
+    before = deal.preview(deal.sue, 1, people(["sam"]))
+    expect listed(before) == `Then 7 is fair. ["sam"]`
+    expect before.json_at("excerpts")
+      == `[{"number":null,"author":"lex","words":"roof is unsound","new_readers":["sam"]}]`
+    deal.approve_and_release(deal.ann, lex, deal.ask(deal.ann, 1, people(["sam"])))
+    expect deal.preview(deal.sue, 1, people(["sam"])).body == before.body
+    hers = deal.preview(deal.ann, 2, people(["sam"]))
+    expect listed(hers) == `Then 7 is fair. ["sam"]` and excerpts(hers) == ""
+    onward = deal.ask(deal.sue, 1, people(["sam"]))
+    expect onward.json_at("consents") == `{"ann":"waiting","lex":"waiting"}`
+
+    // If the source reaches her after all, the quotation gets her number for it.
+    deal.approve_and_release(deal.ann, lex, deal.ask(deal.ann, 1, people(["sue"])))
+    for _ in 0..2 {
+      expect deal.message(deal.sue, 3).text_at("text") == advice
+      expect deal.message(deal.sue, 1).int_at("quotes.0.number") == 3
+      expect excerpts(deal.sue.get(deal.path_of(onward))) == `3 lex: roof is unsound ["sam"]`
+      kill()
+      start([])
+    }
+  })
+}
+
+test "a whole quotation brings its source, and an excerpt brings nothing that its source quotes" {
+  with_server(() => {
+    (deal, _) = deal_with_advice()
+    whole = if each(true, false) { quoting(2) } else { quoting_words([(2, "Then 7 is fair.")]) }
+    _ = deal.say(deal.al, people(["ann"]), "C", whole)
+    _ = deal.say(deal.al, people(["ann"]), "D", quoting_words([(2, "7 is fair")]))
+
+    c = deal.preview(deal.al, 3, people(["sue"]))
+    expect listed(c) == `Then 7 is fair. ["sue"], C ["sue"]`
+    expect excerpts(c) == `1 lex: roof is unsound ["sue"]`
+    d = deal.preview(deal.al, 4, people(["sue"]))
+    expect listed(d) == `D ["sue"]` and excerpts(d) == `2 ann: 7 is fair ["sue"]`
+    expect deal.ask(deal.al, 4, people(["sue"])).json_at("consents")
+      == `{"al":"approved","ann":"waiting"}`
+  })
+}
+
+test "each excerpt is listed once, in the order of its bytes" {
+  with_server(() => {
+    (deal, _) = deal_with_advice()
+    _ = deal.say(deal.al, people(["ann"]), "C", quoting_words([
+      (1, "roof is unsound"),
+      (1, "Walk away"),
+    ]))
+    preview = deal.preview_all(deal.al, [2, 3], globex)
+    expect listed(preview) == `Then 7 is fair. ["sue","sam"], C ["sue","sam"]`
+    expect excerpts(preview)
+      == `1 lex: Walk away ["sue","sam"], 1 lex: roof is unsound ["sue","sam"]`
+  })
+}
+
+test "an excerpt counts as a message toward the limit of 200" {
+  set_time_limit(2m)
+  with_server(() => {
+    (deal, lex) = deal_with_advice()
+    _ = deal.say(lex, acme, List.filled_by(101, i => "<{i}>").join(" "))
+    for i in 0..101 {
+      _ = deal.say(deal.al, people(["ann"]), "see", quoting_words([(3, "<{i}>")]))
+    }
+
+    numbers = List.filled_by(100, i => i + 4)
+    asked = deal.ask_all(deal.al, numbers, people(["sue"]))
+    expect asked.int_at("messages.size") == 100 and asked.int_at("excerpts.size") == 100
+    expect refusal(deal.ask_all(deal.al, numbers + [104], people(["sue"]))) == "409 too_many"
+
+    // Message 1 quotes nothing, so it makes exactly 201.
+    expect refusal(deal.preview_all(deal.al, numbers + [1], people(["sue"]))) == "409 too_many"
+  })
+}
+
+test "having seen an excerpt, a reader still needs consent to see it in another message" {
+  with_server(() => {
+    (deal, lex) = deal_with_advice()
+    deal.approve_and_release(deal.ann, lex, deal.ask(deal.ann, 2, people(["sue"])))
+    _ = deal.say(deal.ann, people(["al"]), "Again", quoting_words([(1, "roof is unsound")]))
+    again = deal.ask(deal.ann, 3, people(["sue"]))
+    expect excerpts(again) == `1 lex: roof is unsound ["sue"]`
+    expect refusal(release(deal.ann, deal.path_of(again))) == "409 consent_missing"
   })
 }
 
