@@ -27,3 +27,30 @@ test "a plan has at most 200 messages, and counts each once however often it's q
     ..,
   }
 }
+
+// Otherwise a refusal would tell Sue whether the words come from one message or from several.
+test "the same words from messages that the requester can't read count as one excerpt" {
+  participants =
+    ["ann", "sue", "sam"].map(name => Participant { account: name, name, company: "Acme" })
+  thread = Thread { title: "Sale", opened_at: Moment.epoch(), participants }
+  sue = threads.viewer_for("sue", "t", thread) else panic("Sue takes part")
+
+  var sent = Transcript.new()
+  aside = Message { author: "ann", audience: ["ann"], text: "pay 8", sent_at: Moment.epoch() }
+  for pair in 0..200 {
+    sent.append("t", aside)
+    sent.append("t", Message {
+      ..aside,
+      quotes: [Quote { source: MessageId(2 * pair + 1), start: 0, end: 3 }],
+    })
+
+    sent.deliver("t", MessageId(2 * pair + 2), ["sue"], Moment.epoch())
+  }
+
+  first = List.filled_by(199, i => i + 1)
+  expect plan(sent, sue, Proposal { messages: first, to: :everyone }).excerpts.size == 1
+  expect plan(sent, sue, Proposal { messages: first + [200], to: :everyone }) fails error.Error {
+    status: 409,
+    ..,
+  }
+}

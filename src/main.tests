@@ -731,6 +731,74 @@ test "having seen an excerpt, a reader still needs consent to see it in another 
   })
 }
 
+test "the same words from two messages are one entry, until the viewer can read one of them" {
+  with_server(() => {
+    (deal, lex) = deal_with_advice()
+    _ = deal.say(lex, acme, "I repeat: the roof is unsound.")
+    _ = deal.say(deal.ann, acme, "Again", quoting_words([(3, "roof is unsound")]))
+    deal.approve_and_release(deal.ann, lex, deal.ask_all(deal.ann, [2, 4], people(["sue"])))
+    deal.approve_and_release(deal.ann, lex, deal.ask(deal.ann, 2, people(["sam"])))
+    _ = sign_up("eve")
+    expect add(deal.sue, deal.thread, "eve", "Globex").status() == 201
+
+    asked = deal.ask_all(deal.sue, [1, 2], globex)
+    path = deal.path_of(asked)
+    expect excerpts(asked) == `null lex: roof is unsound ["sam","eve"]`
+    expect excerpts(lex.get(path))
+      == `1 lex: roof is unsound ["eve"], 2 lex: roof is unsound ["sam","eve"]`
+
+    deal.approve_and_release(deal.ann, lex, deal.ask(deal.ann, 1, people(["sue"])))
+    expect excerpts(deal.sue.get(path))
+      == `null lex: roof is unsound ["sam","eve"], 3 lex: roof is unsound ["eve"]`
+  })
+}
+
+// In the first world, all three excerpts are from one message. In the second, two are from another,
+// which has them in the other order, and which Al can't read.
+test "an excerpt's reader can't tell anything else about its source" {
+  set_time_limit(5m)
+  two_worlds.run(with_server, worlds => {
+    (deal, lex) = deal_with_advice()
+    secret = worlds.secretly_either(
+      owner: lex,
+      outsiders: [deal.sue],
+      () => deal.message(deal.ann, 1),
+      () => {
+        _ = deal.say(lex, people(["ann"]), "Walk away, since the roof is unsound.")
+        deal.message(deal.ann, 3)
+      },
+    )
+
+    source = secret.int_at("number")
+    quotes = quoting_words([(source, "roof is unsound"), (source, "Walk away")])
+    again = deal.say(deal.ann, people(["ann"]), "Again", quotes).int_at("number")
+    deal.approve_and_release(deal.ann, lex, deal.ask_all(deal.ann, [2, again], people(["sue"])))
+    expect excerpts(deal.ask_all(deal.sue, [1, 2], everyone))
+      == `null lex: Walk away ["al","sam"], null lex: roof is unsound ["al","sam"]`
+  })
+}
+
+// In the second world, two other asides quote Lex, and Ann quotes herself as well.
+test "an excerpt's author can't tell what quotes them" {
+  set_time_limit(5m)
+  two_worlds.run(with_server, worlds => {
+    (deal, lex) = deal_with_advice()
+    quotes = quoting_words([(2, "7 is fair"), (1, "roof is unsound")])
+    _ = deal.say(deal.ann, people(["al"]), "Again", quotes)
+    _ = deal.say(deal.al, people(["ann"]), "Yes", quoting_words([(1, "roof is unsound")]))
+    asked = worlds.secretly_either(
+      owner: deal.ann,
+      outsiders: [lex, deal.sue],
+      () => deal.ask(deal.ann, 2, globex),
+      () => deal.ask_all(deal.ann, [3, 4], everyone),
+    )
+
+    expect excerpts(lex.get(deal.path_of(asked))) == `1 lex: roof is unsound ["sue","sam"]`
+    expect consent(lex, deal.path_of(asked), true).status() == 204
+    expect release(lex, deal.path_of(asked)).status() == 403
+  })
+}
+
 // ## Races and failures
 
 test "messages that are sent at once get one number each, in the same order for everyone" {
@@ -757,6 +825,21 @@ test "when a release races with an author's change of mind, just one of them suc
     expect replies.map(reply => reply.status()).sorted() == [204, 409]
     expect deal.sam.get(deal.thread).int_at("message_count")
       == if replies[0].status() == 204 { 3 } else { 0 }
+  })
+}
+
+test "when a release races with the refusal of an excerpt's author, just one of them succeeds" {
+  with_server(() => {
+    (deal, lex) = deal_with_advice()
+    path = deal.path_of(deal.ask(deal.ann, 2, people(["sue"])))
+    expect consent(lex, path, true).status() == 204
+    replies = simulate(only: [], () => tasks.map_index(2, i => {
+      if i == 0 { release(deal.ann, path) } else { consent(lex, path, false) }
+    }))
+
+    expect replies.map(reply => reply.status()).sorted() == [204, 409]
+    expect deal.read_by(deal.sue)
+      == if replies[0].status() == 204 { "1 Then 7 is fair." } else { "" }
   })
 }
 
