@@ -32,7 +32,7 @@ data Items is Json { messages: List<Item> }
 data Disclosures is Json { disclosures: List<Made> }
 
 // Starts the server, and waits until it says that it's ready.
-fn start() -> exec.Child {
+pub fn start() -> exec.Child {
   program = settings.program("PROGRAM") else panic("PROGRAM isn't set")
   options = exec.Start { output: :pipe, error: :inherit, overrides: exec.any_environment() }
   :started(server) = exec.start(program, options) else panic("the server didn't start")
@@ -42,14 +42,17 @@ fn start() -> exec.Child {
 
 fn name_of(person: Int) -> Text { "{person}".pad_start(64, 'n') }
 
-fn sign_up(person: Int) -> web.Client {
+// `route` is "join" or "login".
+pub fn client_for(route: Literal, name: Str, password: Str) -> web.Client {
   url = settings.url("URL") else panic("URL isn't set")
   var client = web.Client { site: web.site(url) }
-  login = Login { name: name_of(person), password: "a long password" }
+  login = Login { name, password }
   client.auth =
-    web.bearer_from_secret(client.post_json<Joined>("/join", json.encode(login)).token, url)
+    web.bearer_from_secret(client.post_json<Joined>("/{route}", json.encode(login)).token, url)
   client
 }
+
+fn sign_up(person: Int) -> web.Client { client_for("join", name_of(person), "a long password") }
 
 // Each of these characters takes two bytes in JSON.
 fn longest_text() -> Text { "\"".repeat(10_000) }

@@ -1,0 +1,2 @@
+
+1769466097 10838 23 2 4363
