@@ -4,7 +4,7 @@ import server/http { Request, Response, SignedIn }
 import server/verbs { Verbs }
 import ./disclosure_plan { Proposal }
 import ./state { database, new_id }
-import ./views { DisclosurePage, DisclosureView, PageSize, Preview }
+import ./views { DisclosurePage, PageSize, Preview }
 
 pub fn add_routes(edit router: http.Router<Text>) {
   router.read("POST /threads/:id/disclosure-preview", preview)
@@ -41,8 +41,11 @@ fn list(caller: SignedIn<Text>, request: Request, id: Str, wanted: Wanted) -> Di
   })
 }
 
-fn show(caller: SignedIn<Text>, request: Request, id: Str, disclosure: Str) -> DisclosureView {
-  database.read(request, state => views.disclosure(state, state.viewer(caller.id, id), disclosure))
+// An author's view can take 50 MB, which is too slow to write as JSON outside the read.
+fn show(caller: SignedIn<Text>, request: Request, id: Str, disclosure: Str) -> Response {
+  database.read(request, state => {
+    http.json_of(200, views.disclosure(state, state.viewer(caller.id, id), disclosure))
+  })
 }
 
 data Answer is Json { approve: Bool }

@@ -3,7 +3,7 @@ import server/http { Request, Response, SignedIn }
 import server/verbs { Verbs }
 import ./posting { Draft }
 import ./state { database }
-import ./views { MessagePage, MessageView, PageSize, ReplyAudience }
+import ./views { MessageView, PageSize, ReplyAudience }
 
 pub fn add_routes(edit router: http.Router<Text>) {
   router.write("POST /threads/:id/messages", send)
@@ -22,9 +22,11 @@ fn send(caller: SignedIn<Text>, request: Request, id: Str, draft: Draft) -> Resp
 
 data Wanted is http.Query { after: Size = 0, limit: PageSize = 50 }
 
-fn list(caller: SignedIn<Text>, request: Request, id: Str, wanted: Wanted) -> MessagePage {
+// A page can take 22 MB, which is nearly too slow to write as JSON outside the read.
+fn list(caller: SignedIn<Text>, request: Request, id: Str, wanted: Wanted) -> Response {
   database.read(request, state => {
-    views.message_page(state.transcript, state.viewer(caller.id, id), wanted.after, wanted.limit)
+    viewer = state.viewer(caller.id, id)
+    http.json_of(200, views.message_page(state.transcript, viewer, wanted.after, wanted.limit))
   })
 }
 

@@ -6,7 +6,7 @@ import settings
 import unix
 import web
 
-const participants = 50
+pub const participants = 50
 const chain = 200
 const page = 100
 
@@ -14,19 +14,19 @@ data Login is Json { name: Text, password: Text }
 data Joined is Json { token: Text }
 data NewThread is Json { title: Text, company: Text }
 data Newcomer is Json { name: Text, company: Text }
-data Made is Json { id: Text }
+pub data Made is Json { id: Text }
 data Thread is Json { message_count: Int }
 data Threads is Json { threads: List<Thread> }
 
-type Audience = everyone | people(List<Text>)
-data Quotation { message: Int, words: Text }
-data Draft is Json { to: Audience, text: Text, answers: List<Int>, quotes: List<Quotation> }
+pub type Audience = everyone | people(List<Text>)
+pub data Quotation { message: Int, words: Text }
+pub data Draft is Json { to: Audience, text: Text, answers: List<Int>, quotes: List<Quotation> }
 data Quote { words: Text }
 data Message is Json { number: Int, text: Text, quotes: List<Quote> }
 data Messages is Json { messages: List<Message>, count: Int }
 data People is Json { people: List<Text> }
 
-data Proposal is Json { messages: List<Int>, to: Audience }
+pub data Proposal is Json { messages: List<Int>, to: Audience }
 data Item { new_readers: List<Text> }
 data Items is Json { messages: List<Item> }
 data Disclosures is Json { disclosures: List<Made> }
@@ -40,7 +40,7 @@ pub fn start() -> exec.Child {
   server
 }
 
-fn name_of(person: Int) -> Text { "{person}".pad_start(64, 'n') }
+pub fn name_of(person: Int) -> Text { "{person}".pad_start(64, 'n') }
 
 // `route` is "join" or "login".
 pub fn client_for(route: Literal, name: Str, password: Str) -> web.Client {
@@ -52,12 +52,12 @@ pub fn client_for(route: Literal, name: Str, password: Str) -> web.Client {
   client
 }
 
-fn sign_up(person: Int) -> web.Client { client_for("join", name_of(person), "a long password") }
+pub fn sign_up(person: Int) -> web.Client { client_for("join", name_of(person), "a long password") }
 
 // Each of these characters takes two bytes in JSON.
 fn longest_text() -> Text { "\"".repeat(10_000) }
 
-fn open_full_thread(opener: web.Client) -> Text {
+pub fn open_full_thread(opener: web.Client) -> Text {
   label = "x".repeat(200)
   id = opener.post_json<Made>("/threads", json.encode(NewThread {
     title: label,
@@ -87,7 +87,7 @@ fn send_chain(author: web.Client, id: Str) {
   }
 }
 
-fn timed<T: Owned, E>(what: Literal, action: fn() -> T fails E) -> T {
+pub fn timed<T: Owned, E>(what: Literal, action: fn() -> T fails E) -> T {
   began = Clock.monotonic()
   answer = action()
   Console.print("{what}: {Clock.monotonic() - began}")
