@@ -489,11 +489,13 @@ pub fn Disclosures.guard_rules(
   tx.guard_rule("only its requester closes a disclosure, and that's final", closed_once)
 
   is_complete = rows.all_changes(before.rows, ((thread_id, _), _, now) => {
-    now is some(disclosure)
-      and (disclosure.status is not :released or disclosure.items.all(item => {
+    disclosure = now else return false
+    if disclosure.status is not :released { return true }
+    disclosure.excerpts.all(excerpt => disclosure.consents.get(excerpt.author) == :approved)
+      and disclosure.items.all(item => {
         disclosure.consents.get(item.author) == :approved
           and transcript.has_reached(thread_id, item.message, item.new_readers)
-      }))
+      })
   })
 
   tx.guard_rule("a released disclosure was approved and shown in full", is_complete)

@@ -115,7 +115,8 @@ fn broken_by_release(make_edit: fn(edit Disclosure)) -> Text {
 test "an excerpt is shown only with its author's consent" {
   rule = "an excerpt is shown only with its author's consent"
   expect broken_by_release(_ => {}) == ""
-  expect broken_by_release(row => row.consents["lex"] = :waiting) == rule
+  expect broken_by_release(row => row.consents["lex"] = :waiting)
+    == "a released disclosure was approved and shown in full"
   expect broken_by_release(row => row.excerpts.clear()) == rule
   expect broken_by_release(row => row.excerpts[0].author = "ann") == rule
   expect broken_by_release(row => row.excerpts[0].sources[0].is_for[1] = false) == rule

@@ -1,9 +1,10 @@
 // What's true of the stored data whatever happens. `State.rules` has each write prove these, so
 // they cover any route that's added later too. They never run, and share no code with the guards.
 import ./disclosure_plan
+import ./excerpts
 import ./state { State }
 import ./threads { Viewer }
-import ./transcript { MessageId }
+import ./transcript { MessageId, Quote }
 
 // ## Every state
 
@@ -46,12 +47,13 @@ spec fn is_disclosed(state: State, thread_id: Str, id: MessageId, author: Str, n
   }
 }
 
-// Whoever can read a message can read all that it quotes, so the rule above covers quotations.
+// Whoever was sent a message can read all that it quotes.
 spec fn has_readable_quotes(state: State) -> Bool {
-  every name: Text, thread_id: Text, id: MessageId {
-    if state.transcript.can_read(name, thread_id, id)
-        and state.transcript.sent(thread_id, id) is some(message) {
-      every quote in message.quotes { state.transcript.can_read(name, thread_id, quote.source) }
+  every thread_id: Text, id: MessageId {
+    if state.transcript.sent(thread_id, id) is some(message) {
+      every name in message.audience {
+        every quote in message.quotes { state.transcript.can_read(name, thread_id, quote.source) }
+      }
     }
   }
 }
@@ -59,22 +61,53 @@ spec fn has_readable_quotes(state: State) -> Bool {
 pub spec fn has_sound_disclosures(state: State) -> Bool {
   every thread_id: Text, key: Text {
     if state.disclosures.stored(thread_id, key) is some(disclosure) {
-      disclosure_plan.is_sound(disclosure.items, state.transcript, thread_id)
+      disclosure_plan.is_sound(disclosure.items, disclosure.excerpts, state.transcript, thread_id)
     }
   }
 }
 
-// Each message of a released disclosure was approved, and has reached all of its new readers.
+// All of a released disclosure was approved, and each message has reached all of its new readers.
 pub spec fn has_whole_releases(state: State) -> Bool {
   every thread_id: Text, key: Text {
     if state.disclosures.stored(thread_id, key) is some(disclosure)
         and disclosure.status is :released {
-      every item in disclosure.items {
-        disclosure.consents.get(item.author) == :approved and every name in item.new_readers {
-          state.transcript.can_read(name, thread_id, item.message)
+      (every excerpt in disclosure.excerpts {
+        disclosure.consents.get(excerpt.author) == :approved
+      })
+        and every item in disclosure.items {
+          disclosure.consents.get(item.author) == :approved and every name in item.new_readers {
+            state.transcript.can_read(name, thread_id, item.message)
+          }
         }
-      }
     }
+  }
+}
+
+// Whoever can read a message can read each message that it quotes. Or else that's an excerpt, and
+// either they wrote it or its author agreed to show them those very words.
+pub proof fn quoting_has_consent(
+  state: State,
+  thread_id: Str,
+  id: MessageId,
+  quote: Quote,
+  name: Str,
+) {
+  require is_valid(state)
+  require state.transcript.can_read(name, thread_id, id)
+  require state.transcript.sent(thread_id, id) is some(message) and message.quotes.has(quote)
+
+  claim state.transcript.can_read(name, thread_id, quote.source)
+    or (state.transcript.sent(thread_id, quote.source) is some(source)
+      and not quote.is_whole(source)
+      and (name == source.author or is_excerpted(state, thread_id, quote, source.author, name)))
+}
+
+spec fn is_excerpted(state: State, thread_id: Str, quote: Quote, author: Str, name: Str) -> Bool {
+  any key: Text {
+    state.disclosures.stored(thread_id, key) is some(disclosure)
+      and disclosure.status is :released
+      and disclosure.consents.get(author) == :approved
+      and excerpts.asks(disclosure.excerpts, author, quote, name)
   }
 }
 
@@ -120,6 +153,7 @@ pub spec fn keeps_consents(before: State, after: State, account: Str) -> Bool {
           consent is :waiting or author == new.requested_by
         }
       (some(was), some(now)) => (now.items, now.requested_by) == (was.items, was.requested_by)
+        and now.excerpts == was.excerpts
         and (now.status == was.status or goes_by(before, account, thread_id, was.requested_by))
         and (was.status is :open or identical(now, was))
         and every author: Text {

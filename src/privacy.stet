@@ -2,12 +2,15 @@
 // each step of a disclosure, claims who the tables then look the same to. These show that such a
 // person's views and refusals are the same too. Nothing calls this code.
 import error
-import ./disclosure_plan { Item, Plan, Proposal, items_for, plan }
+import ./disclosure_plan {
+  Item, Plan, Proposal, items_for, mention, mentions_in, mentions_of, plan,
+}
+import ./excerpts { Excerpt }
 import ./disclosures { Disclosures }
 import ./posting { Draft }
 import ./state { State }
 import ./threads { Thread, Viewer }
-import ./transcript { Transcript }
+import ./transcript { MessageId, Quote, Transcript }
 import ./views { PageSize }
 
 // A refusal could give an aside away too, so those are compared as well.
@@ -103,11 +106,7 @@ proof fn covers_alike(
   items: [Item],
 ) {
   require a.looks_like(b, viewer)
-  require every item in items {
-    a.find(viewer, item.message) is some(seen)
-      and every quote in seen.message.quotes { a.find(viewer, quote.source) is not none }
-  }
-
+  require every item in items { a.find(viewer, item.message) is not none }
   require proposal.is_covered_by(a, viewer, items.map(item => item.message))
   claim proposal.is_covered_by(b, viewer, items.map(item => item.message))
 }
@@ -133,6 +132,94 @@ proof fn same_items(a: Transcript, b: Transcript, viewer: Viewer, proposal: Prop
   }
 }
 
+proof fn same_quoted(
+  a: Transcript,
+  b: Transcript,
+  viewer: Viewer,
+  quote: Quote,
+  quoted_in: MessageId?,
+) {
+  require a.looks_like(b, viewer)
+  claim if a.quoted(viewer, quote, quoted_in) returns first
+      and b.quoted(viewer, quote, quoted_in) returns second {
+    identical(first, second)
+  }
+}
+
+proof fn same_mention(
+  a: Transcript,
+  b: Transcript,
+  viewer: Viewer,
+  items: [Item],
+  item: Item,
+  quote: Quote,
+) {
+  require a.looks_like(b, viewer)
+  claim if mention(a, viewer, items, item, quote) returns first
+      and mention(b, viewer, items, item, quote) returns second {
+    identical(first, second)
+  }
+
+  same_quoted(a, b, viewer, quote, item.message)
+}
+
+proof fn same_mentions_of(a: Transcript, b: Transcript, viewer: Viewer, items: [Item], item: Item) {
+  require a.looks_like(b, viewer)
+  claim if mentions_of(a, viewer, items, item) returns first
+      and mentions_of(b, viewer, items, item) returns second {
+    identical(first, second)
+  }
+
+  prove every quote: Quote {
+    if mention(a, viewer, items, item, quote) returns first
+        and mention(b, viewer, items, item, quote) returns second {
+      identical(first, second)
+    }
+  } by {
+    same_mention(a, b, viewer, items, item, quote)
+  }
+}
+
+proof fn same_mentions_in(a: Transcript, b: Transcript, viewer: Viewer, items: [Item]) {
+  require a.looks_like(b, viewer)
+  claim if mentions_in(a, viewer, items) returns first
+      and mentions_in(b, viewer, items) returns second {
+    identical(first, second)
+  }
+
+  prove every item in items {
+    if mentions_of(a, viewer, items, item) returns first
+        and mentions_of(b, viewer, items, item) returns second {
+      identical(first, second)
+    }
+  } by {
+    same_mentions_of(a, b, viewer, items, item)
+  }
+}
+
+proof fn same_listed(
+  a: Transcript,
+  b: Transcript,
+  viewer: Viewer,
+  items: [Item],
+  listed: [Excerpt],
+) {
+  require a.looks_like(b, viewer)
+  claim if views.mentions_of(a, viewer, items, listed) returns first
+      and views.mentions_of(b, viewer, items, listed) returns second {
+    identical(first, second)
+  }
+
+  prove every quote: Quote, quoted_in: MessageId? {
+    if a.quoted(viewer, quote, quoted_in) returns first
+        and b.quoted(viewer, quote, quoted_in) returns second {
+      identical(first, second)
+    }
+  } by {
+    same_quoted(a, b, viewer, quote, quoted_in)
+  }
+}
+
 pub proof fn same_plan(a: Transcript, b: Transcript, viewer: Viewer, proposal: Proposal) {
   require a.looks_like(b, viewer)
   claim if outcome(() => plan(a, viewer, proposal)) returns first
@@ -141,6 +228,7 @@ pub proof fn same_plan(a: Transcript, b: Transcript, viewer: Viewer, proposal: P
   }
 
   same_items(a, b, viewer, proposal)
+  if items_for(a, viewer, proposal) returns items { same_mentions_in(a, b, viewer, items) }
 }
 
 pub proof fn same_preview(a: Transcript, b: Transcript, viewer: Viewer, proposal: Proposal) {
@@ -151,6 +239,9 @@ pub proof fn same_preview(a: Transcript, b: Transcript, viewer: Viewer, proposal
   }
 
   same_plan(a, b, viewer, proposal)
+  if plan(a, viewer, proposal) returns listed {
+    same_listed(a, b, viewer, listed.items, listed.excerpts)
+  }
 }
 
 pub proof fn same_disclosure(a: State, b: State, viewer: Viewer, id: Str) {
@@ -158,6 +249,10 @@ pub proof fn same_disclosure(a: State, b: State, viewer: Viewer, id: Str) {
   claim if outcome(() => views.disclosure(a, viewer, id)) returns first
       and outcome(() => views.disclosure(b, viewer, id)) returns second {
     identical(first, second)
+  }
+
+  if a.disclosures.find(viewer, id) is some(known) {
+    same_listed(a.transcript, b.transcript, viewer, known.items, known.excerpts)
   }
 }
 

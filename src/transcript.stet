@@ -153,8 +153,32 @@ pub fn Transcript.known(self, viewer: Viewer, id: MessageId) -> Seen {
 // and this is all that they may know of it.
 pub data Quoted { number: Int?, author: Text, words: Text }
 
+// Whether that's the quotation's words and their author, and the viewer's own number for its
+// source.
+pub spec fn Transcript.shows_as(self, viewer: Viewer, quote: Quote, quoted: Quoted) -> Bool {
+  @sent(viewer.thread_id, quote.source) is some(source)
+    and quoted.number == @find(viewer, quote.source)?.number
+    and quoted.author == source.author
+    and quote.words_in(source) == quoted.words.bytes
+}
+
+spec fn Quote.words_in(self, source: Message) -> [u8]? {
+  if @start <= @end <= source.text.size { source.text.bytes[@start..@end] } else { none }
+}
+
 // The viewer has to be able to read the quotation's source, or else `quoted_in`, which has it.
 pub fn Transcript.quoted(self, viewer: Viewer, quote: Quote, quoted_in: MessageId?) -> Quoted {
+  claim @shows_as(viewer, quote, result)
+
+  // Without its source, they get only an excerpt, and only from a message that they can read.
+  claim if result.number is none {
+    @sent(viewer.thread_id, quote.source) is some(source)
+      and not quote.is_whole(source)
+      and quoted_in is some(id)
+      and @find(viewer, id) is some(seen)
+      and seen.message.quotes.has(quote)
+  }
+
   if @find(viewer, quote.source) is some(seen) { return quote.cut_from(seen.message, seen.number) }
 
   if not (quoted_in is some(id) and @known(viewer, id).message.quotes.has(quote)) {
@@ -185,10 +209,24 @@ pub fn Transcript.arrived_at(self, viewer: Viewer, number: Int) -> Moment? {
   @arrivals.get((viewer.thread_id, viewer.name, number))?.at
 }
 
-// Whether each way of reading gives the viewer the same here as in `other`.
+// Whether each way of reading gives the viewer the same here as in `other`. Of a message that they
+// can't read, it compares only the author and the words that are quoted to them.
 pub spec fn Transcript.looks_like(self, other: Transcript, viewer: Viewer) -> Bool {
   same_arrivals(@arrivals, other.arrivals, viewer.thread_id, viewer.name)
-    and every id: MessageId { identical(@find(viewer, id), other.find(viewer, id)) }
+    and (every id: MessageId { identical(@find(viewer, id), other.find(viewer, id)) })
+    and every id: MessageId {
+      if @find(viewer, id) is some(seen) {
+        every quote in seen.message.quotes { @quotes_like(other, viewer.thread_id, quote) }
+      }
+    }
+}
+
+spec fn Transcript.quotes_like(self, other: Transcript, thread_id: Str, quote: Quote) -> Bool {
+  if @sent(thread_id, quote.source) is some(a) and other.sent(thread_id, quote.source) is some(b) {
+    a.author == b.author and quote.words_in(a) == quote.words_in(b)
+  } else {
+    true
+  }
 }
 
 // Whether each reader's numbers run from 1 with no gaps, and name each message that they can read

@@ -5,10 +5,10 @@ import json { Json }
 import ./audiences
 import ./disclosure_plan { Item, Proposal }
 import ./disclosures { Consent, Disclosure, Status }
-import ./excerpts { Excerpt, Mention }
+import ./excerpts { Excerpt, Mention, Source }
 import ./state { State }
 import ./threads { Viewer, viewer_for }
-import ./transcript { Quoted, Seen, Transcript }
+import ./transcript { Quote, Quoted, Seen, Transcript }
 
 pub type PageSize = Int where 1 <= it <= 100
 
@@ -87,8 +87,8 @@ pub data MessageView {
 
 pub MessageView is Json
 
-// Whether this is the viewer's message of that number, and has no words, and no link, from a
-// message that they can't read.
+// Whether this is the viewer's message of that number, and has no link to a message that they
+// can't read, and nothing of one but the words that it quotes and their author.
 spec fn MessageView.shows(self, transcript: Transcript, viewer: Viewer, number: Int) -> Bool {
   transcript.numbered(viewer, number) is some(seen) and @is_view_of(transcript, viewer, seen)
 }
@@ -104,11 +104,11 @@ spec fn MessageView.is_view_of(self, transcript: Transcript, viewer: Viewer, see
     })
     and @quotes.size == sent.quotes.size
     and every i, quote in sent.quotes {
-      transcript.find(viewer, quote.source) is some(source)
-        and @quotes[i].number == source.number
-        and @quotes[i].author == source.message.author
-        and quote.start <= quote.end <= source.message.text.size
-        and @quotes[i].words.bytes == source.message.text.bytes[quote.start..quote.end]
+      transcript.shows_as(viewer, quote, Quoted {
+        number: @quotes[i].number,
+        author: @quotes[i].author,
+        words: @quotes[i].words,
+      })
     }
 }
 
@@ -221,6 +221,42 @@ fn item_views(transcript: Transcript, viewer: Viewer, items: [Item]) -> List<Ite
 pub data ExcerptView { number: Int?, author: Text, words: Text, new_readers: List<Text> }
 pub ExcerptView is Json { writes_null = true }
 
+spec fn ExcerptView.quoted(self) -> Quoted {
+  Quoted { number: @number, author: @author, words: @words }
+}
+
+// Whether that's each listed quotation with its own words and readers, and nothing else, merged and
+// sorted by what the viewer sees.
+spec fn shows_excerpts(
+  shown: [ExcerptView],
+  transcript: Transcript,
+  viewer: Viewer,
+  listed: [Excerpt],
+) -> Bool {
+  (every excerpt in listed {
+    every source in excerpt.sources {
+      any view in shown { transcript.shows_as(viewer, source.quote, view.quoted()) }
+    }
+  })
+    and (every view in shown {
+      (any excerpt in listed {
+        any source in excerpt.sources { transcript.shows_as(viewer, source.quote, view.quoted()) }
+      })
+        and every name: Text {
+          view.new_readers.has(name)
+            == (viewer.thread.includes(name) and any excerpt in listed {
+              any source in excerpt.sources {
+                transcript.shows_as(viewer, source.quote, view.quoted())
+                  and excerpt.gives(source, name)
+              }
+            })
+        }
+    })
+    and every j in 0..shown.size {
+      every i in 0..j { excerpts.precedes(shown[i].quoted(), shown[j].quoted()) }
+    }
+}
+
 // An author reads an excerpt in its source, and a requester in one of `items`. Either may know more
 // of the sources than the requester did at first, so the entries are worked out afresh.
 fn excerpt_views(
@@ -229,8 +265,59 @@ fn excerpt_views(
   items: [Item],
   listed: [Excerpt],
 ) -> List<ExcerptView> {
+  claim shows_excerpts(result, transcript, viewer, listed)
+
+  mentions = mentions_of(transcript, viewer, items, listed)
+  names = viewer.thread.names()
+  prove every name: Text { names.has(name) == viewer.thread.includes(name) }
+  entries = excerpts.entries(mentions, names)
+  shown = entries.map(entry => ExcerptView {
+    number: entry.quoted.number,
+    author: entry.quoted.author,
+    words: entry.quoted.words,
+    new_readers: entry.new_readers,
+  })
+
+  prove every i, entry in entries {
+    shown[i].quoted() == entry.quoted and shown[i].new_readers == entry.new_readers
+  }
+
+  prove every mention in mentions {
+    any view in shown { view.quoted() == mention.quoted }
+  }
+
+  prove every view in shown {
+    excerpts.merges(view.quoted(), view.new_readers, mentions, names)
+  }
+
+  prove every quote: Quote, a: Quoted, b: Quoted {
+    if transcript.shows_as(viewer, quote, a) and transcript.shows_as(viewer, quote, b) { a == b }
+  }
+
+  shown
+}
+
+// One for each source of each excerpt.
+pub fn mentions_of(
+  transcript: Transcript,
+  viewer: Viewer,
+  items: [Item],
+  listed: [Excerpt],
+) -> List<Mention> {
+  claim every excerpt in listed {
+    every source in excerpt.sources {
+      any mention in result { is_mention_of(mention, transcript, viewer, excerpt, source) }
+    }
+  }
+
+  claim every mention in result {
+    any excerpt in listed {
+      any source in excerpt.sources { is_mention_of(mention, transcript, viewer, excerpt, source) }
+    }
+  }
+
   messages = items.map(item => transcript.known(viewer, item.message))
-  mentions = listed.flat_map(excerpt => excerpt.sources.map(source => {
+  each = listed.map(excerpt => excerpt.sources.map(source => {
     quoted_in = messages.first_where(seen => seen.message.quotes.has(source.quote))?.id
     Mention {
       quote: source.quote,
@@ -239,12 +326,18 @@ fn excerpt_views(
     }
   }))
 
-  excerpts.entries(mentions, viewer.thread.names()).map(entry => ExcerptView {
-    number: entry.quoted.number,
-    author: entry.quoted.author,
-    words: entry.quoted.words,
-    new_readers: entry.new_readers,
-  })
+  each.flat_map(it => it)
+}
+
+spec fn is_mention_of(
+  mention: Mention,
+  transcript: Transcript,
+  viewer: Viewer,
+  excerpt: Excerpt,
+  source: Source,
+) -> Bool {
+  transcript.shows_as(viewer, source.quote, mention.quoted)
+    and every name: Text { mention.new_readers.has(name) == excerpt.gives(source, name) }
 }
 
 pub data Preview { messages: List<ItemView>, excerpts: List<ExcerptView> }
@@ -252,7 +345,9 @@ pub Preview is Json
 
 pub fn preview(transcript: Transcript, viewer: Viewer, proposal: Proposal) -> Preview {
   claim if disclosure_plan.plan(transcript, viewer, proposal) returns plan {
-    succeeds and shows_items(result.messages, transcript, viewer, plan.items)
+    succeeds
+      and shows_items(result.messages, transcript, viewer, plan.items)
+      and shows_excerpts(result.excerpts, transcript, viewer, plan.excerpts)
   }
 
   plan = disclosure_plan.plan(transcript, viewer, proposal)
@@ -292,6 +387,8 @@ pub fn disclosure(state: State, viewer: Viewer, id: Str) -> DisclosureView {
   claim if succeeds and state.disclosures.find(viewer, id) is some(known) {
     result.messages is some(shown)
       and shows_items(shown, state.transcript, viewer, known.items)
+      and result.excerpts is some(quoted)
+      and shows_excerpts(quoted, state.transcript, viewer, known.excerpts)
       and (result.requested_by, result.status) == (known.requested_by, known.status)
       and identical(result.consents, known.consents)
   }
