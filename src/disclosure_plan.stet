@@ -226,21 +226,6 @@ proof fn is_sound_if_covered(
         }
       }
     }
-  } by {
-    prove ids.has(item.message)
-  }
-
-  prove every item in items {
-    if transcript.sent(thread_id, item.message) is some(message) {
-      every name in item.new_readers {
-        every quote in message.quotes {
-          transcript.sent(thread_id, quote.source) is some(source)
-            and (not lacks_source(transcript, requester, items, quote, name)
-              or (needs_consent(transcript, requester, items, quote, name)
-                and excerpts.asks(listed, source.author, quote, name)))
-        }
-      }
-    }
   }
 }
 
@@ -297,7 +282,6 @@ fn excerpts_for(transcript: Transcript, requester: Viewer, items: [Item]) -> Lis
   } by {
     prove every mention in mentions { seen.has(mention.quoted) } by {
       prove mention.new_readers.has(mention.new_readers[0])
-      prove needs_consent(transcript, requester, items, mention.quote, mention.new_readers[0])
     }
   }
 

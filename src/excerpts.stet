@@ -116,7 +116,6 @@ pub fn gather(mentions: [Mention], names: [Text]) -> List<Excerpt> {
   }
 
   merged = entries(mentions, names)
-  prove merged.all_distinct(entry => entry.quoted)
   prove every seen: List<Quoted> {
     if every mention in mentions { seen.has(mention.quoted) } { merged.size <= seen.size }
   } by {
@@ -140,9 +139,6 @@ pub fn gather(mentions: [Mention], names: [Text]) -> List<Excerpt> {
     ) is some(found) {
       if merged.find_where(it => it.quoted == found.quoted) is some(at) {
         prove merged[at].mentions.has(found)
-        prove if names.has(name) {
-          merged[at].new_readers.has(name) and listed[at].shows(quote, name)
-        }
       }
     }
   }
