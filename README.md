@@ -3,6 +3,7 @@
 An HTTP service where several companies discuss a contract in one thread, with private asides woven
 in. Each reader gets a seamless thread of their own, with no trace of the asides that they aren't
 part of. An aside can be disclosed later, if its author and the authors that it quotes all agree.
+Where it quotes only part of a message, just those words go with it, as an *excerpt*.
 SPEC.md has the brief, and NOTES.md has the rules.
 
 ## Before you rely on it
@@ -34,10 +35,10 @@ as $ann $t/participants --json '{"name": "sue", "company": "Globex"}'
 
 # Al and Ann confer. Sue's thread is still empty.
 as $al $t/messages --json '{"to": {"companies": ["Acme"]}, "text": "The roof is unsound."}'
-as $ann $t/messages --json '{"to": "widest", "text": "Then 7 is fair.", "quotes": [{"message": 1}]}'
+as $ann $t/messages --json '{"to": "widest", "text": "Then 7 is fair.", "quotes": [{"message": 1, "words": "unsound"}]}'
 as $sue $t/messages
 
-# Ann wants Sue to see her message. It quotes Al, so he has to agree.
+# Ann wants Sue to see her message. It quotes a word of Al's, so he has to agree.
 d=$t/disclosures/$(as $ann $t/disclosures --json '{"messages": [2], "to": {"people": ["sue"]}}' | field id)
 as $al $d/consent -X PUT --json '{"approve": true}'
 as $ann $d/release -X POST
@@ -63,7 +64,7 @@ as $sue $t/messages
 | `POST T/disclosure-preview` | `messages`, `to` | Lists what disclosing those would reveal, and to whom. It tells nobody |
 | `POST T/disclosures` | `messages`, `to` | Fixes that list, and asks its authors for consent |
 | `GET T/disclosures` | `?cursor`, `?limit` | Lists those that you requested or were asked about |
-| `GET D` | | Shows one: all of it to its requester, and to an author just their own messages |
+| `GET D` | | Shows one: all of it to its requester, and to an author just their own messages and excerpts |
 | `PUT D/consent` | `approve` | Gives, refuses or takes back your consent |
 | `POST D/release` | | Reveals the messages, once every author has approved. It's for the requester |
 | `POST D/withdraw` | | Drops the request. It's for the requester |
@@ -74,15 +75,20 @@ as $sue $t/messages
   `"widest"`. A reply to anyone outside that gets 409 `audience_too_wide`.
 - **`answers`** is a list of numbers. **`quotes`** is a list such as
   `[{"message": 1, "words": "The roof"}]`, where leaving out `words` quotes the whole message.
+- **`excerpts`** comes with `messages` in a preview, a request's response and `GET D`. Each has
+  `number`, `author`, `words` and `new_readers`. An excerpt's source stays private, unless you name
+  it in `messages` too. A quotation of a whole message brings that message.
+- **A null `number`,** in an excerpt or a message's `quotes`, means that you can't read the source.
 - **A refusal** has a code in `error`, and a `message`. What you may not know of gets the same
   refusal as what doesn't exist.
 - **A write** that's retried within a day with the same `idempotency-key` header is done once. If
   its response was too large to keep, the retry gets 409 `already_done`.
 
 A thread has up to 50 people. A message has up to 10,000 bytes, 20 answers and 10 quotations, a
-disclosure up to 200 messages, and a page up to 100 items. One account may open 1,000 threads, send
-100,000 messages and request 10,000 disclosures. Those may list 1,000,000 names in all, counting the
-author and the new readers of each message, which is 100 of the largest.
+disclosure up to 200 messages and excerpts as its requester sees them, and a page up to 100 items.
+One account may open 1,000 threads, send 100,000 messages and request 10,000 disclosures. Those may
+list 1,000,000 names in all, counting the author and the new readers of each message and excerpt,
+which is 100 of the largest.
 
 ## What's proved, checked and tested
 
@@ -92,10 +98,13 @@ The proofs cover all inputs, for calls that don't panic. They take the store and
 store (`State.rules` and src/invariants.stet):
 
 - Whoever can read a message was sent it, or is named for it in a released disclosure that its
-  author approved. They can also read all that it quotes.
+  author approved.
+- They can also read each message that it quotes, unless the quotation is an excerpt. Then they
+  wrote it, or are named for those very words in a released disclosure that their author approved.
 - Nobody writes, requests, consents or closes a disclosure in another's name. What a disclosure
   lists never changes, and once it's closed, nothing in it does.
-- Each message of a released disclosure was approved, and has reached all who were named for it.
+- Each message and excerpt of a released disclosure was approved, and each message has reached all
+  who were named for it.
 - A message never changes. Each reader's numbers run from 1 with no gaps, name each of their
   messages once, and never change.
 - Only a participant changes a thread, nobody drops out of one, and no two in it share a name.
@@ -109,18 +118,25 @@ store (`State.rules` and src/invariants.stet):
 - "widest", and the audience that's offered for a reply, are exactly the participants who can read
   all its sources.
 - A reader can fetch every message that they can read, under their own number for it. It's shown
-  with its own author, audience, readers, time and words. Its quotations have their sources' words,
-  and neither they nor its answers point to a message that the reader can't read.
-- A preview or a request lists the chosen messages and all that the listed ones quote, apart from
-  those that every recipient can already read, and nothing else. Each comes once, oldest first, with
-  its true author and just the named recipients who can't yet read it. Working that out is refused
-  only for an unknown person, company or number, or for over 200 messages.
+  with its own author, audience, readers, time and words. Its quotations have their sources' words
+  and authors, and neither they nor its answers have a number for a message that the reader can't
+  read.
+- A preview or a request lists the chosen messages and all that the listed ones quote whole, apart
+  from those that every recipient can already read, and no other messages. Each comes once, oldest
+  first, with its true author and just the named recipients who can't yet read it.
+- It lists each excerpt for just those new readers of the messages that quote it who wouldn't have
+  its source. If the requester can't read the source, that's all of them but its author.
+- Working that out is refused only for an unknown person, company or number, or for over 200
+  messages and excerpts. Excerpts that look the same to the requester count once.
+- Listed excerpts are shown with their own words, author and new readers, and the viewer's number
+  for the source. Those that look the same are one entry, and entries go by author, words and
+  number.
 - A request saves its list with no consent but the requester's own. Each other author is shown all
-  of their own messages in it, and nobody else's messages or consents. Their answer is saved as
-  given.
-- A release succeeds exactly when its requester asks, it's still open, and each listed message's
-  author has approved. It then gives the listed messages to the listed people, and nothing to anyone
-  else. A refused release changes nothing.
+  of their own messages and excerpts in it, and nobody else's, nor anyone else's consent. Their
+  answer is saved as given.
+- A release succeeds exactly when its requester asks, it's still open, and the author of each listed
+  message and excerpt has approved. It then gives the listed messages to the listed people, and no
+  message to anyone else. A refused release changes nothing.
 - A newcomer joins the company of whoever added them, or one whose name, as it's spelled, nobody in
   the thread has. They're saved with their own account, and with who added them.
 
@@ -131,15 +147,22 @@ store (`State.rules` and src/invariants.stet):
 - a release, with the same exceptions, if they can read none of its messages afterward
 - an author's answer, unless they're that author or the requester
 
-Nor can an author tell apart two requests that list the same messages of theirs, and differ only in
-what else they list. The views are the list of threads, a thread's summary, a message, a page of
-messages, a reply audience, a preview and a disclosure. They include any refusal of those, and any
-that the functions above give to that person's own draft, proposal, answer, release or withdrawal.
+Nor can an author tell apart two requests that save the same messages and excerpts of theirs, and
+differ only in what else they list. And an excerpt's reader has the same views whatever else its
+source says, and whoever else can read it. The views are the list of threads, a thread's summary, a
+message, a page of messages, a reply audience, a preview and a disclosure. They include any refusal
+of those, and any that the functions above give to that person's own draft, proposal, answer,
+release or withdrawal.
 
 Each of those proofs compares the views just before and just after one step. They don't cover what's
 sent later, whose place in the whole thread does count the asides. That a message's number never
 shows that place is proved, but that nothing else shows it, such as a refusal's words, is only
 tested.
+
+They also leave two things about excerpts to tests. Quotations and lists of excerpts are proved not
+to show which hidden message the words are from, or where in it, but that nothing else does, such as
+the order of `consents` or the quota, is only tested. So is that an author can't tell which messages
+quote them.
 
 For the list of disclosures, the proof stops at the store's paging. The person's part of the index
 is unchanged, and so is each disclosure as they know it, and a page shows only such parts. Which of
@@ -154,13 +177,13 @@ rules above for every route, except that names are unique and that each message 
   Outsiders try every route in worlds with and without an aside, a disclosure or an answer.
 - That the checks on every change never refuse a fair one, and that no request panics.
 - A message's `disclosed_at`, the values of `last_activity` and `awaiting_your_consent`, the order
-  in which a release's messages arrive, that the lists of threads and disclosures are complete, and
-  which code a refusal has. Long random negotiations, with several companies, late joiners and two
-  threads, are compared with a plain model after every step.
+  in which a release's messages arrive, the order of `new_readers`, that the lists of threads and
+  disclosures are complete, and which code a refusal has. Long random negotiations, with several
+  companies, late joiners and two threads, are compared with a plain model after every step.
 - That another spelling of a company's name counts as the same company, and that a newcomer's
   company or name can't differ from another in blank characters alone.
 - What happens in races, crashes and disk failures.
-- The largest requests and replies, on the built server.
+- The largest requests and replies, and data from before excerpts, on the built server.
 
 Nothing stops a reader from retyping what they've read. Nor does anything hide how long a request
 takes, or that the server's disk or memory is full. Its operator can read the data's files.

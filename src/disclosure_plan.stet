@@ -215,7 +215,7 @@ proof fn is_sound_if_covered(
 
   claim is_sound(items, listed, transcript, requester.thread_id)
 
-  spec (thread_id, ids) = (requester.thread_id, items.map(item => item.message))
+  spec thread_id = requester.thread_id
   prove every item in items {
     if transcript.sent(thread_id, item.message) is some(message) {
       every name in item.new_readers {

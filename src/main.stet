@@ -4,11 +4,15 @@
 //
 // What must never happen, and what stops it:
 // - Words reach someone without their author's consent. transcript.stet gives out a message only to
-//   its readers, and every write has to prove who those may be (invariants.stet).
+//   its readers, and an excerpt only to the readers of a message that quotes it. Every write has to
+//   prove who those may be (invariants.stet).
+// - An excerpt gives away more of its source. `Transcript.quoted` has just the words and their
+//   author, `excerpts.entries` merges and sorts by those, and privacy.stet proves that the rest of
+//   the source changes no view.
 // - An outsider sees a trace of an aside. Numbers, counts and times are kept for each reader, and
 //   privacy.stet proves that neither an aside nor its disclosure to others changes their views.
-// - A thread has a gap, or points to a hidden message. Every write has to prove that there's no gap
-//   or unreadable quotation, and `views.message` claims that it leaves out a hidden answer.
+// - A thread has a gap, or points to a hidden message. Every write has to prove that there's no
+//   gap, and `views.message` claims that it leaves out a hidden answer or source's number.
 // - A reply is offered the wrong audience, or goes to one. `views.reply_audience` and
 //   `posting.post` claim the right one.
 // - A disclosure reveals more or less than was approved. `disclosure_plan.plan` claims what it
