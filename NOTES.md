@@ -2,7 +2,11 @@
 
 ## Open questions
 
-None.
+- **Should an excerpt's reader see the words around it?** The ticket for `before` and `after` asks
+  for them wherever a message is shown. But someone who can't read the source would then get up to
+  16 more of its words, which its author never agreed to show, against rules 1, 5 and 8. So they get
+  `""` for both, and an excerpt can still mislead them. To change that, a disclosure would have to
+  list those words and ask for consent to them, and those that are already saved didn't.
 
 ## What must always hold
 
@@ -20,6 +24,8 @@ None.
 7. What I was told is sent stays sent, in the same words, even after a crash.
 8. An excerpt tells its reader nothing about its source but those words and who wrote them. That
    includes who else can read it, and whether two excerpts come from one message.
+9. What's shown around a quotation is its source's own text, exactly, and stands right next to the
+   quoted words there. It never changes which words are quoted.
 
 ## Other rules
 
@@ -44,6 +50,9 @@ None.
   quote it and ask to disclose it further, which needs its author's consent again.
 - A message can have tabs and line breaks, but no other control characters.
 - Quoted words have to appear in their source exactly, or the message gets 400 `misquoted`.
+- A message's quotation comes with up to eight words of its source on either side, from the first
+  place where the quoted words appear. Only a space, a tab, a line feed or a carriage return ends a
+  word, so text with none, such as Chinese, is one word however long it is.
 - Any reader of a message may request its disclosure. That counts as consent for their own messages
   and excerpts.
 - A disclosure needs the consent of the author of each message and excerpt that it lists, and nobody
@@ -80,6 +89,7 @@ None.
 - An author sees only their own excerpts.
 - Having seen an excerpt doesn't count as reading its source. Disclosing another message with the
   same words, or the same message to someone else, needs consent again.
-- A new reader sees the quotation with a null `number`, until its source reaches them. The source
-  adds nothing to their thread and doesn't gain them as a reader, so they can't quote it.
+- A new reader sees the quotation with a null `number`, and with `""` for `before` and `after`,
+  until its source reaches them. The source adds nothing to their thread and doesn't gain them as a
+  reader, so they can't quote it.
 - A disclosure that was saved before there were excerpts has none, and releases just what it listed.
