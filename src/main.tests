@@ -280,7 +280,8 @@ test "a quotation is a whole message, or words that are really in it" {
     _ = deal.say(deal.ann, widest, "no", `,"quotes":[{"message":2,"words":"€9"},{"message":2}]`)
 
     reply = deal.message(deal.sam, 2)
-    expect reply.json_at("quotes.0") == `{"number":1,"author":"sue","words":"€9"}`
+    expect reply.json_at("quotes.0")
+      == `{"number":1,"author":"sue","words":"€9","before":"We ask ","after":" million"}`
     expect reply.text_at("quotes.1.words") == "We ask €9 million"
     expect refusal(deal.say(deal.ann, widest, "yes", `,"quotes":[{"message":2,"words":"€6"}]`))
       == "400 misquoted"
@@ -412,7 +413,8 @@ test "a release adds just the approved messages to the end of each recipient's t
     expect deal.read_by(deal.sue) == "1 floor 8, 2 hello, 3 take it, 4 agreed"
 
     agreed = deal.message(deal.sam, 4)
-    expect agreed.json_at("quotes") == `[{"number":3,"author":"al","words":"take it"}]`
+    expect agreed.json_at("quotes")
+      == `[{"number":3,"author":"al","words":"take it","before":"","after":""}]`
     expect agreed.json_at("answers") == "[]"
     expect agreed.json_at("to") == `["ann","al"]`
       and agreed.json_at("readers") == `["ann","al","sue","sam"]`
@@ -632,7 +634,7 @@ test "an excerpt needs its author's consent, and its reader gets nothing else of
     expect deal.sue.get(deal.thread).int_at("message_count") == 1
     expect deal.read_by(deal.sue) == "1 Then 7 is fair."
     expect deal.message(deal.sue, 1).json_at("quotes")
-      == `[{"number":null,"author":"lex","words":"roof is unsound"}]`
+      == `[{"number":null,"author":"lex","words":"roof is unsound","before":"","after":""}]`
     for page in ["", "/messages", "/messages/1", "/messages/2", "/disclosures"] {
       expect not deal.sue.get(deal.thread + page).contains("Walk away")
     }
@@ -796,6 +798,89 @@ test "an excerpt's author can't tell what quotes them" {
     expect excerpts(lex.get(deal.path_of(asked))) == `1 lex: roof is unsound ["sue","sam"]`
     expect consent(lex, deal.path_of(asked), true).status() == 204
     expect release(lex, deal.path_of(asked)).status() == 403
+  })
+}
+
+// ## The words around a quotation
+
+// The `before` and `after` of each of a message's quotations.
+fn around(message: Reply) -> List<(Text, Text)> {
+  List.filled_by(message.int_at("quotes.size"), i => {
+    (message.text_at("quotes.{i}.before"), message.text_at("quotes.{i}.after"))
+  })
+}
+
+const offer = "We have read the survey with care and we cannot accept 7 million unless you take on "
+  + "the whole cost of the roof repairs."
+
+test "a quotation comes with eight words from either side, wherever its message is shown" {
+  with_server(() => {
+    deal = open_deal()
+    Deal { thread, ann, sue, .. } = deal
+    _ = deal.say(sue, everyone, offer)
+
+    agreed = deal.say(ann, everyone, "Agreed, then.", quoting_words([(1, "accept 7 million")]))
+    expect agreed.json_at("quotes")
+      == `[{"number":1,"author":"sue","words":"accept 7 million",`
+        + `"before":"read the survey with care and we cannot ",`
+        + `"after":" unless you take on the whole cost of"}]`
+
+    ends = deal.say(
+      ann,
+      everyone,
+      "Both ends, and all of it.",
+      `,"quotes":[{"message":1,"words":"We have"},{"message":1,"words":"roof repairs."},`
+        + `{"message":1}]`,
+    )
+    expect around(ends) == [
+      ("", " read the survey with care and we cannot"),
+      ("you take on the whole cost of the ", ""),
+      ("", ""),
+    ]
+
+    inside = deal.say(ann, everyone, "Inside a word.", quoting_words([(1, "not accept")]))
+    expect around(inside)
+      == [("read the survey with care and we can", " 7 million unless you take on the whole")]
+
+    repeated = deal.say(ann, everyone, "The first of three.", quoting_words([(1, "the")]))
+    expect around(repeated) == [("We have read ", " survey with care and we cannot accept 7")]
+
+    _ = deal.say(sue, everyone, "  Price:\t€18.5m\r\n\r\nClosing:  1 März \n")
+    spaced = deal.say(ann, everyone, "Spaces stay.", quoting_words([(6, "8.5m")]))
+    expect around(spaced) == [("  Price:\t€1", "\r\n\r\nClosing:  1 März \n")]
+
+    _ = deal.say(sue, everyone, " a b c d e f g h X i j k l m n o p ")
+    eight = deal.say(ann, everyone, "Eight and nine.", quoting_words([(8, "X"), (8, " i")]))
+    expect around(eight)
+      == [(" a b c d e f g h ", " i j k l m n o p "), ("b c d e f g h X", " j k l m n o p ")]
+
+    nested = deal.say(sue, everyone, "Not what it quotes.", quoting_words([(2, "then")]))
+    expect around(nested) == [("Agreed, ", ".")]
+
+    for _ in 0..2 {
+      page = sue.get("{thread}/messages")
+      for sent in [agreed, ends, inside, repeated, spaced, eight, nested] {
+        number = sent.int_at("number")
+        expect page.json_at("messages.{number - 1}.quotes") == sent.json_at("quotes")
+        expect deal.message(sue, number).json_at("quotes") == sent.json_at("quotes")
+      }
+
+      kill()
+      start([])
+    }
+  })
+}
+
+test "an excerpt's reader gets the words around it only once its source reaches them" {
+  with_server(() => {
+    (deal, lex) = deal_with_advice()
+    deal.approve_and_release(deal.ann, lex, deal.ask(deal.ann, 2, globex))
+    expect around(deal.message(deal.al, 2)) == [("The ", ". Walk away above 8.5.")]
+    expect around(deal.message(deal.sue, 1)) == [("", "")]
+
+    deal.approve_and_release(deal.ann, lex, deal.ask(deal.ann, 1, people(["sue"])))
+    expect around(deal.message(deal.sue, 1)) == [("The ", ". Walk away above 8.5.")]
+    expect around(deal.message(deal.sam, 1)) == [("", "")]
   })
 }
 

@@ -28,7 +28,40 @@ data Said {
   quotes: List<(Int, Text)>,
 }
 
-fn text_of(message: Int) -> Text { "№{message}: pay €{message * 7}" }
+// Each side has nothing more, or about as many words as are shown around a quotation.
+fn text_of(message: Int) -> Text {
+  opening = " so\t".repeat([0, 7, 8, 9][message % 4])
+  closing = "\r\nrepay ".repeat([0, 7, 8][message % 3])
+  "{opening}№{message}: pay €{message * 7}{closing}"
+}
+
+fn word_count(text: Str) -> Int {
+  text
+    .replace("\t", " ")
+    .replace("\n", " ")
+    .replace("\r", " ")
+    .split(' ')
+    .filter(it => it != "").size
+}
+
+// What's shown on either side of some words. A side that's too long loses a character at a time.
+fn around(text: Str, words: Str) -> (Text, Text) {
+  (front, back) = text.cut_text(words)
+  var before = front, after = back else panic("the words are in the text")
+  if word_count(before) > 8 {
+    while word_count(before) > 8 or before != before.trim_start() {
+      before = before.last_bytes(before.size - 1)
+    }
+  }
+
+  if word_count(after) > 8 {
+    while word_count(after) > 8 or after != after.trim_end() {
+      after = after.first_bytes(after.size - 1)
+    }
+  }
+
+  (before, after)
+}
 
 // Some words of a message, and one person who would be shown them.
 data Shown { source: Int, words: Text, to: Text }
@@ -436,6 +469,11 @@ fn Model.may_see(self, name: Str, source: Int, words: Str) -> Bool {
   })
 }
 
+fn Model.quote_view(self, name: Str, source: Int, words: Str) -> QuoteView {
+  (before, after) = if @reads(name, source) { around(text_of(source), words) } else { ("", "") }
+  QuoteView { number: @number(name, source), author: @said[source].author, words, before, after }
+}
+
 fn Game.compare_messages(self, name: Str) {
   (viewer, thread) = (@viewer(name), @model.threads[name])
   var messages = List<views.MessageView>()
@@ -454,13 +492,12 @@ fn Game.compare_messages(self, name: Str) {
     expect shown.sent_at == said.at
     expect shown.disclosed_at == if said.to.has(name) { none } else { some(arrived_at) }
     expect shown.answers == @model.numbers(name, said.answers)
-    expect shown.quotes == said.quotes.map(((source, words)) => QuoteView {
-      number: @model.number(name, source),
-      author: @model.said[source].author,
-      words,
-    })
+    expect shown.quotes
+      == said.quotes.map(((source, words)) => @model.quote_view(name, source, words))
 
-    expect said.quotes.all(((source, words)) => @model.may_see(name, source, words))
+    for i, quote in shown.quotes {
+      expect @model.may_see(name, said.quotes[i].0, quote.before + quote.words + quote.after)
+    }
   }
 
   recent = thread.last_items(2).map(it => it.0)

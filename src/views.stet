@@ -3,12 +3,13 @@
 import error
 import json { Json }
 import ./audiences
+import ./context
 import ./disclosure_plan { Item, Proposal }
 import ./disclosures { Consent, Disclosure, Status }
 import ./excerpts { Excerpt, Mention, Source }
 import ./state { State }
 import ./threads { Viewer, viewer_for }
-import ./transcript { Quote, Quoted, Seen, Transcript }
+import ./transcript { MessageId, Quote, Quoted, Seen, Transcript }
 
 pub type PageSize = Int where 1 <= it <= 100
 
@@ -67,8 +68,9 @@ pub fn thread_page(state: State, account: Str, cursor: Str, limit: PageSize) -> 
 
 // ## Messages
 
-// `number` is null if the viewer can't read the source.
-pub data QuoteView { number: Int?, author: Text, words: Text }
+// `before` and `after` are what stands next to the words in their source. If the viewer can't read
+// that, both are empty, and `number` is null.
+pub data QuoteView { number: Int?, author: Text, words: Text, before: Text, after: Text }
 pub QuoteView is Json { writes_null = true }
 
 // `to` is the original audience, and `readers` adds those that it's been disclosed to. If the
@@ -139,12 +141,29 @@ fn message_view(transcript: Transcript, viewer: Viewer, seen: Seen) -> MessageVi
       transcript.arrived_at(viewer, number)
     },
     answers: answered.filter_map(source => source?.number),
-    quotes: sent.quotes.map(quote => quote_view(transcript.quoted(viewer, quote, seen.id))),
+    quotes: sent.quotes.map(quote => quote_view(transcript, viewer, quote, seen.id)),
   }
 }
 
-fn quote_view(take quoted: Quoted) -> QuoteView {
-  QuoteView { number: quoted.number, author: quoted.author, words: quoted.words }
+fn quote_view(
+  transcript: Transcript,
+  viewer: Viewer,
+  quote: Quote,
+  quoted_in: MessageId,
+) -> QuoteView {
+  Quoted { number, author, words } = transcript.quoted(viewer, quote, quoted_in)
+
+  // An excerpt's author agreed to show the quoted words, and none of those around them.
+  source = transcript.find(viewer, quote.source)
+    else return QuoteView { number, author, words, before: "", after: "" }
+
+  QuoteView {
+    number,
+    author,
+    words,
+    before: context.last_words(source.message.text[..quote.start]),
+    after: context.first_words(source.message.text[quote.end..]),
+  }
 }
 
 // `count` is how many there are on all the pages together.
