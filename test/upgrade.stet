@@ -1,15 +1,13 @@
-// Starts the built server on data from the last build that had no excerpts. A scene can't, since it
-// can't check a real password hash.
-//
-// In that data, Lex has advised Acme, and Ann has quoted three of his words in an aside. She has
-// asked to show Sue that aside, and Lex has approved.
+// Starts the built server on data that earlier builds wrote. A scene can't, since it can't check a
+// real password hash.
 import exec
 import io
 import json { Json }
 import web
 import ./run { client_for, start }
 
-const old_data = embed "before_excerpts/"
+const before_excerpts = embed "before_excerpts/"
+const before_context = embed "before_context/"
 
 data Made { id: Text }
 data Threads is Json { threads: List<Made> }
@@ -18,13 +16,23 @@ data Message { text: Text }
 data Messages is Json { messages: List<Message> }
 data Excerpt { words: Text }
 data Listed is Json { messages: List<Message>, excerpts: List<Excerpt> }
+data Quote { number: Int, author: Text, words: Text, before: Text, after: Text }
+data Quoting is Json { quotes: List<Quote> }
 
 fn log_in(name: Str) -> web.Client { client_for("login", name, "{name} password") }
 
-fn main() {
+fn with_server_on<E>(files: [(Str, [u8])], check: fn() fails E) {
   io.make_folders("data")
-  for (name, bytes) in old_data { io.save("data/{name}", bytes) }
+  for (name, bytes) in files { io.save("data/{name}", bytes) }
   var server = start()
+  check()
+  _ = exec.stop(server, :term, 10s)
+  io.remove_tree("data")
+}
+
+// In this data, Lex has advised Acme, and Ann has quoted three of his words in an aside. She has
+// asked to show Sue that aside, and Lex has approved.
+fn check_saved_disclosure() {
   (ann, sue) = (log_in("ann"), log_in("sue"))
   thread = ann.get_json<Threads>("/threads").threads[0].id
   id = ann.get_json<Disclosures>("/threads/{thread}/disclosures").disclosures[0].id
@@ -46,6 +54,26 @@ fn main() {
   if sue.get_json<Messages>("/threads/{thread}/messages").messages != [advice, aside] {
     panic("the release isn't what was listed")
   }
+}
 
-  _ = exec.stop(server, :term, 10s)
+// In this data, Sue has turned down an offer, and Ann has quoted three words of that.
+fn check_saved_quotation() {
+  sue = log_in("sue")
+  thread = sue.get_json<Threads>("/threads").threads[0].id
+  quote = Quote {
+    number: 1,
+    author: "sue",
+    words: "accept 7 million",
+    before: "read the survey with care and we cannot ",
+    after: " unless you take on the whole cost of",
+  }
+
+  if sue.get_json<Quoting>("/threads/{thread}/messages/2").quotes != [quote] {
+    panic("a saved quotation doesn't get the words around it")
+  }
+}
+
+fn main() {
+  with_server_on(before_excerpts, check_saved_disclosure)
+  with_server_on(before_context, check_saved_quotation)
 }

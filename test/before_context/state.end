@@ -1,0 +1,2 @@
+
+3303361611 7195 11 2 4476
