@@ -9,6 +9,8 @@
 // - An excerpt gives away more of its source. `Transcript.quoted` has just the words and their
 //   author, `excerpts.entries` merges and sorts by those, and privacy.stet proves that the rest of
 //   the source changes no view. So the words around a quotation come only from `Transcript.find`.
+// - What's shown around a quotation isn't what stood there. `views.quote_view` claims that the
+//   three texts are one passage of the source, and context.stet claims where that's cut.
 // - An outsider sees a trace of an aside. Numbers, counts and times are kept for each reader, and
 //   privacy.stet proves that neither an aside nor its disclosure to others changes their views.
 // - A thread has a gap, or points to a hidden message. Every write has to prove that there's no

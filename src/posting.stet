@@ -45,11 +45,13 @@ spec fn Draft.may_be_sent(self, transcript: Transcript, author: Viewer) -> Bool 
   }
 }
 
-// Whether a quote is of that message, and has just those words, or else all of it.
+// Whether a quote is of that message, and is the first place that has just those words, or else all
+// of it.
 spec fn is_quote_of(quote: Quote, source: Seen, words: Words?) -> Bool {
   quote.source == source.id
     and quote.start <= quote.end <= source.message.text.size
     and source.message.text.bytes[quote.start..quote.end] == (words else source.message.text).bytes
+    and (words is not some(wanted) or source.message.text.find_bytes(wanted) == quote.start)
 }
 
 // Whether a message says what the draft does, and no more.

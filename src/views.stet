@@ -110,8 +110,18 @@ spec fn MessageView.is_view_of(self, transcript: Transcript, viewer: Viewer, see
         number: @quotes[i].number,
         author: @quotes[i].author,
         words: @quotes[i].words,
-      })
+      }) and @quotes[i].has_context(transcript, viewer, quote)
     }
+}
+
+// Whether `before` and `after` are the source's own words from right next to the quoted ones, or
+// else empty, because the viewer can't read it.
+spec fn QuoteView.has_context(self, transcript: Transcript, viewer: Viewer, quote: Quote) -> Bool {
+  source = transcript.find(viewer, quote.source) else return @before == "" and @after == ""
+  text = source.message.text.bytes
+  quote.start <= quote.end <= text.size
+    and context.is_last_words(@before.bytes, text[..quote.start])
+    and context.is_first_words(@after.bytes, text[quote.end..])
 }
 
 pub fn message(transcript: Transcript, viewer: Viewer, number: Int) -> MessageView {
@@ -151,6 +161,18 @@ fn quote_view(
   quote: Quote,
   quoted_in: MessageId,
 ) -> QuoteView {
+  claim result.has_context(transcript, viewer, quote)
+
+  // Read in a row, the three texts are a passage of the source, so none puts words in its author's
+  // mouth. And nobody who can't read the source gets more of it than was quoted.
+  claim transcript.sent(viewer.thread_id, quote.source) is some(source)
+    and quote.start >= result.before.size
+    and quote.end + result.after.size <= source.text.size
+    and result.before.bytes + result.words.bytes + result.after.bytes
+      == source.text.bytes[quote.start - result.before.size..quote.end + result.after.size]
+  claim transcript.can_read(viewer.name, viewer.thread_id, quote.source)
+    or (result.before == "" and result.after == "")
+
   Quoted { number, author, words } = transcript.quoted(viewer, quote, quoted_in)
 
   // An excerpt's author agreed to show the quoted words, and none of those around them.
