@@ -327,10 +327,6 @@ fn excerpt_views(
     any view in shown { view.quoted() == mention.quoted }
   }
 
-  prove every quote: Quote, a: Quoted, b: Quoted {
-    if transcript.shows_as(viewer, quote, a) and transcript.shows_as(viewer, quote, b) { a == b }
-  }
-
   shown
 }
 
