@@ -75,10 +75,17 @@ as $sue $t/messages
   `"widest"`. A reply to anyone outside that gets 409 `audience_too_wide`.
 - **`answers`** is a list of numbers. **`quotes`** is a list such as
   `[{"message": 1, "words": "The roof"}]`, where leaving out `words` quotes the whole message.
+- **`before` and `after`** come with `number`, `author` and `words` in each of the `quotes` of a
+  message that you're shown. They're the source's own text on either side of the quoted words,
+  spaces and all. A side with more than eight words is cut at the far edge of the eighth, and one
+  with nothing to show is `""`. A word runs up to a space, a tab or a line break, and what's left of
+  one that's quoted in part counts too. If the words appear more than once, the first place counts.
 - **`excerpts`** comes with `messages` in a preview, a request's response and `GET D`. Each has
   `number`, `author`, `words` and `new_readers`. An excerpt's source stays private, unless you name
   it in `messages` too. A quotation of a whole message brings that message.
 - **A null `number`,** in an excerpt or a message's `quotes`, means that you can't read the source.
+  The quotation's `before` and `after` are then `""`, whatever stood there, since its author agreed
+  to show you only the quoted words.
 - **A refusal** has a code in `error`, and a `message`. What you may not know of gets the same
   refusal as what doesn't exist.
 - **A write** that's retried within a day with the same `idempotency-key` header is done once. If
@@ -121,6 +128,9 @@ store (`State.rules` and src/invariants.stet):
   with its own author, audience, readers, time and words. Its quotations have their sources' words
   and authors, and neither they nor its answers have a number for a message that the reader can't
   read.
+- A quotation is saved as the first place in its source that has its words. For someone who can read
+  the source, `before`, `words` and `after` are one unbroken passage of it, cut at eight words on
+  each side as described above. For anyone else, `before` and `after` are empty.
 - A preview or a request lists the chosen messages and all that the listed ones quote whole, apart
   from those that every recipient can already read, and no other messages. Each comes once, oldest
   first, with its true author and just the named recipients who can't yet read it.
@@ -183,7 +193,7 @@ rules above for every route, except that names are unique and that each message 
 - That another spelling of a company's name counts as the same company, and that a newcomer's
   company or name can't differ from another in blank characters alone.
 - What happens in races, crashes and disk failures.
-- The largest requests and replies, and data from before excerpts, on the built server.
+- The largest requests and replies, and data that earlier builds wrote, on the built server.
 
 Nothing stops a reader from retyping what they've read. Nor does anything hide how long a request
 takes, or that the server's disk or memory is full. Its operator can read the data's files.
