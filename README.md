@@ -118,10 +118,10 @@ store (`State.rules` and src/invariants.stet):
 
 **Proved of the functions that the routes call:**
 
-- A draft is accepted exactly when the people, messages and words that it names are there, and all
-  that it's for can read what it answers or quotes. "widest" also has to be a reply. It's saved as
-  it was written, and reaches its author and everyone that it's for, and nobody else. A refused one
-  changes nothing.
+- Within the limits above, a message is accepted exactly when the people, messages and words that it
+  names are there, and everyone that it's for can read what it answers or quotes. One to "widest"
+  also has to be a reply. It's saved as it was written, and reaches its author and everyone that
+  it's for, and nobody else. A refused one changes nothing.
 - "widest", and the audience that's offered for a reply, are exactly the participants who can read
   all its sources.
 - A reader can fetch every message that they can read, under their own number for it. It's shown
@@ -134,58 +134,61 @@ store (`State.rules` and src/invariants.stet):
 - A preview or a request lists the chosen messages and all that the listed ones quote whole, apart
   from those that every recipient can already read, and no other messages. Each comes once, oldest
   first, with its true author and just the named recipients who can't yet read it.
-- It lists each excerpt for just those new readers of the messages that quote it who wouldn't have
-  its source. If the requester can't read the source, that's all of them but its author.
-- Working that out is refused only for an unknown person, company or number, or for over 200
+- It lists an excerpt for those who would newly read a message that quotes it, and wouldn't have its
+  source. If the requester can't read the source, only its author is counted as having it.
+- Working out that list is refused only for an unknown person, company or number, or for over 200
   messages and excerpts. Excerpts that look the same to the requester count once.
 - Listed excerpts are shown with their own words, author and new readers, and the viewer's number
   for the source. Those that look the same are one entry, and entries go by author, words and
   number.
-- A request saves its list with no consent but the requester's own. Each other author is shown all
-  of their own messages and excerpts in it, and nobody else's, nor anyone else's consent. Their
-  answer is saved as given.
+- A request saves its list with no consent but the requester's own. Each other author's part of it
+  has all of their own messages and excerpts, and nobody else's, nor anyone else's consent. That all
+  of that part reaches their view is only tested. Their answer is saved as given.
 - A release succeeds exactly when its requester asks, it's still open, and the author of each listed
   message and excerpt has approved. It then gives the listed messages to the listed people, and no
   message to anyone else. A refused release changes nothing.
 - A newcomer joins the company of whoever added them, or one whose name, as it's spelled, nobody in
   the thread has. They're saved with their own account, and with who added them.
 
-**Proved of what's hidden** (src/privacy.stet). These leave a person's views exactly as they were:
+**Proved of what's hidden** (src/privacy.stet). A person's *views* are their list of threads, a
+thread's summary, a message, a page of messages, a reply audience, a preview and a disclosure. Their
+refusals count too: of any of those, and of their own message, request, answer, release or
+withdrawal, apart from the quotas. Your views are exactly the same just before and just after:
 
-- a message that they can't read
-- a request or a withdrawal, unless they're its requester or one of its authors
-- a release, with the same exceptions, if they can read none of its messages afterward
-- an author's answer, unless they're that author or the requester
+- a message that you can't read
+- a request or a withdrawal, unless you're its requester or one of its authors
+- a release, with the same exceptions, if you can read none of its messages afterward
+- an author's answer, unless you're that author or the requester
 
-Nor can an author tell apart two requests that save the same messages and excerpts of theirs, and
-differ only in what else they list. And an excerpt's reader has the same views whatever else its
-source says, and whoever else can read it. The views are the list of threads, a thread's summary, a
-message, a page of messages, a reply audience, a preview and a disclosure. They include any refusal
-of those, and any that the functions above give to that person's own draft, proposal, answer,
-release or withdrawal.
+Two more things are proved:
 
-Each of those proofs compares the views just before and just after one step. They don't cover what's
-sent later, whose place in the whole thread does count the asides. That a message's number never
-shows that place is proved, but that nothing else shows it, such as a refusal's words, is only
-tested.
+- An author can't tell apart two requests that list the same messages and excerpts of theirs, and
+  differ only in what else they list.
+- If you can't read an excerpt's source, you're shown nothing of it but the quoted words and their
+  author. **But the message that quotes it shows its own `to`, and everyone named there can read the
+  source.** So you can work out some of its readers.
 
-They also leave two things about excerpts to tests. Quotations and lists of excerpts are proved not
-to show which hidden message the words are from, or where in it, but that nothing else does, such as
-the order of `consents` or the quota, is only tested. So is that an author can't tell which messages
-quote them.
+The rest of what's hidden is only tested:
 
-For the list of disclosures, the proof stops at the store's paging. The person's part of the index
-is unchanged, and so is each disclosure as they know it, and a page shows only such parts. Which of
-them are on a page, their order and the cursor are only tested.
+- That an aside leaves no trace in what's sent after it, such as in a refusal's words. It's proved
+  that message numbers never count it.
+- That nothing else, such as the order of `consents` or a quota, shows which hidden message an
+  excerpt is from, or where in it. It's proved that quotations and lists of excerpts don't.
+- That an author can't tell which messages quote them.
+- That hidden disclosures don't affect which ones are on a page of your list, their order or the
+  cursor. It's proved that each entry shows only what you may know of it.
 
-**Checked on every change,** which isn't saved if it fails: the quotas, which aren't proved, and the
-rules above for every route, except that names are unique and that each message has a number.
+**Checked on every change,** which isn't saved if the check fails: the quotas, which aren't proved,
+and the rules under "Proved for every route that writes". Two of those rules are proved but not
+checked again: that names are unique, and that each message has a number.
 
 **Only tested:**
 
 - That each route passes the right caller and inputs to those functions, and sends their answer.
   Outsiders try every route in worlds with and without an aside, a disclosure or an answer.
-- That the checks on every change never refuse a fair one, and that no request panics.
+- That a fair request for a reply audience, or to add someone, is never refused, and that the checks
+  on every change never refuse a fair one.
+- That no request panics.
 - A message's `disclosed_at`, the values of `last_activity` and `awaiting_your_consent`, the order
   in which a release's messages arrive, the order of `new_readers`, that the lists of threads and
   disclosures are complete, and which code a refusal has. Long random negotiations, with several
