@@ -51,3 +51,59 @@ Each was seen, looks deliberate, and could hurt a user. The worst come first.
 9. **A send that's retried across the upgrade has no `before` or `after`.** Under the same
    `idempotency-key` it gets the old build's response, which could break a client that needs them.
    Fetching the message gives both.
+
+## 2027-01-08, at d6df6bb
+
+**One bug found.** This review looked where the one above didn't. On the built server, it tried:
+
+- About 60 account names and spellings of them, in several scripts, from signing up to being added
+  to a thread. Also logging out, members' ids as a trace of asides, and misspelled fields.
+- Each data file removed, cut short or with a bit flipped, after a stop and after a kill. Also the
+  data reached through a link, replaced or deleted while in use, and on a disk that refuses writes.
+  Apart from item 4 below, the server kept everything, or refused to start or to write.
+- 14 stops and kills amid 56,460 acknowledged sends of 10,000 bytes, while the log grew and was
+  rewritten. None was lost or saved twice.
+- The largest disclosures of excerpts, with 8 to 32 callers at once previewing, requesting or
+  reading them. None failed, and a bystander's send never took over 0.2 s.
+- Upgrades from 6294e51 and 0c0927c with a disclosure open, which worked, and going back to those
+  builds, which refuse the newer data. Also paging through 302 threads as more were opened.
+
+### Bug: a member whose name is an email address can't be added to any thread
+
+On an empty server:
+
+1. `POST /join` with `{"name": "sue@globex.com", "password": "a long password"}` gets 200 and a
+   token.
+2. ann joins, and opens a thread as Acme.
+3. ann sends `POST T/participants` with `{"name": "sue@globex.com", "company": "Globex"}`.
+
+**The right answer** is 201, with sue in the thread. NOTES.md says that "Anyone may sign up" and
+"Any member can be added to a thread by name". Nothing there or in README.md rules out such a name,
+and it's a likely one for people from several companies to choose.
+
+**The program** answers 400 `unknown_person`, "Nobody has signed up with that name." That's untrue:
+sue can log in, open her own threads and be written to in those, and signing up again with her name
+gets 409 `taken`. It's the same after a restart, and no route lets her change her name. It also
+happens to "Sue @ Globex", "sue@globex" and "sue@", but not to "@sue".
+
+### For the owner to decide
+
+Each was seen, and could hurt a user. The worst come first.
+
+1. **A "ß" can put someone in the wrong company.** ann, of "Weiß", adds sue as "Weiss". sue is saved
+   in "Weiß", and gets what al then sends to that company. Only the response's `participants` show
+   it. Accounts go the other way, so "Weiß" and "Weiss" are two members. Turkish "IŞIK" and "Işık"
+   are two companies and two members, though NOTES.md says that case is ignored.
+2. **A later refusal doesn't undo an earlier consent to the same thing.** ann asks twice to show sue
+   one message of al's. He approves the first request and declines the second, and she releases the
+   first. NOTES.md says that a consent covers one disclosure, and never expires.
+3. **One side can keep the other's lawyer out of a thread for good.** ann adds an account named
+   "l ex". When sue adds the real lex, she gets 409 `look_alike`, and nobody can be removed.
+4. **After a kill, a log that has lost its end can bring back a consent.** al approved and then
+   declined, and I cut 40 bytes from the end of the log's text. The server started, with one line on
+   standard error, and ann's release went through. It can't tell that from a write that never
+   finished. After a clean stop, it refuses such a log.
+5. **Responses that are kept for retries aren't in the quotas.** With an `idempotency-key`, a send
+   of about 200 bytes that quotes a long message ten times holds 110 KB. One account took half of an
+   8 GB server's memory in under 90 s, and no more. On a 2 GB server, it then used plain messages to
+   make another member's sends get 507. README.md says that "a few strangers" could fill it.
