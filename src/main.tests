@@ -884,6 +884,112 @@ test "an excerpt's reader gets the words around it only once its source reaches 
   })
 }
 
+// ## A later refusal
+
+// Bob, whom this returns too, is also of Acme. Al has sent Acme two messages.
+fn deal_with_bob() -> (Deal, TestClient) {
+  (deal, bob) = (open_deal(), sign_up("bob"))
+  expect add(deal.ann, deal.thread, "bob", "Acme").status() == 201
+  for text in ["Our limit is 8.", "The roof is unsound."] { _ = deal.say(deal.al, acme, text) }
+  (deal, bob)
+}
+
+// Returns the path of a new request of Ann's.
+fn Deal.ann_asks(self, numbers: [Int], names: [Text]) -> Text {
+  @path_of(@ask_all(@ann, numbers, people(names)))
+}
+
+fn Deal.al_answers(self, approves: Bool, paths: [Text]) {
+  for path in paths { expect consent(@al, path, approves).status() == 204 }
+}
+
+// Al's answer in each of these disclosures, as in "approved waiting".
+fn Deal.answers_of_al(self, paths: [Text]) -> Text {
+  paths.map(path => @al.get(path).text_at("consents.al")).join(" ")
+}
+
+test "a refusal takes back an approval of the same thing, until that's given again" {
+  with_server(() => {
+    (deal, _) = deal_with_bob()
+    (a, b) = (deal.ann_asks([1], ["sue"]), deal.ann_asks([1], ["sue"]))
+    deal.al_answers(true, [a])
+    deal.al_answers(false, [b])
+    for _ in 0..2 {
+      expect deal.answers_of_al([a, b]) == "declined declined"
+      expect deal.ann.get(a).json_at("consents") == `{"al":"declined"}`
+      expect refusal(release(deal.ann, a)) == "409 consent_missing"
+      expect deal.read_by(deal.sue) == ""
+      kill()
+      start([])
+    }
+
+    deal.al_answers(true, [a])
+    expect deal.answers_of_al([a, b]) == "approved declined"
+    expect release(deal.ann, a).status() == 204
+    expect deal.read_by(deal.sue) == "1 Our limit is 8."
+  })
+}
+
+test "a refusal takes back just the approvals that list all of it, for all of its readers" {
+  with_server(() => {
+    (deal, _) = deal_with_bob()
+    a = deal.ann_asks([1, 2], ["sue", "sam"])
+    (b, c) = (deal.ann_asks([1], ["sue"]), deal.ann_asks([1], ["sue"]))
+    d = deal.ann_asks([1], ["sam"])
+    deal.al_answers(true, [a, d])
+    deal.al_answers(false, [b])
+    expect deal.answers_of_al([a, b, c, d]) == "declined declined waiting approved"
+    expect deal.al.get(deal.thread).int_at("awaiting_your_consent") == 1
+
+    deal.al_answers(true, [b])
+    deal.al_answers(false, [a])
+    expect deal.answers_of_al([a, b, c, d]) == "declined approved waiting approved"
+  })
+}
+
+test "a refusal leaves alone a closed disclosure, and another requester's" {
+  with_server(() => {
+    (deal, bob) = deal_with_bob()
+    (a, b) = (deal.ann_asks([1], ["sue"]), deal.ann_asks([1], ["sue"]))
+    c = deal.path_of(deal.ask(bob, 1, people(["sue"])))
+    deal.al_answers(true, [a, c])
+    expect deal.ann.post("{a}/withdraw", "").status() == 204
+
+    pages: List<Text> = [
+      "/threads",
+      deal.thread,
+      "{deal.thread}/messages",
+      "{deal.thread}/disclosures",
+      a,
+      b,
+      c,
+    ]
+    seen = pages.map(page => bob.get(page).body)
+    deal.al_answers(false, [b])
+    expect deal.answers_of_al([a, b, c]) == "approved declined approved"
+    expect pages.map(page => bob.get(page).body) == seen
+    expect release(bob, c).status() == 204
+  })
+}
+
+test "refusing an excerpt takes back an approval of the same words, whatever their source" {
+  with_server(() => {
+    (deal, _) = deal_with_bob()
+    _ = deal.say(deal.al, acme, "That price is unsound too.")
+    for quote in [(2, "unsound"), (each(2, 3), "unsound"), (2, "roof")] {
+      _ = deal.say(deal.ann, acme, "See this.", quoting_words([quote]))
+    }
+
+    (a, b) = (deal.ann_asks([4], ["sue"]), deal.ann_asks([5], ["sue"]))
+    (c, whole) = (deal.ann_asks([6], ["sue"]), deal.ann_asks([2, 3], ["sue"]))
+    deal.al_answers(true, [a, c, whole])
+    deal.al_answers(false, [b])
+    expect deal.answers_of_al([a, c, whole]) == "declined approved approved"
+    expect refusal(release(deal.ann, a)) == "409 consent_missing"
+    expect release(deal.ann, c).status() == 204
+  })
+}
+
 // ## Races and failures
 
 test "messages that are sent at once get one number each, in the same order for everyone" {
