@@ -76,12 +76,16 @@ data Asked {
   status: Status = :open,
 }
 
+// One answer that an author gave, to the disclosure at that position in `asked`.
+data Answer { author: Text, about: Int, approves: Bool }
+
 // A person's thread is the list of the messages that they can read, each with when it reached them.
 data Model {
   id: Text,
   people: List<Person>,
   said: List<Said> = [],
   asked: List<Asked> = [],
+  answered: List<Answer> = [],
   threads: Map<Text, List<(Int, Moment)>> = Map.of(cast, name => (name, [])),
 }
 
@@ -144,6 +148,30 @@ fn Model.known(self, name: Str, asked: Asked) -> Asked {
 
 fn Asked.is_empty(self) -> Bool { @shows.is_empty() and @excerpts.is_empty() }
 
+// Whether the same requester asks again for all of an author's part of `earlier`.
+fn Model.repeats(self, author: Str, asked: Asked, earlier: Asked) -> Bool {
+  asked.by == earlier.by
+    and earlier.shows.all(it => @said[it.0].author != author or asked.shows.has(it))
+    and earlier.excerpts.all(
+      it => @said[it.source].author != author or asked.excerpts.any(same => {
+        (@said[same.source].author, same.words, same.to) == (author, it.words, it.to)
+      })
+    )
+}
+
+// The harm, stated by what each author said and when. It's whether the last that one of them said
+// about this disclosure, or against one that it repeats, was no.
+fn Model.is_refused(self, at: Int) -> Bool {
+  @names().any(author => {
+    last = @answered.last_where(it => {
+      it.author == author
+        and (it.about == at or (not it.approves and @repeats(author, @asked[at], @asked[it.about])))
+    })
+
+    last?.approves == false
+  })
+}
+
 // Who a group means now, and the refusals that it deserves.
 fn Model.meant_by(self, group: Group) -> (List<Text>, List<Text>) {
   match group {
@@ -183,6 +211,7 @@ data Game {
   rng: random.Rng,
   now: Moment = Moment.epoch(),
   refusals: Set<Text> = Set(),
+  taken_back: List<Asked> = [],  // What was refused, for each approval that a refusal took back.
 }
 
 fn open_thread(edit state: State, id: Str, people: [Person]) -> Model {
@@ -367,6 +396,7 @@ fn Game.ask(edit self, by: Str) {
 
   if not @went_through(refusal, deserved) { return }
   answers = Map.of_pairs([(Text(by), Consent.approved)])
+  @model.answered.push(Answer { author: by, about: @model.asked.size, approves: true })
   @model.asked.push(Asked { by, at: now, shows, excerpts, answers })
 }
 
@@ -382,6 +412,16 @@ fn Game.answer(edit self, name: Str, at: Int, approves: Bool) {
   refusal = refusal_of(() => @state.disclosures.answer(viewer, "{at}", approves))
   if not @went_through(refusal, deserved) { return }
   @model.asked[at].answers[name] = if approves { :approved } else { :declined }
+  @model.answered.push(Answer { author: name, about: at, approves })
+  if approves { return }
+  for other in 0..@model.asked.size {
+    if @model.asked[other].status is :open
+        and @model.asked[other].answers.get(name) == :approved
+        and @model.repeats(name, @model.asked[other], asked) {
+      @model.asked[other].answers[name] = :declined
+      @taken_back.push(@model.known(name, asked))
+    }
+  }
 }
 
 fn Game.release(edit self, name: Str, at: Int) {
@@ -394,6 +434,7 @@ fn Game.release(edit self, name: Str, at: Int) {
 
   refusal =
     refusal_of(() => @state.disclosures.release(edit @state.transcript, viewer, "{at}", now))
+  expect refusal is not none or not @model.is_refused(at)
   if not @went_through(refusal, deserved) { return }
   @model.asked[at].status = :released
   for (message, reader) in asked.shows {
@@ -429,6 +470,31 @@ fn Game.step(edit self) -> Text {
     12..=15 => @answer(actor, at, true)
     16 => @answer(actor, at, false)
     17..=20 => @release(actor, at)
+    else => @withdraw(actor, at)
+  }
+
+  actor
+}
+
+// Like `step`, but nothing new is said, so that many open requests list the same few things.
+fn Game.haggle(edit self) -> Text {
+  @now += 1s
+  if @one_in(30) { swap(edit @model, edit @other) }
+  open = List.filled_by(@model.asked.size, i => i).filter(i => @model.asked[i].status is :open)
+  kind = @rng.below(20)
+  if kind < 8 or open.is_empty() {
+    name = @one_of(@model.names().first_items(2))
+    @ask(name)
+    return name
+  }
+
+  at = open[@rng.below(open.size)]
+  asked = copy @model.asked[at]
+  actor = if kind < 18 { @one_of(@model.consents(asked).keys()) } else { asked.by }
+  match kind {
+    8..=14 => @answer(actor, at, true)
+    15..=17 => @answer(actor, at, false)
+    18 => @release(actor, at)
     else => @withdraw(actor, at)
   }
 
@@ -558,22 +624,52 @@ fn Game.compare_disclosures(self, name: Str) {
   expect views.disclosure_page(@state, viewer, "", 100).disclosures == summaries
 }
 
+// Takes a step, which returns who took it, and compares all that it may have changed.
+fn Game.check(edit self, take_step: fn(edit Game) -> Text) {
+  before = copy @state
+  var tx = saved_state.fake_tx("account of {take_step(edit self)}", @now)
+  saved_state.run_rules(before, @state, edit tx)
+  expect tx.broken_rule is none
+  for name in cast { @compare_summaries(name) }
+  for name in @model.names() {
+    @compare_messages(name)
+    @compare_disclosures(name)
+  }
+}
+
 const steps = 220
 
 test "a negotiation agrees with the model, and keeps the store's rules" (seed: u64) {
   set_time_limit(5m)
   var game = new_game(seed)
-  for _ in 0..steps {
-    before = copy game.state
-    var tx = saved_state.fake_tx("account of {game.step()}", game.now)
-    saved_state.run_rules(before, game.state, edit tx)
-    expect tx.broken_rule is none
-    for name in cast { game.compare_summaries(name) }
-    for name in game.model.names() {
-      game.compare_messages(name)
-      game.compare_disclosures(name)
-    }
+  for _ in 0..steps { game.check(it => it.step()) }
+}
+
+const haggles = 100
+
+fn game_to_haggle_over(seed: u64) -> Game {
+  var game = new_game(seed)
+  for _ in 0..60 { _ = game.step() }
+  game
+}
+
+test "among requests for the same things, a refusal takes back just what it should" (seed: u64) {
+  set_time_limit(5m)
+  var game = game_to_haggle_over(seed)
+  for _ in 0..haggles { game.check(it => it.haggle()) }
+}
+
+test "haggling often takes back approvals, of messages and of excerpts" {
+  set_time_limit(2m)
+  var refused = List<Asked>()
+  for seed in 0..20 {
+    var game = game_to_haggle_over(u64(seed))
+    for _ in 0..haggles { _ = game.haggle() }
+    refused.extend(game.taken_back)
   }
+
+  expect refused.count(it => it.excerpts.is_empty()) >= 10
+  expect refused.count(it => not it.excerpts.is_empty()) >= 10
 }
 
 fn Model.count_released(self, is_counted: fn(Asked) -> Bool) -> Int {
