@@ -26,6 +26,9 @@
    includes who else can read it, and whether two excerpts come from one message.
 9. What's shown around a quotation is its source's own text, exactly, and stands right next to the
    quoted words there. It never changes which words are quoted.
+10. Once I refuse a request, its requester can't release another that lists all the same things of
+    mine for those people, unless I approve it afterward.
+11. My answer to a request changes nothing that anyone but its requester and I can see.
 
 ## Other rules
 
@@ -60,6 +63,14 @@
   received it.
 - An author gives one answer for all their messages and excerpts in a disclosure, and may change it
   until it's released or withdrawn. A refusal doesn't close it, and nothing expires.
+- Each time an author declines, their approval becomes `declined` in the requester's other open
+  disclosures in that thread that list everything of theirs that they refused, each for at least the
+  same new readers. That holds for a requester's own consent too. `waiting` stays as it is.
+- For that, a message matches only itself, and never an excerpt of it. An excerpt matches any of the
+  author's with the same words, and the new readers of all of those count together.
+- A refusal that was saved before that rule takes nothing back until it's given again.
+- A refusal and all that it takes back are saved together, or not at all. So on a server whose
+  memory is full, one that has hundreds of approvals to take back, or very large ones, gets 507.
 - A disclosure is no secret from those who can read its message. They see who else can now read it.
 - A consent covers one disclosure, and its recipients are fixed when it's requested.
 - Recipients hear nothing of a disclosure until it's released. Its messages then go at the end of

@@ -14,6 +14,11 @@ SPEC.md has the brief, and NOTES.md has the rules.
   letter. The thread's `participants` show each person's company, and who added them.
 - **Anyone who can reach the server may sign up.** One account's quotas come to over 2 GB, so a few
   strangers could fill the server, or someone's list of threads.
+- **A refusal doesn't take back every approval.** It takes back yours from the same requester's
+  other open disclosures in that thread, if they list everything of yours that you refused, each for
+  at least the same new readers. A message matches only itself, and an excerpt matches any excerpt
+  of yours with the same words. Any other approval has to be taken back one by one, such as one for
+  another requester, for fewer people or for only some of those things.
 - **Marks that change the direction of text are passed on as written,** since Arabic and Hebrew need
   some of them. A client that doesn't show them may display "81" as "18".
 
@@ -65,7 +70,7 @@ as $sue $t/messages
 | `POST T/disclosures` | `messages`, `to` | Fixes that list, and asks its authors for consent |
 | `GET T/disclosures` | `?cursor`, `?limit` | Lists those that you requested or were asked about |
 | `GET D` | | Shows one: all of it to its requester, and to an author just their own messages and excerpts |
-| `PUT D/consent` | `approve` | Gives, refuses or takes back your consent |
+| `PUT D/consent` | `approve` | Gives, refuses or takes back your consent. A refusal can take back other approvals too, as above |
 | `POST D/release` | | Reveals the messages, once every author has approved. It's for the requester |
 | `POST D/withdraw` | | Drops the request. It's for the requester |
 

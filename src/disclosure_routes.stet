@@ -11,9 +11,14 @@ pub fn add_routes(edit router: http.Router<Text>) {
   router.write("POST /threads/:id/disclosures", ask)
   router.read("GET /threads/:id/disclosures", list)
   router.read("GET /threads/:id/disclosures/:disclosure", show)
-  router.write("PUT /threads/:id/disclosures/:disclosure/consent", answer)
   router.write("POST /threads/:id/disclosures/:disclosure/release", release)
   router.write("POST /threads/:id/disclosures/:disclosure/withdraw", withdraw)
+
+  // One refusal may rewrite a requester's whole quota of disclosures, and mustn't be stopped for
+  // it.
+  router.with(http.Options { cpu: 20s, memory: 2 << 30 }, group => {
+    group.write("PUT /threads/:id/disclosures/:disclosure/consent", answer)
+  })
 }
 
 fn preview(caller: SignedIn<Text>, request: Request, id: Str, proposal: Proposal) -> Preview {
@@ -59,7 +64,7 @@ fn answer(
 ) -> Response {
   database.write(request, caller, (state, tx) => {
     author = state.viewer(tx.user_id, id)
-    state.disclosures.answer(author, disclosure, given.approve)
+    state.disclosures.answer(state.transcript, author, disclosure, given.approve)
     http.empty(204)
   })
 }

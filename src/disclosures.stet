@@ -5,6 +5,7 @@ import server/saved_state { Tx }
 import server/store
 import ./disclosure_plan { Item, Plan, lists }
 import ./excerpts { Excerpt }
+import ./refusals { Refusal }
 import ./threads { Viewer }
 import ./transcript { MessageId, Quote, Transcript }
 
@@ -261,8 +262,15 @@ pub fn Disclosures.request(edit self, requester: Viewer, id: Str, plan: Plan, no
 }
 
 // Records an author's answer about all of their messages and excerpts in a disclosure. They may
-// change it for as long as the disclosure is open.
-pub fn Disclosures.answer(edit self, author: Viewer, id: Str, approves: Bool) {
+// change it for as long as the disclosure is open. A refusal also takes back their approval of the
+// requester's other open disclosures that list all the same things.
+pub fn Disclosures.answer(
+  edit self,
+  transcript: Transcript,
+  author: Viewer,
+  id: Str,
+  approves: Bool,
+) {
   claim succeeds
     == ((old self).stored(author.thread_id, id) is some(asked)
       and asked.status is :open
@@ -297,6 +305,23 @@ pub fn Disclosures.answer(edit self, author: Viewer, id: Str, approves: Bool) {
   disclosure.check_open()
   disclosure.consents[author.name] = if approves { :approved } else { :declined }
   @rows.put((author.thread_id, id), disclosure)
+  if not approves { @take_back(transcript, author, disclosure) }
+}
+
+fn Disclosures.take_back(edit self, transcript: Transcript, author: Viewer, refused: Disclosure) {
+  refusal = Refusal(transcript, author, refused.items, refused.excerpts)
+  for key in @rows.all_with_key(it => it.requester, refused.requested_by).keys() {
+    if key.0 != author.thread_id { continue }
+    is_repeat = @rows.read(key, row => {
+      row.status is :open
+        and row.consents.get(author.name) == :approved
+        and refusal.is_repeated_by(transcript, row.items, row.excerpts)
+    })
+
+    if is_repeat == true {
+      _ = @rows.update(key, row => row.consents[author.name] = :declined)
+    }
+  }
 }
 
 pub spec fn reads_none(name: Str, items: [Item], transcript: Transcript, thread_id: Str) -> Bool {

@@ -9,6 +9,9 @@ pub data Excerpt { author: Text, new_readers: List<Text>, sources: List<Source> 
 // can count sources without giving them away, so one is kept small, with no names and no words.
 pub data Source { quote: Quote, is_for: List<Bool> }
 
+// Where its words stand. Each of its sources has the same ones.
+pub fn Excerpt.quote(self) -> Quote { @sources[0].quote }
+
 pub spec fn Excerpt.gives(self, source: Source, name: Str) -> Bool {
   any i, reader in @new_readers { reader == name and source.is_for.get(i) == true }
 }

@@ -20,6 +20,8 @@
 // - A disclosure reveals more or less than was approved. `disclosure_plan.plan` claims what it
 //   lists, `Disclosures.release` claims that it shows just that, and every write has to prove that
 //   no list or consent is forged.
+// - A request is released although its author has since refused the same things. A refusal takes
+//   back the approvals that refusals.stet matches with it, in the same change.
 // - A request for consent gives away an aside. An author gets only `Disclosure.known_to`, and
 //   privacy.stet proves that the rest makes no difference to them.
 // - A message is changed or lost. Every write has to prove that none is, and the store syncs each
@@ -64,7 +66,10 @@ fn main() {
 
   // Check the settings first, since opening the data may upgrade it, and that can't be undone.
   http_config.validate(host)
-  with saved_state.Store = database.open() {
+
+  // One refusal may rewrite a requester's whole quota of disclosures, which is over the default.
+  store_options = saved_state.Options { max_change_bytes: 256 << 20 }
+  with saved_state.Store = database.open(store_options) {
     cores.each(config.core_count(port), _ => {
       http.serve(
         host,

@@ -409,7 +409,7 @@ fn Game.answer(edit self, name: Str, at: Int, approves: Bool) {
       + refusal_if(asked.status is not :open, "409 closed")
   }
 
-  refusal = refusal_of(() => @state.disclosures.answer(viewer, "{at}", approves))
+  refusal = refusal_of(() => @state.disclosures.answer(@state.transcript, viewer, "{at}", approves))
   if not @went_through(refusal, deserved) { return }
   @model.asked[at].answers[name] = if approves { :approved } else { :declined }
   @model.answered.push(Answer { author: name, about: at, approves })

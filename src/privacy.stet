@@ -261,7 +261,7 @@ pub type Step = answer(approves: Bool) | release | withdraw
 
 fn take_step(edit state: State, viewer: Viewer, id: Str, step: Step, now: Moment) {
   match step {
-    :answer(approves) => state.disclosures.answer(viewer, id, approves)
+    :answer(approves) => state.disclosures.answer(state.transcript, viewer, id, approves)
     :release => state.disclosures.release(edit state.transcript, viewer, id, now)
     :withdraw => state.disclosures.withdraw(viewer, id)
   }

@@ -190,6 +190,20 @@ pub fn Transcript.quoted(self, viewer: Viewer, quote: Quote, quoted_in: MessageI
   quote.cut_from(source, none)
 }
 
+// Passes `look_at` the words that a quotation takes from one of the author's own messages. Unlike
+// `quoted`, it copies nothing, since one refusal may have to look at 500,000 excerpts.
+pub fn Transcript.read_own<T: Owned>(
+  self,
+  author: Viewer,
+  quote: Quote,
+  look_at: fn(Str) -> T,
+) -> T {
+  @messages.read((author.thread_id, quote.source), source => {
+    if source.author != author.name { panic("an excerpt is listed with its true author") }
+    look_at(source.text[quote.start..quote.end])
+  }) else panic("a quotation has a source")
+}
+
 // Whether that's all of a message that the viewer can read.
 pub fn Transcript.is_whole(self, viewer: Viewer, quote: Quote) -> Bool {
   @find(viewer, quote.source) is some(source) and quote.is_whole(source.message)
