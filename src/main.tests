@@ -990,6 +990,42 @@ test "refusing an excerpt takes back an approval of the same words, whatever the
   })
 }
 
+// Sue is an author in both requests, and Sam is their recipient.
+test "nobody but the requester can tell that a refusal took back an approval" {
+  set_time_limit(5m)
+  two_worlds.run(with_server, worlds => {
+    deal = deal_with_asides()
+    (a, b) = (deal.approved_disclosure(), deal.path_of(deal.ask(deal.ann, 4, everyone)))
+    _ = worlds.secretly(owner: deal.ann, outsiders: [deal.sue, deal.sam], () => {
+      reply = consent(deal.al, b, false)
+      expect refusal(release(deal.ann, a)) == "409 consent_missing"
+      reply
+    })
+
+    expect deal.sue.get(a).json_at("consents") == `{"sue":"approved"}`
+    expect consent(deal.sue, a, true).status() == 204
+  })
+}
+
+test "an excerpt's new readers count together, whichever sources they would get it from" {
+  with_server(() => {
+    (deal, _) = deal_with_bob()
+    for name in ["sue", "sam"] {
+      _ = deal.say(deal.al, people(["ann", name]), "It's unsound.")
+    }
+
+    for source in 2..=4 {
+      _ = deal.say(deal.ann, people(["al"]), "See this.", quoting_words([(source, "unsound")]))
+    }
+
+    (both, half) = (deal.ann_asks([6, 7], ["sue", "sam"]), deal.ann_asks([6], ["sue", "sam"]))
+    expect excerpts(deal.al.get(both)) == `3 al: unsound ["sam"], 4 al: unsound ["sue"]`
+    deal.al_answers(true, [both, half])
+    deal.al_answers(false, [deal.ann_asks([5], ["sue", "sam"])])
+    expect deal.answers_of_al([both, half]) == "declined approved"
+  })
+}
+
 // ## Races and failures
 
 test "messages that are sent at once get one number each, in the same order for everyone" {
@@ -1031,6 +1067,24 @@ test "when a release races with the refusal of an excerpt's author, just one of 
     expect replies.map(reply => reply.status()).sorted() == [204, 409]
     expect deal.read_by(deal.sue)
       == if replies[0].status() == 204 { "1 Then 7 is fair." } else { "" }
+  })
+}
+
+test "a release that races with the refusal of another request goes first, or not at all" {
+  with_server(() => {
+    (deal, _) = deal_with_bob()
+    (a, b) = (deal.ann_asks([1], ["sue"]), deal.ann_asks([1], ["sue"]))
+    deal.al_answers(true, [a])
+    statuses = simulate(only: [], () => tasks.map_index(2, i => {
+      if i == 0 { release(deal.ann, a).status() } else { consent(deal.al, b, false).status() }
+    }))
+
+    expect (statuses, deal.answers_of_al([a, b]), deal.read_by(deal.sue))
+      == if statuses[0] == 204 {
+        ([204, 204], "approved declined", "1 Our limit is 8.")
+      } else {
+        ([409, 204], "declined declined", "")
+      }
   })
 }
 
@@ -1097,6 +1151,18 @@ test "whatever fails, a consent that was taken back stays taken back" {
     expect is_declined or reply.end is not :status(204)
     expect release(deal.ann, path).status() == if is_declined { 409 } else { 204 }
     expect deal.sam.get(deal.thread).int_at("message_count") == if is_declined { 0 } else { 3 }
+  })
+}
+
+test "whatever fails, a refusal is saved together with the approvals that it takes back" {
+  with_server(() => {
+    (deal, _) = deal_with_bob()
+    (a, b) = (deal.ann_asks([1], ["sue"]), deal.ann_asks([1], ["sue"]))
+    deal.al_answers(true, [a])
+    reply = simulate(() => consent(deal.al, b, false))
+    is_declined = deal.answers_of_al([b]) == "declined"
+    expect is_declined or reply.end is not :status(204)
+    expect release(deal.ann, a).status() == if is_declined { 409 } else { 204 }
   })
 }
 
