@@ -8,10 +8,12 @@ import ./run { client_for, start }
 
 const before_excerpts = embed "before_excerpts/"
 const before_context = embed "before_context/"
+const before_refusals = embed "before_refusals/"
 
 data Made { id: Text }
 data Threads is Json { threads: List<Made> }
-data Disclosures is Json { disclosures: List<Made> }
+data Summary { id: Text, consents: Map<Text, Text> }
+data Disclosures is Json { disclosures: List<Summary> }
 data Message { text: Text }
 data Messages is Json { messages: List<Message> }
 data Excerpt { words: Text }
@@ -73,7 +75,26 @@ fn check_saved_quotation() {
   }
 }
 
+// In this data, Ann has asked twice to show Sue a message of Al's. He approved the first request,
+// and then declined the second.
+fn check_saved_answers() {
+  al = log_in("al")
+  thread = al.get_json<Threads>("/threads").threads[0].id
+  saved = al.get_json<Disclosures>("/threads/{thread}/disclosures").disclosures
+  if saved.map(it => it.consents["al"]) != ["declined", "approved"] {
+    panic("the upgrade changed an answer")
+  }
+
+  refusal = web.Request { method: "PUT", body: :json(`{"approve":false}`) }
+  _ = al.request("/threads/{thread}/disclosures/{saved[0].id}/consent", refusal)
+  now = al.get_json<Disclosures>("/threads/{thread}/disclosures").disclosures
+  if now.map(it => it.consents["al"]) != ["declined", "declined"] {
+    panic("a refusal that's given again doesn't take back a saved approval")
+  }
+}
+
 fn main() {
   with_server_on(before_excerpts, check_saved_disclosure)
   with_server_on(before_context, check_saved_quotation)
+  with_server_on(before_refusals, check_saved_answers)
 }
