@@ -95,6 +95,43 @@ test "nobody can be added under a company or a name that looks just like another
   })
 }
 
+test "a company that matches the adder's only by taking one letter for several is refused" {
+  with_server(() => {
+    (ann, sue) = (sign_up("ann"), sign_up("sue"))
+    for (own, other) in [
+      ("Weiß", "Weiss"),
+      ("Weiß", "WEISS"),
+      ("Weiss", "Weiß"),
+      ("fin", "\u{fb01}n"),
+    ] {
+      thread = open_thread(ann, "Sale", own)
+      expect refusal(add(ann, thread, "sue", other)) == "409 look_alike"
+      expect sue.get(thread).status() == 404
+    }
+  })
+}
+
+test "case, spaces at either end and an accent's encoding don't make another company" {
+  with_server(() => {
+    ann = sign_up("ann")
+    _ = sign_up("al")
+    for (own, typed) in [("Weiß", " WEIß "), ("Müller", "MÜLLER"), ("Müller", "Mu\u{308}ller")] {
+      expect add(ann, open_thread(ann, "Sale", own), "al", typed).text_at("participants.1.company")
+        == own
+    }
+  })
+}
+
+test "someone else's company is theirs, even with one letter taken for several" {
+  with_server(() => {
+    ann = sign_up("ann")
+    for name in ["sue", "sam"] { _ = sign_up(name) }
+    thread = open_thread(ann, "Sale", "Müller")
+    expect add(ann, thread, "sue", "Weiß").status() == 201
+    expect refusal(add(ann, thread, "sam", "Weiss")) == "403 not_your_company"
+  })
+}
+
 // Other writers wait while a name is looked up, and one with this many accents is slow to compare.
 test "a huge name is refused before it's looked up" {
   with_server(() => {
