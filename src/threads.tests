@@ -68,3 +68,57 @@ test "another form of a letter doesn't make another company, but another letter 
   company: Label = each("Globex", "Globex Ltd 2", "Glöbex Ltd", "環球")
   expect buyer().thread_with("eve", "Sue Smyth", company).participants[2].company == company
 }
+
+// A letter is all that a reader sees as one: a base, which may be in either case, and its marks.
+fn has_same_letters(a: Str, b: Str) -> Bool {
+  (ours, theirs) = (letters_of(a), letters_of(b))
+  ours.size == theirs.size and List.filled_by(ours.size, i => i).all(i => {
+    unicode.equals_no_case("{ours[i][0]}", "{theirs[i][0]}") and ours[i][1..] == theirs[i][1..]
+  })
+}
+
+fn letters_of(text: Str) -> List<List<Char>> {
+  unicode.graphemes(unicode.trim(text)).map(letter => unicode.nfd(letter).char_list())
+}
+
+// The text in each case, with its accents encoded in each way, and in its plainest letters.
+fn respellings(text: Str) -> List<Text> {
+  cases: List<Text> = [text, unicode.lower(text), unicode.upper(text), unicode.fold_full(text)]
+  cases.flat_map(it => [it, unicode.nfc(it), unicode.nfd(it), unicode.nfkc(it), "\u{a0}{it} "])
+}
+
+// Returns the company that someone of `own` puts a newcomer in by typing that, or else the
+// refusal's code.
+fn company_given(own: Label, typed: Label) -> Text {
+  opener = Participant { account: "ann", name: "ann", company: own }
+  thread = Thread { title: "Sale", opened_at: Moment.epoch(), participants: [opener] }
+  ann = viewer_for("ann", "t", thread) else panic("Ann takes part")
+  larger = ann.thread_with("eve", "eve", typed) catch refusal { return "{refusal.code}" }
+  larger.participants[1].company
+}
+
+test "whatever its letters, a newcomer joins the adder's company just if it's spelled with those" {
+  set_time_limit(120s)
+  cased = unicode.property_ranges("Changes_When_Casemapped") else panic("Unicode has that property")
+  for range in cased.chunks(2) {
+    for code in range[0]..=range[1] {
+      spellings = Set.of(respellings("1{Char.of(u32(code)) else panic("it's a Char")}2")).keys()
+      for own in spellings {
+        for typed in spellings {
+          given = company_given(own, typed)
+          if has_same_letters(own, typed) {
+            expect given == own
+          } else if unicode.name_key(own) == unicode.name_key(typed) {
+            expect (own, typed, given) == (own, typed, "look_alike")
+          } else {
+            expect given == typed or given == "look_alike"
+          }
+        }
+      }
+    }
+  }
+}
+
+test "Turkish ı and İ aren't paired with I and i" {
+  expect company_given("Işık", "IŞIK") == "IŞIK" and company_given("İpek", "ipek") == "ipek"
+}
