@@ -39,8 +39,12 @@
   message was sent, even if it said "everyone". Earlier messages have to be disclosed to them.
 - A person is in one company in each thread. Outside lawyers can join their client's company, or
   have one of their own.
-- Adding someone ignores the case of their name and of an existing company's. An audience has to
+- Adding someone ignores the case of their name and of the adder's company, letter for letter. For
+  the company it also ignores spaces at either end, and how an accent is encoded. An audience has to
   spell both as the thread does.
+- A company that matches the adder's only by taking one letter for several, such as "ß" for "ss",
+  "ﬁ" for "fi" or "ᾳ" for "αι", gets 409 `look_alike`. One that matches someone else's, in that way
+  or letter for letter, gets 403 `not_your_company`.
 - Adding someone gets 409 `look_alike` if their name, or a new company's, differs from one in the
   thread only in spaces, invisible characters or a letter's form, such as its width. So "Jo Ann" and
   "Joann" can't share a thread.

@@ -74,6 +74,13 @@ pub fn Viewer.thread_with(self, account: Str, name: Str, company: Label) -> Thre
         or every person in @thread.participants { person.company != added.company })
   }
 
+  // They join the adder's company if that's the one that was spelled, and only then.
+  claim if succeeds {
+    result.participants.last() is some(added)
+      and (added.company == @company) == is_same_company(company, @company)
+      and (added.company == @company or added.company == company)
+  }
+
   // Just that account is let in, under that name, and everyone can see who did it.
   claim if succeeds {
     result.participants.last() is some(added)
@@ -92,13 +99,14 @@ pub fn Viewer.thread_with(self, account: Str, name: Str, company: Label) -> Thre
   }
 
   is_colleague = is_same_company(company, @company)
-  if not is_colleague and people.any(person => is_same_company(person.company, company)) {
+  may_mean_own = may_mean(company, @company)
+  if not may_mean_own and people.any(person => may_mean(company, person.company)) {
     fail error.forbidden("Only a company's own people can add to it.", code: "not_your_company")
   }
 
   if people.any(person => {
     looks_the_same(person.name, name)
-      or (not is_colleague and looks_the_same(person.company, company))
+      or (not is_colleague and (may_mean_own or looks_the_same(person.company, company)))
   }) {
     fail error.conflict(
       "That name or company could be mistaken for another in this thread.",
@@ -111,9 +119,20 @@ pub fn Viewer.thread_with(self, account: Str, name: Str, company: Label) -> Thre
   Thread { ..@thread, participants: people + [newcomer] }
 }
 
-fn is_same_company(a: Str, b: Str) -> Bool { unicode.name_key(a) == unicode.name_key(b) }
+// Whether they differ only in case, letter for letter, in spaces at either end, or in how an accent
+// is encoded.
+fn is_same_company(a: Str, b: Str) -> Bool { letters(a) == letters(b) }
 
-// This is only a reason to refuse. If it made two companies one, it could put a stranger in yours.
+// The Greek iota subscript is left as it is, since it would fold to a letter of its own.
+fn letters(text: Str) -> List<Char> {
+  unicode.nfd(unicode.trim(text)).chars
+    .map(char => if char == '\u{345}' { char } else { unicode.fold_char(char) })
+}
+
+// These two are only reasons to refuse. If either made two companies one, it could put a stranger
+// in yours. The first also takes one letter for several, such as "ß" for "ss".
+fn may_mean(a: Str, b: Str) -> Bool { unicode.name_key(a) == unicode.name_key(b) }
+
 fn looks_the_same(a: Str, b: Str) -> Bool { visible_key(a) == visible_key(b) }
 
 fn visible_key(text: Str) -> Text {
