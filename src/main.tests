@@ -132,6 +132,24 @@ test "someone else's company is theirs, even with one letter taken for several" 
   })
 }
 
+test "a member whose name is an email address can be added" {
+  with_server(() => {
+    (ann, sue) = (sign_up("ann"), sign_up("sue@globex.com"))
+    others: List<Text> = ["Sue @ Globex", "sue@"]
+    clients = others.map(name => sign_up(name))
+    thread = open_thread(ann, "Sale", "Acme")
+    expect add(ann, thread, "SUE@GLOBEX.COM", "Globex").json_at("participants.1")
+      == `{"name":"sue@globex.com","company":"Globex","added_by":"ann"}`
+    for name in others { expect add(sue, thread, name, "Globex").status() == 201 }
+
+    sent = ann.post("{thread}/messages", `{"to":{"people":["sue@globex.com"]},"text":"hi"}`)
+    expect sent.json_at("readers") == `["ann","sue@globex.com"]`
+    expect ([sue] + clients).map(it => it.get(thread).int_at("message_count")) == [1, 0, 0]
+    expect refusal(add(ann, thread, "Sue@Globex.com", "Acme")) == "409 already_participant"
+    expect refusal(add(ann, thread, "nobody@globex.com", "Acme")) == "400 unknown_person"
+  })
+}
+
 // Other writers wait while a name is looked up, and one with this many accents is slow to compare.
 test "a huge name is refused before it's looked up" {
   with_server(() => {
