@@ -29,11 +29,14 @@
 10. Once I refuse a request, its requester can't release another that lists all the same things of
     mine for those people, unless I approve it afterward.
 11. My answer to a request changes nothing that anyone but its requester and I can see.
+12. Any member can be added by name, and joins my company only if I spelled that company, letter for
+    letter.
 
 ## Other rules
 
 - Anyone may sign up, at up to 600 an hour from one address. Any member can be added to a thread by
-  name, without being asked. Everyone in the thread sees who added whom.
+  name, without being asked, even if that name is an email address. Everyone in the thread sees who
+  added whom.
 - Nobody can leave a thread or close their account, and nothing is deleted.
 - Someone who joins late doesn't see the history. An audience is the people that it meant when the
   message was sent, even if it said "everyone". Earlier messages have to be disclosed to them.

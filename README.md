@@ -12,6 +12,8 @@ SPEC.md has the brief, and NOTES.md has the rules.
   buyer can add a listener as "Globex" first, who then adds the seller, and hears what she sends to
   her own company. Or he can add one to "GIobex", with a capital I, or under a name with a Cyrillic
   letter. The thread's `participants` show each person's company, and who added them.
+- **Anyone can sign up under someone else's email address.** An address is no more verified than any
+  other name, so ask people for their account's name before you add them.
 - **Turkish "ı" and "İ" aren't paired with "I" and "i".** Case is otherwise ignored when you add
   someone, but "Işık" and "IŞIK" are two companies, or two members.
 - **Anyone who can reach the server may sign up.** One account's quotas come to over 2 GB, so a few

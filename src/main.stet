@@ -24,6 +24,8 @@
 //   back the approvals that refusals.stet matches with it, in the same change.
 // - A request for consent gives away an aside. An author gets only `Disclosure.known_to`, and
 //   privacy.stet proves that the rest makes no difference to them.
+// - A member can't be added, or lands in a company that wasn't named. The route looks among all
+//   members, and `Viewer.thread_with` claims which company they join.
 // - A message is changed or lost. Every write has to prove that none is, and the store syncs each
 //   change.
 //

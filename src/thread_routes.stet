@@ -42,7 +42,9 @@ data Newcomer is Json { name: Name, company: Label }
 fn add_participant(caller: SignedIn<Text>, request: Request, id: Str, new: Newcomer) -> Response {
   database.write(request, caller, (state, tx) => {
     viewer = state.viewer(tx.user_id, id)
-    member = tx.members.by_name(new.name)
+
+    // No name is verified here, so an email address counts without being confirmed.
+    member = tx.members.any_by_name(new.name)
       else fail error.bad_request("Nobody has signed up with that name.", code: "unknown_person")
     state.threads.put(id, viewer.thread_with(member.id, member.name, new.company))
     http.json_of(201, views.thread(state, state.viewer(tx.user_id, id)))

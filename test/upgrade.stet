@@ -10,7 +10,7 @@ const before_excerpts = embed "before_excerpts/"
 const before_context = embed "before_context/"
 const before_refusals = embed "before_refusals/"
 
-data Made { id: Text }
+data Made is Json { id: Text }
 data Threads is Json { threads: List<Made> }
 data Summary { id: Text, consents: Map<Text, Text> }
 data Disclosures is Json { disclosures: List<Summary> }
@@ -76,7 +76,7 @@ fn check_saved_quotation() {
 }
 
 // In this data, Ann has asked twice to show Sue a message of Al's. He approved the first request,
-// and then declined the second.
+// and then declined the second. "sue@globex.com" has signed up, and is in no thread.
 fn check_saved_answers() {
   al = log_in("al")
   thread = al.get_json<Threads>("/threads").threads[0].id
@@ -93,8 +93,19 @@ fn check_saved_answers() {
   }
 }
 
+fn check_saved_address() {
+  sue = log_in("sue")
+  thread = sue.get_json<Threads>("/threads").threads[0].id
+  newcomer = `{"name":"sue@globex.com","company":"Globex"}`
+  _ = sue.post_json<Made>("/threads/{thread}/participants", newcomer)
+  if log_in("sue@globex.com").get_json<Threads>("/threads").threads != [Made { id: thread }] {
+    panic("a saved member with an address isn't added")
+  }
+}
+
 fn main() {
   with_server_on(before_excerpts, check_saved_disclosure)
   with_server_on(before_context, check_saved_quotation)
   with_server_on(before_refusals, check_saved_answers)
+  with_server_on(before_refusals, check_saved_address)
 }
