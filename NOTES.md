@@ -23,7 +23,9 @@
    of mine would be quoted to which people.
 7. What I was told is sent stays sent, in the same words, even after a crash.
 8. An excerpt tells its reader nothing about its source but those words and who wrote them. That
-   includes who else can read it, and whether two excerpts come from one message.
+   includes who else can read it, and whether two excerpts come from one message. There's one
+   exception: the disclosed message that quotes it shows its own `to` and `readers`, and some of the
+   source's readers can be worked out from those.
 9. What's shown around a quotation is its source's own text, exactly, and stands right next to the
    quoted words there. It never changes which words are quoted.
 10. Once I refuse a request, its requester can't release another that lists all the same things of

@@ -174,8 +174,8 @@ Two more things are proved:
 - An author can't tell apart two requests that list the same messages and excerpts of theirs, and
   differ only in what else they list.
 - If you can't read an excerpt's source, you're shown nothing of it but the quoted words and their
-  author. **But the message that quotes it shows its own `to`, and everyone named there can read the
-  source.** So you can work out some of its readers.
+  author. **But the message that quotes it shows its own `to` and `readers`, and everyone in its
+  `to` can read the source.** So you can work out some of its readers.
 
 The rest of what's hidden is only tested:
 

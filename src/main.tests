@@ -810,6 +810,18 @@ test "the same words from two messages are one entry, until the viewer can read 
   })
 }
 
+// This is the one exception to rule 8 in NOTES.md. Sue can tell that Al and Ann have Lex's advice.
+test "an excerpt's reader sees who got the message that quotes it" {
+  with_server(() => {
+    (deal, lex) = deal_with_advice()
+    _ = deal.say(deal.ann, widest, "Noted.", quoting_words([(1, "unsound")]))
+    deal.approve_and_release(deal.ann, lex, deal.ask(deal.ann, 3, people(["sue"])))
+    reply = deal.message(deal.sue, 1)
+    expect reply.json_at("to") == `["ann","al","lex"]`
+    expect reply.json_at("readers") == `["ann","al","lex","sue"]`
+  })
+}
+
 // In the first world, all three excerpts are from one message. In the second, two are from another,
 // which has them in the other order, and which Al can't read.
 test "an excerpt's reader can't tell anything else about its source" {
