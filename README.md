@@ -16,8 +16,10 @@ SPEC.md has the brief, and NOTES.md has the rules.
   other name, so ask people for their account's name before you add them.
 - **Turkish "ı" and "İ" aren't paired with "I" and "i".** Case is otherwise ignored when you add
   someone, but "Işık" and "IŞIK" are two companies, or two members.
-- **Anyone who can reach the server may sign up.** One account's quotas come to over 2 GB, so a few
-  strangers could fill the server, or someone's list of threads.
+- **Anyone who can reach the server may sign up, and one account can fill a small server.** Its
+  quotas come to over 2 GB, and the responses that are kept for retries are outside them. A short
+  message that quotes 10,000 bytes ten times holds about 117 KB of memory if it's sent with an
+  `idempotency-key`, and under 3 KB if not. A stranger can also fill someone's list of threads.
 - **A refusal doesn't take back every approval.** It takes back yours from the same requester's
   other open disclosures in that thread, if they list everything of yours that you refused, each for
   at least the same new readers. A message matches only itself, and an excerpt matches any excerpt
