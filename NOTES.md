@@ -1,13 +1,5 @@
 # Notes
 
-## Open questions
-
-- **Should an excerpt's reader see the words around it?** The ticket for `before` and `after` asks
-  for them wherever a message is shown. But someone who can't read the source would then get up to
-  16 more of its words, which its author never agreed to show, against rules 1, 5 and 8. So they get
-  `""` for both, and an excerpt can still mislead them. To change that, a disclosure would have to
-  list those words and ask for consent to them, and those that are already saved didn't.
-
 ## What must always hold
 
 1. Nobody reads my words, even a few of them in a quotation, unless I sent them to that person or
