@@ -54,6 +54,10 @@ DisclosureIndexes is store.Indexes<(Text, Text), Disclosure> {
           or (thread == key.0 and at == disclosure.requested_at and disclosure.involves(name)))
     }
 
+    claim every name: Text {
+      @requester.has(name) == ((old @requester).has(name) or name == disclosure.requested_by)
+    }
+
     thread_id = key.0
     @requester.add(disclosure.requested_by)
     names = disclosure.items.sum(item => 1 + item.new_readers.size)
@@ -185,6 +189,10 @@ pub spec fn Disclosures.looks_like(self, other: Disclosures, viewer: Viewer) -> 
     }
 }
 
+spec fn Disclosures.awaited(self, viewer: Viewer) -> SpecMap<(Text, Text), Disclosure> {
+  @rows.rows_with(it => it.awaited, (viewer.thread_id, viewer.name))
+}
+
 spec fn Disclosures.is_indexed(self, viewer: Viewer, at: Moment, key: (Text, Text)) -> Bool {
   @rows.rows_with(it => it.involved, (viewer.thread_id, viewer.name, at)).has(key)
 }
@@ -276,51 +284,146 @@ pub fn Disclosures.answer(
       and asked.status is :open
       and asked.consents.has(author.name))
   claim if fails { identical(self, old self) }
-  claim @rows.differs_only_at(old @rows, (author.thread_id, id))
 
   // It records the answer that was given, for that author alone.
-  claim if succeeds and (old self).stored(author.thread_id, id) is some(asked) {
-    @stored(author.thread_id, id) is some(answered)
-      and identical(answered, Disclosure { ..asked, consents: answered.consents })
-      and answered.consents.get(author.name) == if approves { Consent.approved } else { :declined }
-      and every name: Text {
-        name == author.name or answered.consents.get(name) == asked.consents.get(name)
-      }
+  claim if succeeds {
+    @has_answered(old self, author, id, if approves { :approved } else { :declined })
   }
 
-  // Only its requester hears of the answer. Even the other authors don't.
-  claim every viewer: Viewer {
-    if viewer.thread_id != author.thread_id
-        or (viewer.name != author.name
-          and @stored(author.thread_id, id)?.requested_by != viewer.name) {
-      @looks_like(old self, viewer)
+  // In each other disclosure, a refusal takes back what the rule says, and nothing else changes.
+  claim every thread: Text, other: Text {
+    if succeeds
+        and (thread != author.thread_id or other != id)
+        and (old self).stored(author.thread_id, id) is some(asked) {
+      if not approves and (old self).is_overruled(thread, other, asked, transcript, author) {
+        @has_answered(old self, author, other, :declined)
+      } else {
+        identical(@stored(thread, other), (old self).stored(thread, other))
+      }
     }
   }
 
-  var disclosure = @whole(author, id)
+  // After a refusal, no request that repeats it is left for its requester to release.
+  claim every other: Text {
+    if succeeds
+        and not approves
+        and @stored(author.thread_id, id) is some(refused)
+        and @stored(author.thread_id, other) is some(asked)
+        and asked.status is :open
+        and asked.requested_by == refused.requested_by
+        and refusals.repeats(asked, refused, transcript, author) {
+      asked.consents.get(author.name) != :approved
+    }
+  }
+
+  // Only its requester hears of the answer. Even the other authors don't. The prover can compare an
+  // index across several edits only if a walk of it returns, before and after.
+  claim every viewer: Viewer {
+    if is_bystander(viewer, author, @stored(author.thread_id, id)?.requested_by)
+        and (old self).rows.all_with_key(it => it.requester, author.name).keys() returns _
+        and @rows.all_with_key(it => it.requester, author.name).keys() returns _ {
+      @looks_like(old self, viewer)
+    }
+  } by {
+    prove every key: (Text, Text) {
+      @awaited(viewer).has(key) == (old self).awaited(viewer).has(key)
+    }
+
+    pigeonhole(@awaited(viewer).keys(), key => key, (old self).awaited(viewer).keys())
+    pigeonhole((old self).awaited(viewer).keys(), key => key, @awaited(viewer).keys())
+    prove every other: Text {
+      identical(@find(viewer, other), (old self).find(viewer, other))
+    }
+
+    prove every key: (Text, Text), at: Moment {
+      @is_indexed(viewer, at, key) == (old self).is_indexed(viewer, at, key)
+    }
+  }
+
+  disclosure = @whole(author, id)
   if not disclosure.consents.has(author.name) {
     fail error.forbidden("None of those messages is yours.", code: "not_an_author")
   }
 
   disclosure.check_open()
-  disclosure.consents[author.name] = if approves { :approved } else { :declined }
-  @rows.put((author.thread_id, id), disclosure)
+  @record(author, id, if approves { :approved } else { :declined })
   if not approves { @take_back(transcript, author, disclosure) }
 }
 
+fn Disclosures.record(edit self, author: Viewer, id: Str, consent: Consent) {
+  var disclosure = @rows.get((author.thread_id, id)) else panic("the caller has found it")
+  disclosure.consents[author.name] = consent
+  @rows.put((author.thread_id, id), disclosure)
+}
+
+// Whether the viewer is neither that author nor the requester that they're answering.
+spec fn is_bystander(viewer: Viewer, author: Viewer, requester: Text?) -> Bool {
+  viewer.thread_id != author.thread_id or (viewer.name != author.name and requester != viewer.name)
+}
+
+// Whether that disclosure has an approval that's taken back when the author declines `refused`.
+spec fn Disclosures.is_overruled(
+  self,
+  thread_id: Str,
+  id: Str,
+  refused: Disclosure,
+  transcript: Transcript,
+  author: Viewer,
+) -> Bool {
+  thread_id == author.thread_id
+    and @stored(thread_id, id) is some(row)
+    and row.status is :open
+    and row.requested_by == refused.requested_by
+    and row.consents.get(author.name) == :approved
+    and refusals.repeats(row, refused, transcript, author)
+}
+
+// Whether that's the author's answer in that disclosure now, and it's otherwise as it was.
+spec fn Disclosures.has_answered(
+  self,
+  before: Disclosures,
+  author: Viewer,
+  id: Str,
+  consent: Consent,
+) -> Bool {
+  before.stored(author.thread_id, id) is some(was)
+    and @stored(author.thread_id, id) is some(now)
+    and identical(now, Disclosure { ..was, consents: now.consents })
+    and now.consents.get(author.name) == consent
+    and every name: Text {
+      name == author.name or now.consents.get(name) == was.consents.get(name)
+    }
+}
+
 fn Disclosures.take_back(edit self, transcript: Transcript, author: Viewer, refused: Disclosure) {
-  refusal = Refusal(transcript, author, refused.items, refused.excerpts)
-  for key in @rows.all_with_key(it => it.requester, refused.requested_by).keys() {
+  claim every thread: Text, id: Text {
+    if (old self).is_overruled(thread, id, refused, transcript, author) {
+      @has_answered(old self, author, id, :declined)
+    } else {
+      identical(@stored(thread, id), (old self).stored(thread, id))
+    }
+  }
+
+  refusal = Refusal(transcript, author, refused)
+  keys = @rows.all_with_key(it => it.requester, refused.requested_by).keys()
+  for done, key in keys {
+    invariant every thread: Text, id: Text {
+      if keys[..done].has((thread, id))
+          and (old self).is_overruled(thread, id, refused, transcript, author) {
+        @has_answered(old self, author, id, :declined)
+      } else {
+        identical(@stored(thread, id), (old self).stored(thread, id))
+      }
+    }
+
     if key.0 != author.thread_id { continue }
     is_repeat = @rows.read(key, row => {
       row.status is :open
         and row.consents.get(author.name) == :approved
-        and refusal.is_repeated_by(transcript, row.items, row.excerpts)
+        and refusal.is_repeated_by(transcript, row)
     })
 
-    if is_repeat == true {
-      _ = @rows.update(key, row => row.consents[author.name] = :declined)
-    }
+    if is_repeat == true { @record(author, key.1, :declined) }
   }
 }
 

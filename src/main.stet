@@ -20,8 +20,10 @@
 // - A disclosure reveals more or less than was approved. `disclosure_plan.plan` claims what it
 //   lists, `Disclosures.release` claims that it shows just that, and every write has to prove that
 //   no list or consent is forged.
-// - A request is released although its author has since refused the same things. A refusal takes
-//   back the approvals that refusals.stet matches with it, in the same change.
+// - A request is released although its author has since refused the same things.
+//   `Disclosures.answer` claims that a refusal leaves no such request approved.
+// - Someone else can tell what an author answered. `Disclosures.answer` claims that only the author
+//   and the requester see a change.
 // - A request for consent gives away an aside. An author gets only `Disclosure.known_to`, and
 //   privacy.stet proves that the rest makes no difference to them.
 // - A member can't be added, or lands in a company that wasn't named. The route looks among all

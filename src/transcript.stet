@@ -162,6 +162,10 @@ pub spec fn Transcript.shows_as(self, viewer: Viewer, quote: Quote, quoted: Quot
     and quote.words_in(source) == quoted.words.bytes
 }
 
+pub spec fn Transcript.words_of(self, thread_id: Str, quote: Quote) -> [u8]? {
+  quote.words_in(try @sent(thread_id, quote.source))
+}
+
 spec fn Quote.words_in(self, source: Message) -> [u8]? {
   if @start <= @end <= source.text.size { source.text.bytes[@start..@end] } else { none }
 }
