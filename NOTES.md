@@ -71,7 +71,7 @@
   author's with the same words, and the new readers of all of those count together.
 - A refusal that was saved before that rule takes nothing back until it's given again.
 - A refusal and all that it takes back are saved together, or not at all. So on a server whose
-  memory is full, one that has hundreds of approvals to take back, or very large ones, gets 507.
+  memory is full, one that has very many approvals to take back, or very large ones, can get 507.
 - A disclosure is no secret from those who can read its message. They see who else can now read it.
 - A consent covers one disclosure, and its recipients are fixed when it's requested.
 - Recipients hear nothing of a disclosure until it's released. Its messages then go at the end of

@@ -155,11 +155,18 @@ store (`State.rules` and src/invariants.stet):
 - A request saves its list with no consent but the requester's own. Each other author's part of it
   has all of their own messages and excerpts, and nobody else's, nor anyone else's consent. That all
   of that part reaches their view is only tested. Their answer is saved as given.
+- A refusal takes back its author's approval from exactly those of the requester's other open
+  disclosures in that thread that list all the same things of theirs, for at least the same new
+  readers. So none of those can be released until that author approves it. An answer changes no
+  other disclosure. Where one listed excerpt stands for several sources, this goes by the first
+  one's words, and that the rest have the same words is only tested.
 - A release succeeds exactly when its requester asks, it's still open, and the author of each listed
   message and excerpt has approved. It then gives the listed messages to the listed people, and no
   message to anyone else. A refused release changes nothing.
-- A newcomer joins the company of whoever added them, or one whose name, as it's spelled, nobody in
-  the thread has. They're saved with their own account, and with who added them.
+- A newcomer joins the company of whoever added them exactly when what was typed counts as that
+  company. Which spellings count is only tested. Otherwise their company is what was typed, and
+  nobody in the thread has that spelling. They're saved with their own account, and with who added
+  them.
 
 **Proved of what's hidden** (src/privacy.stet). A person's *views* are their list of threads, a
 thread's summary, a message, a page of messages, a reply audience, a preview and a disclosure. Their
@@ -204,8 +211,9 @@ checked again: that names are unique, and that each message has a number.
   in which a release's messages arrive, the order of `new_readers`, that the lists of threads and
   disclosures are complete, and which code a refusal has. Long random negotiations, with several
   companies, late joiners and two threads, are compared with a plain model after every step.
-- That another spelling of a company's name counts as the same company, and that a newcomer's
-  company or name can't differ from another in blank characters alone.
+- That a company's name counts as the same just when it matches letter for letter, which is tried on
+  every character that has a case. Also that a newcomer's company or name can't differ from another
+  in blank characters alone, and that a member is found by name, even if that's an email address.
 - What happens in races, crashes and disk failures.
 - The largest requests and replies, and data that earlier builds wrote, on the built server.
 
