@@ -95,6 +95,17 @@ test "nobody can be added under a company or a name that looks just like another
   })
 }
 
+test "a look-alike account keeps the real one out, and other reasons to refuse come first" {
+  with_server(() => {
+    Deal { thread, ann, sue, .. } = open_deal()
+    for name in ["l ex", "lex"] { _ = sign_up(name) }
+    expect add(ann, thread, "l ex", "Acme").status() == 201
+    expect refusal(add(sue, thread, "lex", "Globex")) == "409 look_alike"
+    expect refusal(add(sue, thread, "lex", "Acme")) == "403 not_your_company"
+    expect refusal(add(sue, thread, "al", "Acme")) == "409 already_participant"
+  })
+}
+
 test "a company that matches the adder's only by taking one letter for several is refused" {
   with_server(() => {
     (ann, sue) = (sign_up("ann"), sign_up("sue"))
@@ -147,6 +158,16 @@ test "a member whose name is an email address can be added" {
     expect ([sue] + clients).map(it => it.get(thread).int_at("message_count")) == [1, 0, 0]
     expect refusal(add(ann, thread, "Sue@Globex.com", "Acme")) == "409 already_participant"
     expect refusal(add(ann, thread, "nobody@globex.com", "Acme")) == "400 unknown_person"
+  })
+}
+
+test "an account's name doesn't pair the long s with S" {
+  with_server(() => {
+    Deal { thread, ann, .. } = open_deal()
+    _ = sign_up("ſx")
+    expect refusal(add(ann, thread, "SX", "Acme")) == "400 unknown_person"
+    added = add(ann, thread, "ſX", "Acme")
+    expect added.status() == 201 and added.text_at("participants.4.name") == "ſx"
   })
 }
 
@@ -227,6 +248,17 @@ test "a message needs an audience that's in the thread" {
   })
 }
 
+test "an audience names people or companies, just as the thread spells them" {
+  with_server(() => {
+    (deal, _) = deal_with_bob()
+    expect refusal(deal.say(deal.ann, people(["Al"]), "hi")) == "400 unknown_person"
+    expect refusal(deal.say(deal.ann, `{"companies":["acme"]}`, "hi")) == "400 unknown_company"
+    expect refusal(deal.say(deal.ann, `{"people":["al"],"companies":["Globex"]}`, "hi"))
+      == "400 bad_request"
+    expect deal.ann.get(deal.thread).int_at("message_count") == 2
+  })
+}
+
 // A terminal takes U+009B as it does ESC [, and this code hides the words that follow it.
 test "a message can't carry a terminal's control codes" {
   with_server(() => {
@@ -261,6 +293,32 @@ test "messages come in pages, and the last one sets the time of last activity" {
     expect deal.sue.get("{deal.thread}/messages?after=9").int_at("messages.size") == 0
     expect deal.sue.get(deal.thread).text_at("last_activity")
       == deal.message(deal.sue, 4).text_at("sent_at")
+  })
+}
+
+test "a page has 50 messages by default, and at most 100" {
+  with_server(() => {
+    (deal, _) = deal_with_bob()
+    for _ in 0..99 { _ = deal.say(deal.al, acme, "More.") }
+    for (query, size) in [("", 50), ("?limit=100", 100)] {
+      page = deal.ann.get("{deal.thread}/messages{query}")
+      expect page.int_at("messages.size") == size and page.int_at("count") == 101
+    }
+
+    for query in ["limit=0", "limit=101", "after=-1"] {
+      expect refusal(deal.ann.get("{deal.thread}/messages?{query}")) == "400 bad_request"
+    }
+  })
+}
+
+test "an idempotency key is for one request, and for one account" {
+  with_server(() => {
+    deal = open_deal()
+    ann = deal.ann.with_header("idempotency-key", "k1")
+    expect deal.say(ann, everyone, "7").status() == 201
+    expect refusal(deal.say(ann, everyone, "8")) == "409 key_reused"
+    expect deal.say(deal.sue.with_header("idempotency-key", "k1"), everyone, "9").status() == 201
+    expect deal.read_by(deal.sam) == "1 7, 2 9"
   })
 }
 
@@ -354,6 +412,28 @@ test "nobody can quote an aside to an outsider, not even its author" {
     expect deal.say(deal.al, widest, "see", both).json_at("to") == `["ann","al"]`
     expect deal.read_by(deal.sue) == "1 ask 9"
   })
+}
+
+test "a reply takes up to 20 answers and 10 quotations, and a reply audience up to 30 numbers" {
+  with_server(() => {
+    (deal, _) = deal_with_bob()
+    full = deal.say(deal.ann, widest, "Yes.", linking_to_first(20, 10))
+    expect full.status() == 201
+    expect full.json_at("answers") == "[1]" and full.int_at("quotes.size") == 10
+    for too_many in [linking_to_first(21, 10), linking_to_first(20, 11)] {
+      expect refusal(deal.say(deal.ann, widest, "Yes.", too_many)) == "400 bad_request"
+    }
+
+    path = "{deal.thread}/reply-audience?message=1" + "&message=1".repeat(29)
+    expect deal.ann.get(path).body == people(["ann", "al", "bob"])
+    expect refusal(deal.ann.get("{path}&message=1")) == "400 bad_request"
+  })
+}
+
+// The fields of a reply that answers and quotes message 1 that many times.
+fn linking_to_first(answers: Size, quotes: Size) -> Text {
+  quotations = List.filled(quotes, Text(`{"message":1}`)).join(",")
+  ",\"answers\":{List.filled(answers, 1)},\"quotes\":[{quotations}]"
 }
 
 // ## Disclosures
@@ -997,6 +1077,21 @@ test "a refusal takes back an approval of the same thing, until that's given aga
   })
 }
 
+test "a requester who declines takes back their own consent to the same thing" {
+  with_server(() => {
+    (deal, _) = deal_with_bob()
+    a = deal.path_of(deal.ask(deal.al, 1, people(["sue"])))
+    b = deal.path_of(deal.ask(deal.al, 1, people(["sue"])))
+    deal.al_answers(false, [b])
+    expect deal.answers_of_al([a, b]) == "declined declined"
+    expect refusal(release(deal.al, a)) == "409 consent_missing"
+
+    deal.al_answers(true, [a])
+    expect release(deal.al, a).status() == 204
+    expect deal.read_by(deal.sue) == "1 Our limit is 8."
+  })
+}
+
 test "a refusal takes back just the approvals that list all of it, for all of its readers" {
   with_server(() => {
     (deal, _) = deal_with_bob()
@@ -1054,6 +1149,28 @@ test "refusing an excerpt takes back an approval of the same words, whatever the
     expect deal.answers_of_al([a, c, whole]) == "declined approved approved"
     expect refusal(release(deal.ann, a)) == "409 consent_missing"
     expect release(deal.ann, c).status() == 204
+  })
+}
+
+test "declining a message leaves alone an excerpt of it, and another thread's requests" {
+  with_server(() => {
+    (deal, _) = deal_with_bob()
+    other = Deal { ..deal, thread: open_thread(deal.ann, "Another", "Acme") }
+    for name in ["al", "bob"] { _ = add(deal.ann, other.thread, name, "Acme") }
+    _ = add(deal.ann, other.thread, "sue", "Globex")
+    _ = add(deal.sue, other.thread, "sam", "Globex")
+    for text in ["Our limit is 8.", "The roof is unsound."] { _ = other.say(deal.al, acme, text) }
+    _ = deal.say(deal.ann, acme, "See this.", quoting_words([(2, "unsound")]))
+
+    (a, b) = (deal.ann_asks([3], ["sue"]), deal.ann_asks([2], ["sue"]))
+    c = other.ann_asks([2], ["sue"])
+    deal.al_answers(true, [a, c])
+    deal.al_answers(false, [b])
+    expect deal.answers_of_al([a, c]) == "approved approved"
+    expect release(deal.ann, a).status() == 204
+    expect deal.read_by(deal.sue) == "1 See this."
+    expect deal.message(deal.sue, 1).json_at("quotes")
+      == `[{"number":null,"author":"al","words":"unsound","before":"","after":""}]`
   })
 }
 
