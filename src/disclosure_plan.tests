@@ -1,5 +1,6 @@
+import error
 import ./threads { Participant, Thread }
-import ./transcript { Message, Quote }
+import ./transcript { Message, MessageId, Quote }
 
 test "a plan has at most 200 messages, and counts each once however often it's quoted" {
   participants = ["ann", "sue"].map(name => Participant { account: name, name, company: "Acme" })

@@ -2,7 +2,8 @@
 import json { Json }
 import server/http { Request, Response, SignedIn }
 import server/verbs { Verbs }
-import ./disclosure_plan { Proposal }
+import ./disclosure_plan
+import ./listed_messages { Proposal }
 import ./state { database, new_id }
 import ./views { DisclosurePage, PageSize, Preview }
 

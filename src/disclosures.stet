@@ -3,8 +3,9 @@
 import error
 import server/saved_state { Tx }
 import server/store
-import ./disclosure_plan { Item, Plan, lists }
+import ./disclosure_plan { Plan }
 import ./excerpts { Excerpt }
+import ./listed_messages { Item, lists }
 import ./refusals { Refusal }
 import ./threads { Viewer }
 import ./transcript { MessageId, Quote, Transcript }

@@ -2,6 +2,7 @@
 // they cover any route that's added later too. They never run, and share no code with the guards.
 import ./disclosure_plan
 import ./excerpts
+import ./listed_messages
 import ./state { State }
 import ./threads { Viewer }
 import ./transcript { MessageId, Quote }
@@ -43,7 +44,7 @@ spec fn is_disclosed(state: State, thread_id: Str, id: MessageId, author: Str, n
     state.disclosures.stored(thread_id, key) is some(disclosure)
       and disclosure.status is :released
       and disclosure.consents.get(author) == :approved
-      and disclosure_plan.lists(disclosure.items, id, name)
+      and listed_messages.lists(disclosure.items, id, name)
   }
 }
 

@@ -5,8 +5,9 @@ import error
 import random
 import server/saved_state
 import ./audiences { Audience, Group }
-import ./disclosure_plan { Proposal }
+import ./disclosure_plan
 import ./disclosures { Consent, Status }
+import ./listed_messages { Proposal }
 import ./posting { Draft, Quotation }
 import ./state { State }
 import ./threads { Participant, Thread, Viewer }

@@ -2,11 +2,10 @@
 // each step of a disclosure, claims who the tables then look the same to. These show that such a
 // person's views and refusals are the same too. Nothing calls this code.
 import error
-import ./disclosure_plan {
-  Item, Plan, Proposal, items_for, mention, mentions_in, mentions_of, plan,
-}
-import ./excerpts { Excerpt }
+import ./disclosure_plan { Plan, mention, mentions_in, mentions_of, plan }
 import ./disclosures { Disclosures }
+import ./excerpts { Excerpt }
+import ./listed_messages { Item, Proposal, items_for }
 import ./posting { Draft }
 import ./state { State }
 import ./threads { Thread, Viewer }

@@ -4,9 +4,10 @@ import error
 import json { Json }
 import ./audiences
 import ./context
-import ./disclosure_plan { Item, Proposal }
+import ./disclosure_plan
 import ./disclosures { Consent, Disclosure, Status }
 import ./excerpts { Excerpt, Mention, Source }
+import ./listed_messages { Item, Proposal }
 import ./state { State }
 import ./threads { Viewer, viewer_for }
 import ./transcript { MessageId, Quote, Quoted, Seen, Transcript }
