@@ -2,9 +2,10 @@
 // each step of a disclosure, claims who the tables then look the same to. These show that such a
 // person's views and refusals are the same too. Nothing calls this code.
 import error
-import ./disclosure_plan { Plan, mention, mentions_in, mentions_of, plan }
+import ./disclosure_plan { Plan, plan }
 import ./disclosures { Disclosures }
 import ./excerpts { Excerpt }
+import ./listed_excerpts { mention, mentions_in, mentions_of }
 import ./listed_messages { Item, Proposal, items_for }
 import ./posting { Draft }
 import ./state { State }
