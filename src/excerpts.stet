@@ -41,7 +41,7 @@ pub fn Excerpt.readers_of(self, sources: [Source]) -> List<Text> {
 // Some people who would be shown a quotation, and that quotation as a viewer sees it.
 pub data Mention { quote: Quote, quoted: Quoted, new_readers: List<Text> }
 
-fn is_for(mentions: [Mention], name: Str) -> Bool {
+fn any_reaches(mentions: [Mention], name: Str) -> Bool {
   mentions.any(mention => mention.new_readers.has(name))
 }
 
@@ -95,7 +95,7 @@ pub fn entries(mentions: [Mention], names: [Text]) -> List<Entry> {
 
   var merged = mentions.group_by(mention => mention.quoted).map((quoted, alike) => Entry {
     quoted,
-    new_readers: names.filter(name => is_for(alike, name)),
+    new_readers: names.filter(name => any_reaches(alike, name)),
     mentions: alike,
   })
 
@@ -165,9 +165,10 @@ fn Entry.to_excerpt(self) -> Excerpt {
         and any mention in @mentions { mention.quote == quote and mention.new_readers.has(name) })
   }
 
-  sources = @mentions
-    .group_by(mention => mention.quote)
-    .map((quote, same) => Source { quote, is_for: @new_readers.map(name => is_for(same, name)) })
+  sources = @mentions.group_by(mention => mention.quote).map((quote, same) => Source {
+    quote,
+    is_for: @new_readers.map(name => any_reaches(same, name)),
+  })
 
   Excerpt {
     author: @quoted.author,

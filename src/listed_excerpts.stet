@@ -93,7 +93,7 @@ pub fn excerpts_for(transcript: Transcript, requester: Viewer, items: [Item]) ->
     }
   }
 
-  mentions = mentions_in(transcript, requester, items)
+  mentions = needed_mentions(transcript, requester, items)
   names = requester.thread.names()
   prove every name: Text { names.has(name) == requester.thread.includes(name) }
   prove every seen: List<Quoted> {
@@ -110,9 +110,9 @@ pub fn excerpts_for(transcript: Transcript, requester: Viewer, items: [Item]) ->
   excerpts.gather(mentions, names)
 }
 
-// Each quotation in the items that needs consent. This and `mentions_of` read the transcript only
-// in a `map`, so that privacy.stet can compare two runs of them.
-pub fn mentions_in(transcript: Transcript, requester: Viewer, items: [Item]) -> List<Mention> {
+// A mention for each quotation in the items that needs consent. This and `needed_in_item` read the
+// transcript only in a `map`, so that privacy.stet can compare two runs of them.
+pub fn needed_mentions(transcript: Transcript, requester: Viewer, items: [Item]) -> List<Mention> {
   claim if is_uniform(transcript, requester, items) { all_traceable(transcript, requester, items) }
   claim every mention in result {
     transcript.shows_as(requester, mention.quote, mention.quoted)
@@ -126,10 +126,10 @@ pub fn mentions_in(transcript: Transcript, requester: Viewer, items: [Item]) -> 
     }
   }
 
-  items.map(item => mentions_of(transcript, requester, items, item)).flat_map(it => it)
+  items.map(item => needed_in_item(transcript, requester, items, item)).flat_map(it => it)
 }
 
-pub fn mentions_of(
+pub fn needed_in_item(
   transcript: Transcript,
   requester: Viewer,
   items: [Item],
@@ -152,12 +152,14 @@ pub fn mentions_of(
   }
 
   quotes = transcript.known(requester, item.message).message.quotes
-  quotes.map(quote => mention(transcript, requester, items, item, quote)).filter_map(it => it)
+  quotes
+    .map(quote => needed_for_quote(transcript, requester, items, item, quote))
+    .filter_map(it => it)
 }
 
 // Returns those of an item's new readers who need consent to see one of its quotations, or none if
 // none of them does.
-pub fn mention(
+pub fn needed_for_quote(
   transcript: Transcript,
   requester: Viewer,
   items: [Item],

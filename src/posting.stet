@@ -217,8 +217,8 @@ fn quote_from(source: Seen, words: Words?) -> Quote {
   claim if succeeds { is_quote_of(result, source, words) }
 
   text = source.message.text
-  excerpt = words else return Quote { source: source.id, start: 0, end: text.size }
-  start = text.find_bytes(excerpt)
+  wanted = words else return Quote { source: source.id, start: 0, end: text.size }
+  start = text.find_bytes(wanted)
     else fail error.bad_request("Those words aren't in message {source.number}.", code: "misquoted")
-  Quote { source: source.id, start, end: start + excerpt.size }
+  Quote { source: source.id, start, end: start + wanted.size }
 }

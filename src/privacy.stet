@@ -5,7 +5,7 @@ import error
 import ./disclosure_plan { Plan, plan }
 import ./disclosures { Disclosures }
 import ./excerpts { Excerpt }
-import ./listed_excerpts { mention, mentions_in, mentions_of }
+import ./listed_excerpts { needed_for_quote, needed_mentions, needed_in_item }
 import ./listed_messages { Item, Proposal, items_for }
 import ./posting { Draft }
 import ./state { State }
@@ -146,7 +146,7 @@ proof fn same_quoted(
   }
 }
 
-proof fn same_mention(
+proof fn same_needed_for_quote(
   a: Transcript,
   b: Transcript,
   viewer: Viewer,
@@ -155,49 +155,55 @@ proof fn same_mention(
   quote: Quote,
 ) {
   require a.looks_like(b, viewer)
-  claim if mention(a, viewer, items, item, quote) returns first
-      and mention(b, viewer, items, item, quote) returns second {
+  claim if needed_for_quote(a, viewer, items, item, quote) returns first
+      and needed_for_quote(b, viewer, items, item, quote) returns second {
     identical(first, second)
   }
 
   same_quoted(a, b, viewer, quote, item.message)
 }
 
-proof fn same_mentions_of(a: Transcript, b: Transcript, viewer: Viewer, items: [Item], item: Item) {
+proof fn same_needed_in_item(
+  a: Transcript,
+  b: Transcript,
+  viewer: Viewer,
+  items: [Item],
+  item: Item,
+) {
   require a.looks_like(b, viewer)
-  claim if mentions_of(a, viewer, items, item) returns first
-      and mentions_of(b, viewer, items, item) returns second {
+  claim if needed_in_item(a, viewer, items, item) returns first
+      and needed_in_item(b, viewer, items, item) returns second {
     identical(first, second)
   }
 
   prove every quote: Quote {
-    if mention(a, viewer, items, item, quote) returns first
-        and mention(b, viewer, items, item, quote) returns second {
+    if needed_for_quote(a, viewer, items, item, quote) returns first
+        and needed_for_quote(b, viewer, items, item, quote) returns second {
       identical(first, second)
     }
   } by {
-    same_mention(a, b, viewer, items, item, quote)
+    same_needed_for_quote(a, b, viewer, items, item, quote)
   }
 }
 
-proof fn same_mentions_in(a: Transcript, b: Transcript, viewer: Viewer, items: [Item]) {
+proof fn same_needed_mentions(a: Transcript, b: Transcript, viewer: Viewer, items: [Item]) {
   require a.looks_like(b, viewer)
-  claim if mentions_in(a, viewer, items) returns first
-      and mentions_in(b, viewer, items) returns second {
+  claim if needed_mentions(a, viewer, items) returns first
+      and needed_mentions(b, viewer, items) returns second {
     identical(first, second)
   }
 
   prove every item in items {
-    if mentions_of(a, viewer, items, item) returns first
-        and mentions_of(b, viewer, items, item) returns second {
+    if needed_in_item(a, viewer, items, item) returns first
+        and needed_in_item(b, viewer, items, item) returns second {
       identical(first, second)
     }
   } by {
-    same_mentions_of(a, b, viewer, items, item)
+    same_needed_in_item(a, b, viewer, items, item)
   }
 }
 
-proof fn same_listed(
+proof fn same_saved_mentions(
   a: Transcript,
   b: Transcript,
   viewer: Viewer,
@@ -205,8 +211,8 @@ proof fn same_listed(
   listed: [Excerpt],
 ) {
   require a.looks_like(b, viewer)
-  claim if views.mentions_of(a, viewer, items, listed) returns first
-      and views.mentions_of(b, viewer, items, listed) returns second {
+  claim if views.saved_mentions(a, viewer, items, listed) returns first
+      and views.saved_mentions(b, viewer, items, listed) returns second {
     identical(first, second)
   }
 
@@ -228,7 +234,7 @@ pub proof fn same_plan(a: Transcript, b: Transcript, viewer: Viewer, proposal: P
   }
 
   same_items(a, b, viewer, proposal)
-  if items_for(a, viewer, proposal) returns items { same_mentions_in(a, b, viewer, items) }
+  if items_for(a, viewer, proposal) returns items { same_needed_mentions(a, b, viewer, items) }
 }
 
 pub proof fn same_preview(a: Transcript, b: Transcript, viewer: Viewer, proposal: Proposal) {
@@ -240,7 +246,7 @@ pub proof fn same_preview(a: Transcript, b: Transcript, viewer: Viewer, proposal
 
   same_plan(a, b, viewer, proposal)
   if plan(a, viewer, proposal) returns listed {
-    same_listed(a, b, viewer, listed.items, listed.excerpts)
+    same_saved_mentions(a, b, viewer, listed.items, listed.excerpts)
   }
 }
 
@@ -252,7 +258,7 @@ pub proof fn same_disclosure(a: State, b: State, viewer: Viewer, id: Str) {
   }
 
   if a.disclosures.find(viewer, id) is some(known) {
-    same_listed(a.transcript, b.transcript, viewer, known.items, known.excerpts)
+    same_saved_mentions(a.transcript, b.transcript, viewer, known.items, known.excerpts)
   }
 }
 

@@ -309,7 +309,7 @@ fn excerpt_views(
 ) -> List<ExcerptView> {
   claim shows_excerpts(result, transcript, viewer, listed)
 
-  mentions = mentions_of(transcript, viewer, items, listed)
+  mentions = saved_mentions(transcript, viewer, items, listed)
   names = viewer.thread.names()
   prove every name: Text { names.has(name) == viewer.thread.includes(name) }
   entries = excerpts.entries(mentions, names)
@@ -331,8 +331,8 @@ fn excerpt_views(
   shown
 }
 
-// One for each source of each excerpt.
-pub fn mentions_of(
+// Turns saved excerpts back into mentions, with one for each source of each.
+pub fn saved_mentions(
   transcript: Transcript,
   viewer: Viewer,
   items: [Item],
