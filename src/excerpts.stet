@@ -1,4 +1,14 @@
-// Quoted words that go with a disclosed message, while their source stays private.
+// An excerpt is a quotation of part of a message. It goes with a disclosed message that quotes it,
+// while its source stays private. On the way, it takes these shapes:
+//
+// - A `Quote` says where the words stand in their source. The message that quotes them saves that.
+// - A `Quoted` is what one viewer sees of a Quote: its words, their author, and perhaps a number.
+// - A `Mention` is a Quote, its Quoted, and some people who would newly read it. It's never saved.
+// - An `Excerpt` is what a disclosure saves for all the mentions that look the same to its
+//   requester. It has a `Source` for each different Quote among them.
+//
+// So a request finds its mentions (listed_excerpts.stet), and `gather` makes excerpts of them. To
+// show those, views.stet turns them back into mentions for its own viewer, and groups them again.
 import ./transcript { Quote, Quoted }
 
 // One entry in a requester's list. It has several sources if its author wrote the same words in
@@ -45,6 +55,16 @@ fn any_reaches(mentions: [Mention], name: Str) -> Bool {
   mentions.any(mention => mention.new_readers.has(name))
 }
 
+// The new readers of any of these mentions, in the order of `names`.
+pub fn reached_by(mentions: [Mention], names: [Text]) -> List<Text> {
+  claim every name: Text {
+    result.has(name)
+      == (names.has(name) and any mention in mentions { mention.new_readers.has(name) })
+  }
+
+  names.filter(name => any_reaches(mentions, name))
+}
+
 // By author, then words, then number, with none first. Two that look the same can't both be listed.
 pub spec fn precedes(a: Quoted, b: Quoted) -> Bool {
   if a.author != b.author { return a.author < b.author }
@@ -52,55 +72,38 @@ pub spec fn precedes(a: Quoted, b: Quoted) -> Bool {
   b.number is some(later) and (a.number is not some(earlier) or earlier < later)
 }
 
-// Whether some mentions look like `quoted`, and `new_readers` are all of theirs that are in
-// `names`.
-pub spec fn merges(
-  quoted: Quoted,
-  new_readers: [Text],
-  mentions: [Mention],
-  names: [Text],
-) -> Bool {
-  (any mention in mentions { mention.quoted == quoted }) and every name: Text {
-    new_readers.has(name)
-      == (names.has(name)
-        and any mention in mentions { mention.quoted == quoted and mention.new_readers.has(name) })
-  }
+// Whether a mention that looks like `quoted` has that new reader.
+pub spec fn is_new_reader(name: Str, quoted: Quoted, mentions: [Mention]) -> Bool {
+  any mention in mentions { mention.quoted == quoted and mention.new_readers.has(name) }
 }
 
-// All the mentions that look the same to a viewer.
-pub data Entry { quoted: Quoted, new_readers: List<Text>, mentions: List<Mention> }
-
-// Merges and sorts the mentions by what the viewer sees of them, since a count or an order that
-// went by their sources would give those away. New readers come in the order of `names`.
-pub fn entries(mentions: [Mention], names: [Text]) -> List<Entry> {
+// Groups and sorts the mentions by what the viewer sees of them, since a count or an order that
+// went by their sources would give those away. Each group is one entry in the viewer's list.
+pub fn group_alike(mentions: [Mention]) -> List<(Quoted, List<Mention>)> {
   claim every mention in mentions {
-    any entry in result { entry.quoted == mention.quoted }
+    any (quoted, _) in result { quoted == mention.quoted }
   }
 
-  claim every entry in result {
-    not entry.mentions.is_empty()
-      and (every mention: Mention {
-        entry.mentions.has(mention) == (mentions.has(mention) and mention.quoted == entry.quoted)
-      })
-      and every name: Text {
-        entry.new_readers.has(name)
-          == (names.has(name) and any mention in entry.mentions { mention.new_readers.has(name) })
-      }
+  claim every (quoted, alike) in result {
+    not alike.is_empty() and every mention: Mention {
+      alike.has(mention) == (mentions.has(mention) and mention.quoted == quoted)
+    }
   }
 
-  claim every entry in result { merges(entry.quoted, entry.new_readers, mentions, names) }
+  claim every (quoted, alike) in result {
+    (any mention in mentions { mention.quoted == quoted }) and every name: Text {
+      (any mention in alike { mention.new_readers.has(name) })
+        == is_new_reader(name, quoted, mentions)
+    }
+  }
+
   claim every j in 0..result.size {
-    every i in 0..j { precedes(result[i].quoted, result[j].quoted) }
+    every i in 0..j { precedes(result[i].0, result[j].0) }
   }
 
-  var merged = mentions.group_by(mention => mention.quoted).map((quoted, alike) => Entry {
-    quoted,
-    new_readers: names.filter(name => any_reaches(alike, name)),
-    mentions: alike,
-  })
-
-  merged.sort_by(entry => place(entry.quoted))
-  merged
+  var groups = mentions.group_by(mention => mention.quoted).into_list()
+  groups.sort_by(group => place(group.0))
+  groups
 }
 
 fn place(quoted: Quoted) -> (Str, Str, Bool, Int) {
@@ -118,31 +121,30 @@ pub fn gather(mentions: [Mention], names: [Text]) -> List<Excerpt> {
     if every mention in mentions { seen.has(mention.quoted) } { result.size <= seen.size }
   }
 
-  merged = entries(mentions, names)
+  groups = group_alike(mentions)
   prove every seen: List<Quoted> {
-    if every mention in mentions { seen.has(mention.quoted) } { merged.size <= seen.size }
+    if every mention in mentions { seen.has(mention.quoted) } { groups.size <= seen.size }
   } by {
-    pigeonhole(merged, entry => entry.quoted, seen)
+    pigeonhole(groups, group => group.0, seen)
   }
 
-  listed = merged.map(entry => entry.to_excerpt())
+  listed =
+    groups.map(((quoted, alike)) => to_excerpt(quoted.author, alike, reached_by(alike, names)))
   prove every author: Text, quote: Quote, name: Text {
     asks(listed, author, quote, name)
       == (names.has(name) and mentioned(mentions, author, quote, name))
   } by {
     if listed.find_where(it => it.author == author and it.shows(quote, name)) is some(at) {
-      if merged[at].mentions.first_where(it => it.quote == quote and it.new_readers.has(name))
+      if groups[at].1.first_where(it => it.quote == quote and it.new_readers.has(name))
           is some(found) {
-        prove mentions.has(found) and found.quoted == merged[at].quoted
+        prove mentions.has(found) and found.quoted == groups[at].0
       }
     }
 
     if mentions.first_where(
       it => it.quote == quote and it.quoted.author == author and it.new_readers.has(name)
     ) is some(found) {
-      if merged.find_where(it => it.quoted == found.quoted) is some(at) {
-        prove merged[at].mentions.has(found)
-      }
+      if groups.find_where(it => it.0 == found.quoted) is some(at) { prove groups[at].1.has(found) }
     }
   }
 
@@ -157,22 +159,17 @@ pub spec fn mentioned(mentions: [Mention], author: Str, quote: Quote, name: Str)
 
 // This keeps nothing of which messages quote a source, or of how many do, since its author may not
 // know that.
-fn Entry.to_excerpt(self) -> Excerpt {
-  claim result.author == @quoted.author and result.new_readers == @new_readers
+fn to_excerpt(author: Str, alike: [Mention], new_readers: List<Text>) -> Excerpt {
+  claim result.author == author and result.new_readers == new_readers
   claim every quote: Quote, name: Text {
     result.shows(quote, name)
-      == (@new_readers.has(name)
-        and any mention in @mentions { mention.quote == quote and mention.new_readers.has(name) })
+      == (new_readers.has(name)
+        and any mention in alike { mention.quote == quote and mention.new_readers.has(name) })
   }
 
-  sources = @mentions.group_by(mention => mention.quote).map((quote, same) => Source {
-    quote,
-    is_for: @new_readers.map(name => any_reaches(same, name)),
+  sources = alike.group_by(mention => mention.quote).map((quote, same) => {
+    Source { quote, is_for: new_readers.map(name => any_reaches(same, name)) }
   })
 
-  Excerpt {
-    author: @quoted.author,
-    new_readers: @new_readers,
-    sources: sources.sorted_by(source => Int(source.quote.source)),
-  }
+  Excerpt { author, new_readers, sources: sources.sorted_by(source => Int(source.quote.source)) }
 }

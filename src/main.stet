@@ -7,7 +7,7 @@
 //   its readers, and an excerpt only to the readers of a message that quotes it. Every write has to
 //   prove who those may be (invariants.stet).
 // - An excerpt gives away more of its source. `Transcript.quoted` has just the words and their
-//   author, `excerpts.entries` merges and sorts by those, and privacy.stet proves that the rest of
+//   author, `excerpts.group_alike` goes by those alone, and privacy.stet proves that the rest of
 //   the source changes no view. So the words around a quotation come only from `Transcript.find`.
 // - What's shown around a quotation isn't what stood there. `views.quote_view` claims that the
 //   three texts are one passage of the source, and context.stet claims where that's cut.

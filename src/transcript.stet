@@ -28,7 +28,7 @@ fn is_words(text: Str) -> Bool {
 // for someone who can't read that message.
 pub data Quote { source: MessageId, start: Size, end: Size }
 
-// A quotation that isn't whole is an excerpt.
+// A quotation that isn't whole is an excerpt. The top of excerpts.stet follows one all the way.
 pub fn Quote.is_whole(self, source: Message) -> Bool { @start == 0 and @end == source.text.size }
 
 // `audience` is the people that it was sent to, including its author. `text` isn't Words, so that a

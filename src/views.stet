@@ -312,16 +312,19 @@ fn excerpt_views(
   mentions = saved_mentions(transcript, viewer, items, listed)
   names = viewer.thread.names()
   prove every name: Text { names.has(name) == viewer.thread.includes(name) }
-  entries = excerpts.entries(mentions, names)
-  shown = entries.map(entry => ExcerptView {
-    number: entry.quoted.number,
-    author: entry.quoted.author,
-    words: entry.quoted.words,
-    new_readers: entry.new_readers,
+  groups = excerpts.group_alike(mentions)
+  shown = groups.map(((quoted, alike)) => ExcerptView {
+    number: quoted.number,
+    author: quoted.author,
+    words: quoted.words,
+    new_readers: excerpts.reached_by(alike, names),
   })
 
-  prove every i, entry in entries {
-    shown[i].quoted() == entry.quoted and shown[i].new_readers == entry.new_readers
+  prove every i, (quoted, _) in groups {
+    shown[i].quoted() == quoted and every name: Text {
+      shown[i].new_readers.has(name)
+        == (names.has(name) and excerpts.is_new_reader(name, quoted, mentions))
+    }
   }
 
   prove every mention in mentions {
