@@ -4,32 +4,16 @@ import error
 import server/saved_state { Tx }
 import server/store
 import ./disclosure_plan { Plan }
-import ./excerpts { Excerpt }
+import ./disclosure_record { Consent, Disclosure, Status }
 import ./listed_messages { Item, lists }
 import ./refusals { Refusal }
 import ./threads { Viewer }
-import ./transcript { MessageId, Quote, Transcript }
+import ./transcript { MessageId, Transcript }
 
 const max_requested = 10_000
 
 // A short request can list 10,000 names, so a member's disclosures are limited by size as well.
 const max_names_listed = 1_000_000
-
-pub type Consent = waiting | approved | declined
-
-// Only the requester moves a disclosure on. If the last consent did, an author who approved and saw
-// nothing happen would know that there were other messages, and other authors.
-pub type Status = open | released | withdrawn
-
-// `consents` has an entry for each author of an item or an excerpt.
-pub data Disclosure {
-  requested_by: Text,
-  requested_at: Moment,
-  items: List<Item>,
-  consents: Map<Text, Consent>,
-  status: Status = :open,
-  excerpts: List<Excerpt> = [],
-}
 
 // `names_listed` adds up the authors and new readers in each requester's disclosures. Each tuple
 // begins with a thread's id. `granted` goes on with a message, the author who approved, and a
@@ -107,49 +91,6 @@ pub fn Disclosures.new() -> Disclosures { Disclosures {} }
 
 pub spec fn Disclosures.stored(self, thread_id: Str, id: Str) -> Disclosure? {
   @rows.row((thread_id, id))
-}
-
-// Whether that person requested it, or was asked for their consent.
-pub spec fn Disclosure.involves(self, name: Str) -> Bool {
-  name == @requested_by or @consents.has(name)
-}
-
-spec fn Disclosure.awaits(self, name: Str) -> Bool {
-  @status is :open and name != @requested_by and @consents.get(name) == :waiting
-}
-
-// The requester knows all of a disclosure. An author knows only about their own messages and
-// excerpts, since the rest may be asides that quote them. Nobody else knows of it, not even its
-// recipients.
-fn Disclosure.known_to(self, name: Str) -> Disclosure? {
-  claim (result is not none) == @involves(name)
-  claim if name == @requested_by { identical(result, some(self)) }
-  claim if name != @requested_by and result is some(known) {
-    (every item in known.items { item.author == name })
-      and (every excerpt in known.excerpts { excerpt.author == name })
-      and every author, _ in known.consents { author == name }
-  }
-
-  claim if result is some(known) {
-    every item in @items {
-      if item.author == name { known.items.has(item) }
-    }
-  }
-
-  claim if result is some(known) {
-    every excerpt in @excerpts {
-      if excerpt.author == name { known.excerpts.has(excerpt) }
-    }
-  }
-
-  if name == @requested_by { return self }
-  consent = try @consents.get(name)
-  Disclosure {
-    ..self,
-    items: @items.filter(item => item.author == name),
-    excerpts: @excerpts.filter(excerpt => excerpt.author == name),
-    consents: Map.of_pairs([(name, consent)]),
-  }
 }
 
 pub fn Disclosures.find(self, viewer: Viewer, id: Str) -> Disclosure? {
@@ -551,12 +492,6 @@ fn Disclosures.to_close(self, requester: Viewer, id: Str) -> Disclosure {
   disclosure
 }
 
-fn Disclosure.check_open(self) {
-  if @status is not :open {
-    fail error.conflict("It's already {@status}.", code: "closed")
-  }
-}
-
 // A disclosure that the viewer doesn't know of gets 404, as if it didn't exist.
 fn Disclosures.whole(self, viewer: Viewer, id: Str) -> Disclosure {
   disclosure = error.found(@rows.get((viewer.thread_id, id)))
@@ -569,15 +504,6 @@ fn Disclosures.whole(self, viewer: Viewer, id: Str) -> Disclosure {
 // Returns whether `author` agreed to show their message to `reader`, in a released disclosure.
 pub fn Disclosures.has_granted(self, key: (Text, MessageId), author: Str, reader: Str) -> Bool {
   @rows.count_by(it => it.granted, (key.0, key.1, author, reader)) > 0
-}
-
-// The people that `author` has agreed to show that quotation to.
-fn Disclosure.approved_for(self, quote: Quote, author: Str) -> List<Text> {
-  if @consents.get(author) != :approved { return [] }
-  excerpt =
-    @excerpts.first_where(it => it.sources.any(source => source.quote == quote)) else return []
-  if excerpt.author != author { return [] }
-  excerpt.readers_of(excerpt.sources.filter(source => source.quote == quote))
 }
 
 // The part of `State.rules` that's about this table. `is_caller` says whether a name in a thread is

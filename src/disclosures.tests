@@ -1,6 +1,6 @@
 // These tests break each of the disclosures' rules on purpose.
-import ./excerpts { Source }
-import ./transcript { Message }
+import ./excerpts { Excerpt, Source }
+import ./transcript { Message, Quote }
 
 // Ann asks to show Sue a message of Al's.
 fn asked() -> Disclosure {

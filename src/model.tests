@@ -6,7 +6,7 @@ import random
 import server/saved_state
 import ./audiences { Audience, Group }
 import ./disclosure_plan
-import ./disclosures { Consent, Status }
+import ./disclosure_record { Consent, Status }
 import ./listed_messages { Proposal }
 import ./posting { Draft, Quotation }
 import ./state { State }

@@ -1,5 +1,5 @@
 // Whether a request asks again for all that an author has refused.
-import ./disclosures { Disclosure }
+import ./disclosure_record { Disclosure }
 import ./excerpts { Excerpt }
 import ./threads { Viewer }
 import ./transcript { MessageId, Quote, Transcript }

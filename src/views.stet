@@ -5,7 +5,7 @@ import json { Json }
 import ./audiences
 import ./context
 import ./disclosure_plan
-import ./disclosures { Consent, Disclosure, Status }
+import ./disclosure_record { Consent, Disclosure, Status }
 import ./excerpts { Excerpt, Mention, Source }
 import ./listed_messages { Item, Proposal }
 import ./state { State }
