@@ -3,10 +3,10 @@
 import error
 import server/saved_state { Tx }
 import server/store
+import ./declines { Decline }
 import ./disclosure_plan { Plan }
 import ./disclosure_record { Consent, Disclosure, Status }
 import ./listed_messages { Item, lists }
-import ./refusals { Refusal }
 import ./threads { Viewer }
 import ./transcript { MessageId, Transcript }
 
@@ -212,8 +212,8 @@ pub fn Disclosures.request(edit self, requester: Viewer, id: Str, plan: Plan, no
 }
 
 // Records an author's answer about all of their messages and excerpts in a disclosure. They may
-// change it for as long as the disclosure is open. A refusal also takes back their approval of the
-// requester's other open disclosures that list all the same things.
+// change it for as long as the disclosure is open. Declining also takes back the other approvals
+// that declines.stet says it overrules.
 pub fn Disclosures.answer(
   edit self,
   transcript: Transcript,
@@ -232,12 +232,15 @@ pub fn Disclosures.answer(
     @has_answered(old self, author, id, if approves { :approved } else { :declined })
   }
 
-  // In each other disclosure, a refusal takes back what the rule says, and nothing else changes.
+  // In each other disclosure, declining takes back what the rule says, and nothing else changes.
   claim every thread: Text, other: Text {
     if succeeds
         and (thread != author.thread_id or other != id)
         and (old self).stored(author.thread_id, id) is some(asked) {
-      if not approves and (old self).is_overruled(thread, other, asked, transcript, author) {
+      if not approves
+          and thread == author.thread_id
+          and (old self).stored(thread, other) is some(row)
+          and declines.is_overruled(row, asked, transcript, author) {
         @has_answered(old self, author, other, :declined)
       } else {
         identical(@stored(thread, other), (old self).stored(thread, other))
@@ -245,15 +248,15 @@ pub fn Disclosures.answer(
     }
   }
 
-  // After a refusal, no request that repeats it is left for its requester to release.
+  // Once a request is declined, none that repeats it is left for its requester to release.
   claim every other: Text {
     if succeeds
         and not approves
-        and @stored(author.thread_id, id) is some(refused)
+        and @stored(author.thread_id, id) is some(declined)
         and @stored(author.thread_id, other) is some(asked)
         and asked.status is :open
-        and asked.requested_by == refused.requested_by
-        and refusals.repeats(asked, refused, transcript, author) {
+        and asked.requested_by == declined.requested_by
+        and declines.repeats(asked, declined, transcript, author) {
       asked.consents.get(author.name) != :approved
     }
   }
@@ -303,23 +306,6 @@ spec fn is_bystander(viewer: Viewer, author: Viewer, requester: Text?) -> Bool {
   viewer.thread_id != author.thread_id or (viewer.name != author.name and requester != viewer.name)
 }
 
-// Whether that disclosure has an approval that's taken back when the author declines `refused`.
-spec fn Disclosures.is_overruled(
-  self,
-  thread_id: Str,
-  id: Str,
-  refused: Disclosure,
-  transcript: Transcript,
-  author: Viewer,
-) -> Bool {
-  thread_id == author.thread_id
-    and @stored(thread_id, id) is some(row)
-    and row.status is :open
-    and row.requested_by == refused.requested_by
-    and row.consents.get(author.name) == :approved
-    and refusals.repeats(row, refused, transcript, author)
-}
-
 // Whether that's the author's answer in that disclosure now, and it's otherwise as it was.
 spec fn Disclosures.has_answered(
   self,
@@ -337,35 +323,35 @@ spec fn Disclosures.has_answered(
     }
 }
 
-fn Disclosures.take_back(edit self, transcript: Transcript, author: Viewer, refused: Disclosure) {
+fn Disclosures.take_back(edit self, transcript: Transcript, author: Viewer, declined: Disclosure) {
   claim every thread: Text, id: Text {
-    if (old self).is_overruled(thread, id, refused, transcript, author) {
+    if thread == author.thread_id
+        and (old self).stored(thread, id) is some(row)
+        and declines.is_overruled(row, declined, transcript, author) {
       @has_answered(old self, author, id, :declined)
     } else {
       identical(@stored(thread, id), (old self).stored(thread, id))
     }
   }
 
-  refusal = Refusal(transcript, author, refused)
-  keys = @rows.all_with_key(it => it.requester, refused.requested_by).keys()
+  decline = Decline(transcript, author, declined)
+  keys = @rows.all_with_key(it => it.requester, declined.requested_by).keys()
   for done, key in keys {
     invariant every thread: Text, id: Text {
       if keys[..done].has((thread, id))
-          and (old self).is_overruled(thread, id, refused, transcript, author) {
+          and thread == author.thread_id
+          and (old self).stored(thread, id) is some(row)
+          and declines.is_overruled(row, declined, transcript, author) {
         @has_answered(old self, author, id, :declined)
       } else {
         identical(@stored(thread, id), (old self).stored(thread, id))
       }
     }
 
-    if key.0 != author.thread_id { continue }
-    is_repeat = @rows.read(key, row => {
-      row.status is :open
-        and row.consents.get(author.name) == :approved
-        and refusal.is_repeated_by(transcript, row)
-    })
-
-    if is_repeat == true { @record(author, key.1, :declined) }
+    if key.0 == author.thread_id
+        and @rows.read(key, row => decline.overrules(transcript, row)) == true {
+      @record(author, key.1, :declined)
+    }
   }
 }
 

@@ -195,7 +195,7 @@ pub fn Transcript.quoted(self, viewer: Viewer, quote: Quote, quoted_in: MessageI
 }
 
 // Passes `look_at` the words that a quotation takes from one of the author's own messages. Unlike
-// `quoted`, it copies nothing, since one refusal may have to look at 500,000 excerpts.
+// `quoted`, it copies nothing, which matters to a `Decline`.
 pub fn Transcript.read_own<T: Owned>(
   self,
   author: Viewer,
