@@ -261,12 +261,9 @@ pub fn Disclosures.answer(
     }
   }
 
-  // Only its requester hears of the answer. Even the other authors don't. The prover can compare an
-  // index across several edits only if a walk of it returns, before and after.
+  // Only its requester hears of the answer. Even the other authors don't.
   claim every viewer: Viewer {
-    if is_bystander(viewer, author, @stored(author.thread_id, id)?.requested_by)
-        and (old self).rows.all_with_key(it => it.requester, author.name).keys() returns _
-        and @rows.all_with_key(it => it.requester, author.name).keys() returns _ {
+    if is_bystander(viewer, author, @stored(author.thread_id, id)?.requested_by) {
       @looks_like(old self, viewer)
     }
   } by {
