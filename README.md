@@ -20,8 +20,8 @@ SPEC.md has the brief, and NOTES.md has the rules.
   quotas come to over 2 GB, and the responses that are kept for retries are outside them. A short
   message that quotes 10,000 bytes ten times holds about 117 KB of memory if it's sent with an
   `idempotency-key`, and under 3 KB if not. A stranger can also fill someone's list of threads.
-- **A refusal doesn't take back every approval.** It takes back yours from the same requester's
-  other open disclosures in that thread, if they list everything of yours that you refused, each for
+- **Declining doesn't take back every approval.** It takes back yours from the same requester's
+  other open disclosures in that thread, if they list everything of yours that you declined, each for
   at least the same new readers. A message matches only itself, and an excerpt matches any excerpt
   of yours with the same words. Any other approval has to be taken back one by one, such as one for
   another requester, for fewer people or for only some of those things.
@@ -76,7 +76,7 @@ as $sue $t/messages
 | `POST T/disclosures` | `messages`, `to` | Fixes that list, and asks its authors for consent |
 | `GET T/disclosures` | `?cursor`, `?limit` | Lists those that you requested or were asked about |
 | `GET D` | | Shows one: all of it to its requester, and to an author just their own messages and excerpts |
-| `PUT D/consent` | `approve` | Gives, refuses or takes back your consent. A refusal can take back other approvals too, as above |
+| `PUT D/consent` | `approve` | Gives, declines or takes back your consent. Declining can take back other approvals too, as above |
 | `POST D/release` | | Reveals the messages, once every author has approved. It's for the requester |
 | `POST D/withdraw` | | Drops the request. It's for the requester |
 
@@ -155,7 +155,7 @@ store (`State.rules` and src/invariants.stet):
 - A request saves its list with no consent but the requester's own. Each other author's part of it
   has all of their own messages and excerpts, and nobody else's, nor anyone else's consent. That all
   of that part reaches their view is only tested. Their answer is saved as given.
-- A refusal takes back its author's approval from exactly those of the requester's other open
+- Declining takes back the author's approval from exactly those of the requester's other open
   disclosures in that thread that list all the same things of theirs, for at least the same new
   readers. So none of those can be released until that author approves it. An answer changes no
   other disclosure. Where one listed excerpt stands for several sources, this goes by the first

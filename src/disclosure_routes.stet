@@ -15,8 +15,7 @@ pub fn add_routes(edit router: http.Router<Text>) {
   router.write("POST /threads/:id/disclosures/:disclosure/release", release)
   router.write("POST /threads/:id/disclosures/:disclosure/withdraw", withdraw)
 
-  // One refusal may rewrite a requester's whole quota of disclosures, and mustn't be stopped for
-  // it.
+  // Declining may rewrite a requester's whole quota of disclosures, and mustn't be stopped for it.
   router.with(http.Options { cpu: 20s, memory: 2 << 30 }, group => {
     group.write("PUT /threads/:id/disclosures/:disclosure/consent", answer)
   })

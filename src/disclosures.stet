@@ -279,7 +279,7 @@ pub fn Disclosures.answer(
     }
   }
 
-  disclosure = @whole(author, id)
+  disclosure = @full_row(author, id)
   if not disclosure.consents.has(author.name) {
     fail error.forbidden("None of those messages is yours.", code: "not_an_author")
   }
@@ -463,7 +463,7 @@ pub fn Disclosures.withdraw(edit self, requester: Viewer, id: Str) {
 }
 
 fn Disclosures.to_close(self, requester: Viewer, id: Str) -> Disclosure {
-  disclosure = @whole(requester, id)
+  disclosure = @full_row(requester, id)
   if disclosure.requested_by != requester.name {
     fail error.forbidden("Only its requester can do that.", code: "not_the_requester")
   }
@@ -472,8 +472,9 @@ fn Disclosures.to_close(self, requester: Viewer, id: Str) -> Disclosure {
   disclosure
 }
 
-// A disclosure that the viewer doesn't know of gets 404, as if it didn't exist.
-fn Disclosures.whole(self, viewer: Viewer, id: Str) -> Disclosure {
+// Unlike `find`, this includes the parts that the viewer may not be shown. A disclosure that they
+// don't know of gets 404, as if it didn't exist.
+fn Disclosures.full_row(self, viewer: Viewer, id: Str) -> Disclosure {
   disclosure = error.found(@rows.get((viewer.thread_id, id)))
   if disclosure.known_to(viewer.name) is none { fail error.not_found() }
   disclosure

@@ -15,7 +15,7 @@ pub spec fn is_valid(state: State) -> Bool {
     and has_consent(state)
     and has_readable_quotes(state)
     and has_sound_disclosures(state)
-    and has_whole_releases(state)
+    and has_complete_releases(state)
 }
 
 pub proof fn new_state_is_valid() { claim is_valid(State {}) }
@@ -68,7 +68,7 @@ pub spec fn has_sound_disclosures(state: State) -> Bool {
 }
 
 // All of a released disclosure was approved, and each message has reached all of its new readers.
-pub spec fn has_whole_releases(state: State) -> Bool {
+pub spec fn has_complete_releases(state: State) -> Bool {
   every thread_id: Text, key: Text {
     if state.disclosures.stored(thread_id, key) is some(disclosure)
         and disclosure.status is :released {

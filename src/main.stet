@@ -20,8 +20,8 @@
 // - A disclosure reveals more or less than was approved. `disclosure_plan.plan` claims what it
 //   lists, `Disclosures.release` claims that it shows just that, and every write has to prove that
 //   no list or consent is forged.
-// - A request is released although its author has since refused the same things.
-//   `Disclosures.answer` claims that a refusal leaves no such request approved.
+// - A request is released although its author has since declined the same things.
+//   `Disclosures.answer` claims that declining leaves no such request approved (declines.stet).
 // - Someone else can tell what an author answered. `Disclosures.answer` claims that only the author
 //   and the requester see a change.
 // - A request for consent gives away an aside. An author gets only `Disclosure.known_to`, and
@@ -71,7 +71,7 @@ fn main() {
   // Check the settings first, since opening the data may upgrade it, and that can't be undone.
   http_config.validate(host)
 
-  // One refusal may rewrite a requester's whole quota of disclosures, which is over the default.
+  // Declining may rewrite a requester's whole quota of disclosures, which is over the default.
   store_options = saved_state.Options { max_change_bytes: 256 << 20 }
   with saved_state.Store = database.open(store_options) {
     cores.each(config.core_count(port), _ => {

@@ -1031,7 +1031,7 @@ test "an excerpt's reader gets the words around it only once its source reaches 
   })
 }
 
-// ## A later refusal
+// ## Declining
 
 // Bob, whom this returns too, is also of Acme. Al has sent Acme two messages.
 fn deal_with_bob() -> (Deal, TestClient) {
@@ -1055,7 +1055,7 @@ fn Deal.answers_of_al(self, paths: [Text]) -> Text {
   paths.map(path => @al.get(path).text_at("consents.al")).join(" ")
 }
 
-test "a refusal takes back an approval of the same thing, until that's given again" {
+test "declining takes back an approval of the same thing, until that's given again" {
   with_server(() => {
     (deal, _) = deal_with_bob()
     (a, b) = (deal.ann_asks([1], ["sue"]), deal.ann_asks([1], ["sue"]))
@@ -1092,7 +1092,7 @@ test "a requester who declines takes back their own consent to the same thing" {
   })
 }
 
-test "a refusal takes back just the approvals that list all of it, for all of its readers" {
+test "declining takes back just the approvals that list all of it, for all of its readers" {
   with_server(() => {
     (deal, _) = deal_with_bob()
     a = deal.ann_asks([1, 2], ["sue", "sam"])
@@ -1109,7 +1109,7 @@ test "a refusal takes back just the approvals that list all of it, for all of it
   })
 }
 
-test "a refusal leaves alone a closed disclosure, and another requester's" {
+test "declining leaves alone a closed disclosure, and another requester's" {
   with_server(() => {
     (deal, bob) = deal_with_bob()
     (a, b) = (deal.ann_asks([1], ["sue"]), deal.ann_asks([1], ["sue"]))
@@ -1134,7 +1134,7 @@ test "a refusal leaves alone a closed disclosure, and another requester's" {
   })
 }
 
-test "refusing an excerpt takes back an approval of the same words, whatever their source" {
+test "declining an excerpt takes back an approval of the same words, whatever their source" {
   with_server(() => {
     (deal, _) = deal_with_bob()
     _ = deal.say(deal.al, acme, "That price is unsound too.")
@@ -1175,7 +1175,7 @@ test "declining a message leaves alone an excerpt of it, and another thread's re
 }
 
 // Sue is an author in both requests, and Sam is their recipient.
-test "nobody but the requester can tell that a refusal took back an approval" {
+test "nobody but the requester can tell that declining took back an approval" {
   set_time_limit(5m)
   two_worlds.run(with_server, worlds => {
     deal = deal_with_asides()
@@ -1239,7 +1239,7 @@ test "when a release races with an author's change of mind, just one of them suc
   })
 }
 
-test "when a release races with the refusal of an excerpt's author, just one of them succeeds" {
+test "when a release races with an excerpt's author declining, just one of them succeeds" {
   with_server(() => {
     (deal, lex) = deal_with_advice()
     path = deal.path_of(deal.ask(deal.ann, 2, people(["sue"])))
@@ -1254,7 +1254,7 @@ test "when a release races with the refusal of an excerpt's author, just one of 
   })
 }
 
-test "a release that races with the refusal of another request goes first, or not at all" {
+test "a release that races with the declining of another request goes first, or not at all" {
   with_server(() => {
     (deal, _) = deal_with_bob()
     (a, b) = (deal.ann_asks([1], ["sue"]), deal.ann_asks([1], ["sue"]))
@@ -1338,7 +1338,7 @@ test "whatever fails, a consent that was taken back stays taken back" {
   })
 }
 
-test "whatever fails, a refusal is saved together with the approvals that it takes back" {
+test "whatever fails, an author's no is saved together with the approvals that it takes back" {
   with_server(() => {
     (deal, _) = deal_with_bob()
     (a, b) = (deal.ann_asks([1], ["sue"]), deal.ann_asks([1], ["sue"]))

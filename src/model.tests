@@ -162,7 +162,7 @@ fn Model.repeats(self, author: Str, asked: Asked, earlier: Asked) -> Bool {
 
 // The harm, stated by what each author said and when. It's whether the last that one of them said
 // about this disclosure, or against one that it repeats, was no.
-fn Model.is_refused(self, at: Int) -> Bool {
+fn Model.is_declined(self, at: Int) -> Bool {
   @names().any(author => {
     last = @answered.last_where(it => {
       it.author == author
@@ -212,7 +212,7 @@ data Game {
   rng: random.Rng,
   now: Moment = Moment.epoch(),
   refusals: Set<Text> = Set(),
-  taken_back: List<Asked> = [],  // What was refused, for each approval that a refusal took back.
+  taken_back: List<Asked> = [],  // What was declined, for each approval that was taken back.
 }
 
 fn open_thread(edit state: State, id: Str, people: [Person]) -> Model {
@@ -435,7 +435,7 @@ fn Game.release(edit self, name: Str, at: Int) {
 
   refusal =
     refusal_of(() => @state.disclosures.release(edit @state.transcript, viewer, "{at}", now))
-  expect refusal is not none or not @model.is_refused(at)
+  expect refusal is not none or not @model.is_declined(at)
   if not @went_through(refusal, deserved) { return }
   @model.asked[at].status = :released
   for (message, reader) in asked.shows {
@@ -654,7 +654,7 @@ fn game_to_haggle_over(seed: u64) -> Game {
   game
 }
 
-test "among requests for the same things, a refusal takes back just what it should" (seed: u64) {
+test "among requests for the same things, declining takes back just what it should" (seed: u64) {
   set_time_limit(5m)
   var game = game_to_haggle_over(seed)
   for _ in 0..haggles { game.check(it => it.haggle()) }
@@ -662,15 +662,15 @@ test "among requests for the same things, a refusal takes back just what it shou
 
 test "haggling often takes back approvals, of messages and of excerpts" {
   set_time_limit(2m)
-  var refused = List<Asked>()
+  var declined = List<Asked>()
   for seed in 0..20 {
     var game = game_to_haggle_over(u64(seed))
     for _ in 0..haggles { _ = game.haggle() }
-    refused.extend(game.taken_back)
+    declined.extend(game.taken_back)
   }
 
-  expect refused.count(it => it.excerpts.is_empty()) >= 10
-  expect refused.count(it => not it.excerpts.is_empty()) >= 10
+  expect declined.count(it => it.excerpts.is_empty()) >= 10
+  expect declined.count(it => not it.excerpts.is_empty()) >= 10
 }
 
 fn Model.count_released(self, is_counted: fn(Asked) -> Bool) -> Int {

@@ -20,14 +20,14 @@ fn outcome<T>(view: fn() -> T fails error.Error) -> Outcome<T> {
   :shown(view() catch refusal { return :refused(refusal) })
 }
 
-spec fn look_alike(a: State, b: State, viewer: Viewer) -> Bool {
+spec fn indistinguishable(a: State, b: State, viewer: Viewer) -> Bool {
   a.transcript.looks_like(b.transcript, viewer) and a.disclosures.looks_like(b.disclosures, viewer)
 }
 
 // ## Threads
 
 pub proof fn same_summary(a: State, b: State, viewer: Viewer) {
-  require look_alike(a, b, viewer)
+  require indistinguishable(a, b, viewer)
   claim identical(views.thread(a, viewer), views.thread(b, viewer))
 }
 
@@ -35,7 +35,7 @@ pub proof fn same_threads(a: State, b: State, account: Str, cursor: Str, limit: 
   require identical(a.threads, b.threads)
   require every id: Text, thread: Thread {
     if a.threads.row(id) == thread and threads.viewer_for(account, id, thread) is some(viewer) {
-      look_alike(a, b, viewer)
+      indistinguishable(a, b, viewer)
     }
   }
 
@@ -251,7 +251,7 @@ pub proof fn same_preview(a: Transcript, b: Transcript, viewer: Viewer, proposal
 }
 
 pub proof fn same_disclosure(a: State, b: State, viewer: Viewer, id: Str) {
-  require look_alike(a, b, viewer)
+  require indistinguishable(a, b, viewer)
   claim if outcome(() => views.disclosure(a, viewer, id)) returns first
       and outcome(() => views.disclosure(b, viewer, id)) returns second {
     identical(first, second)
@@ -284,7 +284,7 @@ pub fn same_refusal(
   step: Step,
   now: Moment,
 ) -> ProofOnly<Bool> fails nothing {
-  proved require look_alike(a, b, viewer)
+  proved require indistinguishable(a, b, viewer)
   claim result
 
   first = outcome(() => take_step(edit a, viewer, id, step, now))

@@ -76,7 +76,7 @@ pub State is saved_state.Stored {
     // are parts of the third, which is too large to prove in one step.
     if not tx.skips_proof {
       proved require if invariants.is_valid(before) { invariants.has_sound_disclosures(after) }
-      proved require if invariants.is_valid(before) { invariants.has_whole_releases(after) }
+      proved require if invariants.is_valid(before) { invariants.has_complete_releases(after) }
       proved require if invariants.is_valid(before) { invariants.is_valid(after) }
       proved require invariants.keeps_messages(before, after, caller)
       proved require transcript.keeps_numbers(before.transcript)

@@ -8,7 +8,7 @@ import ./run { client_for, start }
 
 const before_excerpts = embed "before_excerpts/"
 const before_context = embed "before_context/"
-const before_refusals = embed "before_refusals/"
+const before_taking_back = embed "before_taking_back/"
 
 data Made is Json { id: Text }
 data Threads is Json { threads: List<Made> }
@@ -85,11 +85,11 @@ fn check_saved_answers() {
     panic("the upgrade changed an answer")
   }
 
-  refusal = web.Request { method: "PUT", body: :json(`{"approve":false}`) }
-  _ = al.request("/threads/{thread}/disclosures/{saved[0].id}/consent", refusal)
+  decline = web.Request { method: "PUT", body: :json(`{"approve":false}`) }
+  _ = al.request("/threads/{thread}/disclosures/{saved[0].id}/consent", decline)
   now = al.get_json<Disclosures>("/threads/{thread}/disclosures").disclosures
   if now.map(it => it.consents["al"]) != ["declined", "declined"] {
-    panic("a refusal that's given again doesn't take back a saved approval")
+    panic("declining again doesn't take back a saved approval")
   }
 }
 
@@ -106,6 +106,6 @@ fn check_saved_address() {
 fn main() {
   with_server_on(before_excerpts, check_saved_disclosure)
   with_server_on(before_context, check_saved_quotation)
-  with_server_on(before_refusals, check_saved_answers)
-  with_server_on(before_refusals, check_saved_address)
+  with_server_on(before_taking_back, check_saved_answers)
+  with_server_on(before_taking_back, check_saved_address)
 }

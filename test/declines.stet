@@ -1,5 +1,6 @@
-// Has the built server take back a whole quota of approvals with one refusal. Each request lists
-// 180 of the longest excerpts, so that's over the default limits on one change's size and time.
+// Has the built server take back a whole quota of approvals when one is declined. Each request
+// lists 180 of the longest excerpts, so that's over the default limits on one change's size and
+// time.
 import exec
 import json { Json }
 import web
@@ -59,7 +60,7 @@ fn main() {
     id
   }))
 
-  timed("refusal", () => answer(author, asked[0], thread, false))
-  if count_declined(author, thread) != requests { panic("an approval outlasts the refusal") }
+  timed("declining", () => answer(author, asked[0], thread, false))
+  if count_declined(author, thread) != requests { panic("an approval isn't taken back") }
   _ = exec.stop(server, :term, 10s)
 }
