@@ -9,11 +9,16 @@ pub const max_participants = 50
 // but may be typed in three times as many.
 pub const max_name_bytes = 200
 
+const max_label_bytes = 200
+
+// Otherwise a company could have a name that's too long for an audience to spell.
+expect max_label_bytes <= max_name_bytes
+
 // A title, or a company's name.
 pub type Label = Text where is_label(it), "must be one line of 1 to 200 bytes"
 
 fn is_label(text: Str) -> Bool {
-  text.size <= 200
+  text.size <= max_label_bytes
     and not unicode.trim(text).is_empty()
     and not text.chars.any(char => char.is_unsafe_to_print())
 }
@@ -98,25 +103,40 @@ pub fn Viewer.thread_with(self, account: Str, name: Str, company: Label) -> Thre
     fail error.conflict("A thread has at most {max_participants} participants.", code: "too_many")
   }
 
-  is_colleague = is_same_company(company, @company)
-  may_mean_own = may_mean(company, @company)
-  if not may_mean_own and people.any(person => may_mean(company, person.company)) {
-    fail error.forbidden("Only a company's own people can add to it.", code: "not_your_company")
+  spelling = match @company_meant(company) {
+    :own => @company
+    :new => company
+    :someone_elses => {
+      fail error.forbidden("Only a company's own people can add to it.", code: "not_your_company")
+    }
+    :look_alike => fail look_alike()
   }
 
-  if people.any(person => {
-    looks_the_same(person.name, name)
-      or (not is_colleague and (may_mean_own or looks_the_same(person.company, company)))
-  }) {
-    fail error.conflict(
-      "That name or company could be mistaken for another in this thread.",
-      code: "look_alike",
-    )
-  }
+  if people.any(person => looks_the_same(person.name, name)) { fail look_alike() }
 
-  spelling = if is_colleague { @company } else { company }
   newcomer = Participant { account, name, company: spelling, added_by: @name }
   Thread { ..@thread, participants: people + [newcomer] }
+}
+
+fn look_alike() -> error.Error {
+  error.conflict(
+    "That name or company could be mistaken for another in this thread.",
+    code: "look_alike",
+  )
+}
+
+type CompanyMeant = own | someone_elses | look_alike | new
+
+// What the viewer means by the company that they typed for a newcomer. The three comparisons go
+// from strict to loose. Only the strictest lets anyone into a company, since a looser one could put
+// a stranger in yours.
+fn Viewer.company_meant(self, typed: Str) -> CompanyMeant {
+  people = @thread.participants
+  if is_same_company(typed, @company) { return :own }
+  if may_mean(typed, @company) { return :look_alike }
+  if people.any(person => may_mean(typed, person.company)) { return :someone_elses }
+  if people.any(person => looks_the_same(typed, person.company)) { return :look_alike }
+  :new
 }
 
 // Whether they differ only in case, letter for letter, in spaces at either end, or in how an accent
@@ -129,10 +149,10 @@ fn letters(text: Str) -> List<Char> {
     .map(char => if char == '\u{345}' { char } else { unicode.fold_char(char) })
 }
 
-// These two are only reasons to refuse. If either made two companies one, it could put a stranger
-// in yours. The first also takes one letter for several, such as "ß" for "ss".
+// Like `is_same_company`, but it also takes one letter for several, such as "ß" for "ss".
 fn may_mean(a: Str, b: Str) -> Bool { unicode.name_key(a) == unicode.name_key(b) }
 
+// Like `may_mean`, but it also ignores blank characters, and a letter's form, such as its width.
 fn looks_the_same(a: Str, b: Str) -> Bool { visible_key(a) == visible_key(b) }
 
 fn visible_key(text: Str) -> Text {

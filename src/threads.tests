@@ -22,6 +22,14 @@ fn buyer() -> Viewer {
     else panic("Ann takes part")
 }
 
+test "a typed company is the adder's, someone else's, a look-alike of either, or a new one" {
+  ann = buyer()
+  expect ann.company_meant(" ACME") == :own
+  expect ann.company_meant("globex ltd") == :someone_elses
+  expect ann.company_meant(each("Ac me", "GlobexLtd")) == :look_alike
+  expect ann.company_meant("Initech") == :new
+}
+
 // Every character that Unicode says is a space, a format or invisible, and the blank symbols.
 fn blank_chars() -> List<Char> {
   var chars: List<Char> = ['\u{2800}', '\u{fffc}', '\u{1d159}']
