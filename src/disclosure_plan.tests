@@ -1,11 +1,9 @@
 import error
-import ./threads { Participant, Thread }
+import ./fixtures { thread_of, viewer_in }
 import ./transcript { Message, MessageId, Quote }
 
 test "a plan has at most 200 messages, and counts each once however often it's quoted" {
-  participants = ["ann", "sue"].map(name => Participant { account: name, name, company: "Acme" })
-  thread = Thread { title: "Sale", opened_at: Moment.epoch(), participants }
-  ann = threads.viewer_for("ann", "t", thread) else panic("Ann takes part")
+  ann = viewer_in(thread_of(["ann", "sue"]), "ann")
 
   // Each message quotes the two before it.
   var sent = Transcript.new()
@@ -31,10 +29,7 @@ test "a plan has at most 200 messages, and counts each once however often it's q
 
 // Otherwise a refusal would tell Sue whether the words come from one message or from several.
 test "the same words from messages that the requester can't read count as one excerpt" {
-  participants =
-    ["ann", "sue", "sam"].map(name => Participant { account: name, name, company: "Acme" })
-  thread = Thread { title: "Sale", opened_at: Moment.epoch(), participants }
-  sue = threads.viewer_for("sue", "t", thread) else panic("Sue takes part")
+  sue = viewer_in(thread_of(["ann", "sue", "sam"]), "sue")
 
   var sent = Transcript.new()
   aside = Message { author: "ann", audience: ["ann"], text: "pay 8", sent_at: Moment.epoch() }

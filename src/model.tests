@@ -1,6 +1,6 @@
 // Plays long random negotiations on the real State and on a slow model, and compares everything
-// that each person can see after every step. The model follows NOTES.md, and calls none of the
-// code.
+// that each person can see after every step. The model follows README.md and NOTES.md, and calls
+// none of the code.
 import error
 import random
 import server/saved_state
@@ -677,6 +677,25 @@ fn Model.count_released(self, is_counted: fn(Asked) -> Bool) -> Int {
   @asked.count(asked => asked.status is :released and is_counted(asked))
 }
 
+// Every refusal that a step can get, apart from 409 `too_many` and `look_alike`, which need more
+// people, messages or spellings than a game has. A 404 has no code.
+const expected_refusals: List<Text> = [
+  "400 misquoted",
+  "400 not_a_reply",
+  "400 unknown_company",
+  "400 unknown_message",
+  "400 unknown_person",
+  "403 not_an_author",
+  "403 not_the_requester",
+  "403 not_your_company",
+  "404 ",
+  "409 already_participant",
+  "409 audience_too_wide",
+  "409 closed",
+  "409 consent_missing",
+  "409 nothing_to_disclose",
+]
+
 test "the random steps often release an aside with what others wrote, and meet every refusal" {
   set_time_limit(2m)
   var with_others = 0
@@ -705,5 +724,5 @@ test "the random steps often release an aside with what others wrote, and meet e
 
   expect with_others >= 10 and to_late_joiner >= 10
   expect with_excerpts >= 10 and passed_on >= 10 and merged >= 1
-  expect refusals.size == 14
+  expect refusals.keys().sorted() == expected_refusals
 }

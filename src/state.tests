@@ -1,18 +1,6 @@
 // These tests break each rule in `State.rules` on purpose. The routes never do, so nothing else
 // would notice if a rule were weakened or removed.
-import ./threads { Participant }
-
-// Each person's account has the same name as they do.
-fn thread_of(names: [Text]) -> Thread {
-  participants = names.map(name => Participant {
-    account: name,
-    name,
-    company: "Acme",
-    added_by: if name == names[0] { none } else { names[0] },
-  })
-
-  Thread { title: "Sale", opened_at: Moment.epoch(), participants }
-}
+import ./fixtures { thread_of }
 
 fn with_thread() -> State {
   var state = State {}

@@ -1,8 +1,9 @@
+import ./fixtures { thread_of, viewer_in }
+
 test "a thread takes 50 participants, and no more" {
-  opener = Participant { account: "0", name: "0", company: "Acme" }
-  var thread = Thread { title: "Sale", opened_at: Moment.epoch(), participants: [opener] }
+  var thread = thread_of(["0"])
   for i in 1..=50 {
-    viewer = viewer_for("0", "t", thread) else panic("the opener takes part")
+    viewer = viewer_in(thread, "0")
     if i < 50 {
       thread = viewer.thread_with("{i}", "{i}", "Acme")
     } else {
@@ -13,13 +14,8 @@ test "a thread takes 50 participants, and no more" {
 
 // Ann, in a thread with Sue Smith of Globex Ltd.
 fn buyer() -> Viewer {
-  participants: List<Participant> = [
-    Participant { account: "ann", name: "ann", company: "Acme" },
-    Participant { account: "sue", name: "Sue Smith", company: "Globex Ltd", added_by: "ann" },
-  ]
-
-  viewer_for("ann", "t", Thread { title: "Sale", opened_at: Moment.epoch(), participants })
-    else panic("Ann takes part")
+  thread = viewer_in(thread_of(["ann"]), "ann").thread_with("sue", "Sue Smith", "Globex Ltd")
+  viewer_in(thread, "ann")
 }
 
 test "a typed company is the adder's, someone else's, a look-alike of either, or a new one" {
@@ -98,9 +94,7 @@ fn respellings(text: Str) -> List<Text> {
 // Returns the company that someone of `own` puts a newcomer in by typing that, or else the
 // refusal's code.
 fn company_given(own: Label, typed: Label) -> Text {
-  opener = Participant { account: "ann", name: "ann", company: own }
-  thread = Thread { title: "Sale", opened_at: Moment.epoch(), participants: [opener] }
-  ann = viewer_for("ann", "t", thread) else panic("Ann takes part")
+  ann = viewer_in(thread_of(["ann"], own), "ann")
   larger = ann.thread_with("eve", "eve", typed) catch refusal { return "{refusal.code}" }
   larger.participants[1].company
 }

@@ -1,7 +1,7 @@
 // These tests break each of the transcript's rules on purpose.
 
 import unicode
-import ./threads { Participant, Thread }
+import ./fixtures { thread_of, viewer_in }
 
 const first = MessageId(1)
 
@@ -69,10 +69,7 @@ test "a reader's numbers count just the messages that they can read" {
 }
 
 test "an excerpt has a number only for those who can read its source" {
-  participants = ["ann", "sue"].map(name => Participant { account: name, name, company: "Acme" })
-  thread = Thread { title: "Sale", opened_at: Moment.epoch(), participants }
-  sue = threads.viewer_for("sue", "t", thread) else panic("Sue takes part")
-
+  sue = viewer_in(thread_of(["ann", "sue"]), "sue")
   quote = Quote { source: first, start: 0, end: 3 }
   var sent = Transcript {}
   sent.append("t", message_to(["ann"]))
