@@ -38,12 +38,22 @@ fn refusal(reply: Reply) -> Text { "{reply.status()} {reply.text_at("error")}" }
 data Deal { thread: Text, ann: TestClient, al: TestClient, sue: TestClient, sam: TestClient }
 
 fn open_deal() -> Deal {
-  (ann, al, sue, sam) = (sign_up("ann"), sign_up("al"), sign_up("sue"), sign_up("sam"))
+  deal_among(sign_up("ann"), sign_up("al"), sign_up("sue"), sign_up("sam"))
+}
+
+fn deal_among(ann: TestClient, al: TestClient, sue: TestClient, sam: TestClient) -> Deal {
   thread = open_thread(ann, "Sale of the mill", "Acme")
   expect add(ann, thread, "al", "Acme").status() == 201
   expect add(ann, thread, "sue", "Globex").status() == 201
   expect add(sue, thread, "sam", "Globex").status() == 201
   Deal { thread, ann, al, sue, sam }
+}
+
+// Signs someone up, and has Ann add them to Acme.
+fn Deal.hire(self, name: Str) -> TestClient {
+  newcomer = sign_up(name)
+  expect add(@ann, @thread, name, "Acme").status() == 201
+  newcomer
 }
 
 // ## Threads
@@ -440,10 +450,10 @@ fn linking_to_first(answers: Size, quotes: Size) -> Text {
 
 fn quoting(number: Int) -> Text { ",\"quotes\":[\{\"message\":{number}}]" }
 
-fn proposal(number: Int, to: Str) -> Text { "\{\"messages\":[{number}],\"to\":{to}}" }
+fn proposal(numbers: [Int], to: Str) -> Text { "\{\"messages\":{numbers},\"to\":{to}}" }
 
-fn Deal.preview(self, by: TestClient, number: Int, to: Str) -> Reply {
-  by.post("{@thread}/disclosure-preview", proposal(number, to))
+fn Deal.preview(self, by: TestClient, numbers: [Int], to: Str) -> Reply {
+  by.post("{@thread}/disclosure-preview", proposal(numbers, to))
 }
 
 // The messages that a preview or a disclosure lists, as in `pay 8 ["sue"], agreed ["sue"]`.
@@ -469,17 +479,17 @@ fn deal_with_asides() -> Deal {
 test "a preview lists what's quoted, all the way down, for those who can't yet read it" {
   with_server(() => {
     deal = deal_with_asides()
-    expect listed(deal.preview(deal.ann, 4, everyone))
+    expect listed(deal.preview(deal.ann, [4], everyone))
       == `floor 8 ["sam"], take it ["sue","sam"], agreed ["sue","sam"]`
-    expect listed(deal.preview(deal.ann, 4, people(["sue"]))) == `take it ["sue"], agreed ["sue"]`
-    expect listed(deal.preview(deal.ann, 4, people(["al"]))) == ""
-    expect refusal(deal.preview(deal.sue, 2, everyone)) == "400 unknown_message"
-    expect deal.preview(deal.ann, 4, widest).status() == 400
+    expect listed(deal.preview(deal.ann, [4], people(["sue"]))) == `take it ["sue"], agreed ["sue"]`
+    expect listed(deal.preview(deal.ann, [4], people(["al"]))) == ""
+    expect refusal(deal.preview(deal.sue, [2], everyone)) == "400 unknown_message"
+    expect deal.preview(deal.ann, [4], widest).status() == 400
   })
 }
 
-fn Deal.ask(self, by: TestClient, number: Int, to: Str) -> Reply {
-  by.post("{@thread}/disclosures", proposal(number, to))
+fn Deal.ask(self, by: TestClient, numbers: [Int], to: Str) -> Reply {
+  by.post("{@thread}/disclosures", proposal(numbers, to))
 }
 
 fn Deal.path_of(self, disclosure: Reply) -> Text {
@@ -493,9 +503,9 @@ fn consent(author: TestClient, disclosure: Str, approves: Bool) -> Reply {
 test "each author is asked about their own messages, and nobody else hears of it" {
   with_server(() => {
     deal = deal_with_asides()
-    asked = deal.ask(deal.ann, 4, everyone)
+    asked = deal.ask(deal.ann, [4], everyone)
     path = deal.path_of(asked)
-    expect listed(asked) == listed(deal.preview(deal.ann, 4, everyone))
+    expect listed(asked) == listed(deal.preview(deal.ann, [4], everyone))
     expect asked.json_at("consents") == `{"sue":"waiting","al":"waiting","ann":"approved"}`
 
     expect deal.sue.get(deal.thread).int_at("awaiting_your_consent") == 1
@@ -518,9 +528,9 @@ test "each author is asked about their own messages, and nobody else hears of it
 test "a requester can't consent for an author, or ask for what's already known" {
   with_server(() => {
     deal = deal_with_asides()
-    path = deal.path_of(deal.ask(deal.ann, 1, everyone))
+    path = deal.path_of(deal.ask(deal.ann, [1], everyone))
     expect refusal(consent(deal.ann, path, true)) == "403 not_an_author"
-    expect refusal(deal.ask(deal.ann, 4, people(["al"]))) == "409 nothing_to_disclose"
+    expect refusal(deal.ask(deal.ann, [4], people(["al"]))) == "409 nothing_to_disclose"
   })
 }
 
@@ -529,7 +539,7 @@ fn release(by: TestClient, disclosure: Str) -> Reply { by.post("{disclosure}/rel
 // Returns the path of Ann's disclosure of her message 4 to everyone, which each author has
 // approved.
 fn Deal.approved_disclosure(self) -> Text {
-  path = @path_of(@ask(@ann, 4, everyone))
+  path = @path_of(@ask(@ann, [4], everyone))
   for author in [@al, @sue] { expect consent(author, path, true).status() == 204 }
   path
 }
@@ -565,7 +575,7 @@ test "a release adds just the approved messages to the end of each recipient's t
 test "nothing is released while a consent is missing, declined or taken back" {
   with_server(() => {
     deal = deal_with_asides()
-    path = deal.path_of(deal.ask(deal.ann, 4, everyone))
+    path = deal.path_of(deal.ask(deal.ann, [4], everyone))
     _ = consent(deal.al, path, true)
     expect refusal(release(deal.ann, path)) == "409 consent_missing"
     _ = consent(deal.sue, path, true)
@@ -579,7 +589,7 @@ test "nothing is released while a consent is missing, declined or taken back" {
 test "a withdrawn disclosure waits for nobody, and can't be released" {
   with_server(() => {
     deal = deal_with_asides()
-    path = deal.path_of(deal.ask(deal.ann, 4, everyone))
+    path = deal.path_of(deal.ask(deal.ann, [4], everyone))
     expect refusal(deal.sue.post("{path}/withdraw", "")) == "403 not_the_requester"
     expect deal.ann.post("{path}/withdraw", "").status() == 204
     expect deal.sue.get(path).text_at("status") == "withdrawn"
@@ -603,22 +613,19 @@ test "one account can't fill the server with the largest disclosures" {
   set_time_limit(5m)
   with_server(() => {
     deal = open_deal()
-    for i in 4..threads.max_participants {
-      _ = sign_up("clerk{i}")
-      expect add(deal.ann, deal.thread, "clerk{i}", "Acme").status() == 201
-    }
+    for i in 4..threads.max_participants { _ = deal.hire("clerk{i}") }
 
     _ = deal.say(deal.al, people(["ann"]), "take it")
     for number in 1..200 {
       _ = deal.say(deal.ann, people(["ann"]), "note", quoting(number))
     }
 
-    path = deal.path_of(deal.ask(deal.ann, 200, everyone))
-    for _ in 1..100 { expect deal.ask(deal.ann, 200, everyone).status() == 201 }
-    expect deal.ask(deal.ann, 200, everyone).status() == 409
+    path = deal.path_of(deal.ask(deal.ann, [200], everyone))
+    for _ in 1..100 { expect deal.ask(deal.ann, [200], everyone).status() == 201 }
+    expect deal.ask(deal.ann, [200], everyone).status() == 409
 
     // That stops nobody else, and none of the disclosures that were already requested.
-    expect deal.ask(deal.al, 1, everyone).status() == 201
+    expect deal.ask(deal.al, [1], everyone).status() == 201
     expect consent(deal.al, path, true).status() == 204
     expect release(deal.ann, path).status() == 204
   })
@@ -633,8 +640,8 @@ test "an author who is asked for consent can't tell that an aside quotes them" {
     asked = worlds.secretly_either(
       owner: deal.ann,
       outsiders: [deal.sue, deal.sam],
-      () => deal.ask(deal.ann, 4, everyone),
-      () => deal.ask(deal.ann, 1, people(["sam"])),
+      () => deal.ask(deal.ann, [4], everyone),
+      () => deal.ask(deal.ann, [1], people(["sam"])),
     )
 
     expect consent(deal.sue, deal.path_of(asked), true).status() == 204
@@ -649,22 +656,22 @@ test "an outsider can't tell that disclosures were requested, answered, withdraw
   two_worlds.run(with_server, worlds => {
     deal = deal_with_asides()
     _ = deal.say(deal.sam, people(["sam"]), "a note")
-    _ = deal.ask(deal.sam, 1, everyone)
+    _ = deal.ask(deal.sam, [1], everyone)
     wait(1h)
     _ = worlds.secretly(owner: deal.ann, outsiders: [deal.sam], () => {
-      dropped = deal.path_of(deal.ask(deal.ann, 4, everyone))
+      dropped = deal.path_of(deal.ask(deal.ann, [4], everyone))
       expect consent(deal.al, dropped, false).status() == 204
       expect deal.ann.post("{dropped}/withdraw", "").status() == 204
-      expect deal.ask(deal.ann, 3, people(["sam"])).status() == 201
+      expect deal.ask(deal.ann, [3], people(["sam"])).status() == 201
 
-      asked = deal.ask(deal.ann, 4, people(["sue"]))
+      asked = deal.ask(deal.ann, [4], people(["sue"]))
       expect consent(deal.al, deal.path_of(asked), true).status() == 204
       expect release(deal.ann, deal.path_of(asked)).status() == 204
       asked
     })
 
     wait(1h)
-    _ = deal.ask(deal.sam, 1, people(["sue"]))
+    _ = deal.ask(deal.sam, [1], people(["sue"]))
     pages = "{deal.thread}/disclosures?limit=1"
     last = deal.sam.get("{pages}&cursor={deal.sam.get(pages).text_at("next")}")
     expect last.int_at("disclosures.size") == 1 and last.json_at("next") == "null"
@@ -675,7 +682,7 @@ test "an author can't tell what another author answered" {
   set_time_limit(5m)
   two_worlds.run(with_server, worlds => {
     deal = deal_with_asides()
-    path = deal.path_of(deal.ask(deal.ann, 4, everyone))
+    path = deal.path_of(deal.ask(deal.ann, [4], everyone))
     _ = worlds.secretly(owner: deal.ann, outsiders: [deal.sue], () => consent(deal.al, path, true))
     expect consent(deal.sue, path, true).status() == 204
     expect release(deal.sue, path).status() == 403
@@ -692,16 +699,6 @@ data Quotation is Json { message: Int, words: Text }
 
 fn quoting_words(quotes: [(Int, Str)]) -> Text {
   ",\"quotes\":" + json.encode(quotes.map(((message, words)) => Quotation { message, words }))
-}
-
-fn proposal_of(numbers: [Int], to: Str) -> Text { "\{\"messages\":{numbers},\"to\":{to}}" }
-
-fn Deal.preview_all(self, by: TestClient, numbers: [Int], to: Str) -> Reply {
-  by.post("{@thread}/disclosure-preview", proposal_of(numbers, to))
-}
-
-fn Deal.ask_all(self, by: TestClient, numbers: [Int], to: Str) -> Reply {
-  by.post("{@thread}/disclosures", proposal_of(numbers, to))
 }
 
 // The excerpts that a preview or a disclosure lists, as in `null lex: roof ["sue"]`.
@@ -724,30 +721,26 @@ fn Deal.approve_and_release(self, by: TestClient, author: TestClient, asked: Rep
 // Lex, whom this returns too, has advised Acme. Ann has sent Al an aside that quotes three words of
 // that. For Ann and Al, those are messages 1 and 2.
 fn deal_with_advice() -> (Deal, TestClient) {
-  (ann, al, lex) = (sign_up("ann"), sign_up("al"), sign_up("lex"))
-  (sue, sam) = (sign_up("sue"), sign_up("sam"))
-  deal = Deal { thread: open_thread(ann, "Sale of the mill", "Acme"), ann, al, sue, sam }
-  for name in ["al", "lex"] { expect add(ann, deal.thread, name, "Acme").status() == 201 }
-  expect add(ann, deal.thread, "sue", "Globex").status() == 201
-  expect add(sue, deal.thread, "sam", "Globex").status() == 201
+  deal = open_deal()
+  lex = deal.hire("lex")
   _ = deal.say(lex, acme, advice)
-  _ = deal.say(ann, people(["al"]), "Then 7 is fair.", quoting_words([(1, "roof is unsound")]))
+  _ = deal.say(deal.ann, people(["al"]), "Then 7 is fair.", quoting_words([(1, "roof is unsound")]))
   (deal, lex)
 }
 
 test "a preview lists an excerpt for those who wouldn't have its source" {
   with_server(() => {
     (deal, _) = deal_with_advice()
-    alone = deal.preview(deal.ann, 2, people(["sue"]))
+    alone = deal.preview(deal.ann, [2], people(["sue"]))
     expect listed(alone) == `Then 7 is fair. ["sue"]`
     expect alone.json_at("excerpts")
       == `[{"number":1,"author":"lex","words":"roof is unsound","new_readers":["sue"]}]`
 
-    both = deal.preview_all(deal.ann, [1, 2], people(["sue"]))
+    both = deal.preview(deal.ann, [1, 2], people(["sue"]))
     expect listed(both) == advice + ` ["sue"], Then 7 is fair. ["sue"]`
     expect both.json_at("excerpts") == "[]"
 
-    to_author = deal.preview(deal.ann, 2, people(["lex"]))
+    to_author = deal.preview(deal.ann, [2], people(["lex"]))
     expect listed(to_author) == `Then 7 is fair. ["lex"]` and excerpts(to_author) == ""
   })
 }
@@ -755,7 +748,7 @@ test "a preview lists an excerpt for those who wouldn't have its source" {
 test "an excerpt needs its author's consent, and its reader gets nothing else of the source" {
   with_server(() => {
     (deal, lex) = deal_with_advice()
-    asked = deal.ask(deal.ann, 2, people(["sue"]))
+    asked = deal.ask(deal.ann, [2], people(["sue"]))
     path = deal.path_of(asked)
     expect excerpts(asked) == `1 lex: roof is unsound ["sue"]`
     expect lex.get(deal.thread).int_at("awaiting_your_consent") == 1
@@ -784,19 +777,19 @@ test "an excerpt needs its author's consent, and its reader gets nothing else of
       == "400 misquoted"
 
     // Nor does she learn who else can read its source.
-    before = deal.preview(deal.sue, 1, people(["sam"]))
+    before = deal.preview(deal.sue, [1], people(["sam"]))
     expect listed(before) == `Then 7 is fair. ["sam"]`
     expect before.json_at("excerpts")
       == `[{"number":null,"author":"lex","words":"roof is unsound","new_readers":["sam"]}]`
-    deal.approve_and_release(deal.ann, lex, deal.ask(deal.ann, 1, people(["sam"])))
-    expect deal.preview(deal.sue, 1, people(["sam"])).body == before.body
-    hers = deal.preview(deal.ann, 2, people(["sam"]))
+    deal.approve_and_release(deal.ann, lex, deal.ask(deal.ann, [1], people(["sam"])))
+    expect deal.preview(deal.sue, [1], people(["sam"])).body == before.body
+    hers = deal.preview(deal.ann, [2], people(["sam"]))
     expect listed(hers) == `Then 7 is fair. ["sam"]` and excerpts(hers) == ""
-    onward = deal.ask(deal.sue, 1, people(["sam"]))
+    onward = deal.ask(deal.sue, [1], people(["sam"]))
     expect onward.json_at("consents") == `{"ann":"waiting","lex":"waiting"}`
 
     // If the source reaches her after all, the quotation gets her number for it.
-    deal.approve_and_release(deal.ann, lex, deal.ask(deal.ann, 1, people(["sue"])))
+    deal.approve_and_release(deal.ann, lex, deal.ask(deal.ann, [1], people(["sue"])))
     for _ in 0..2 {
       expect deal.message(deal.sue, 3).text_at("text") == advice
       expect deal.message(deal.sue, 1).int_at("quotes.0.number") == 3
@@ -814,12 +807,12 @@ test "a whole quotation brings its source, and an excerpt brings nothing that it
     _ = deal.say(deal.al, people(["ann"]), "C", whole)
     _ = deal.say(deal.al, people(["ann"]), "D", quoting_words([(2, "7 is fair")]))
 
-    c = deal.preview(deal.al, 3, people(["sue"]))
+    c = deal.preview(deal.al, [3], people(["sue"]))
     expect listed(c) == `Then 7 is fair. ["sue"], C ["sue"]`
     expect excerpts(c) == `1 lex: roof is unsound ["sue"]`
-    d = deal.preview(deal.al, 4, people(["sue"]))
+    d = deal.preview(deal.al, [4], people(["sue"]))
     expect listed(d) == `D ["sue"]` and excerpts(d) == `2 ann: 7 is fair ["sue"]`
-    expect deal.ask(deal.al, 4, people(["sue"])).json_at("consents")
+    expect deal.ask(deal.al, [4], people(["sue"])).json_at("consents")
       == `{"al":"approved","ann":"waiting"}`
   })
 }
@@ -831,7 +824,7 @@ test "each excerpt is listed once, in the order of its bytes" {
       (1, "roof is unsound"),
       (1, "Walk away"),
     ]))
-    preview = deal.preview_all(deal.al, [2, 3], globex)
+    preview = deal.preview(deal.al, [2, 3], globex)
     expect listed(preview) == `Then 7 is fair. ["sue","sam"], C ["sue","sam"]`
     expect excerpts(preview)
       == `1 lex: Walk away ["sue","sam"], 1 lex: roof is unsound ["sue","sam"]`
@@ -848,21 +841,21 @@ test "an excerpt counts as a message toward the limit of 200" {
     }
 
     numbers = List.filled_by(100, i => i + 4)
-    asked = deal.ask_all(deal.al, numbers, people(["sue"]))
+    asked = deal.ask(deal.al, numbers, people(["sue"]))
     expect asked.int_at("messages.size") == 100 and asked.int_at("excerpts.size") == 100
-    expect refusal(deal.ask_all(deal.al, numbers + [104], people(["sue"]))) == "409 too_many"
+    expect refusal(deal.ask(deal.al, numbers + [104], people(["sue"]))) == "409 too_many"
 
     // Message 1 quotes nothing, so it makes exactly 201.
-    expect refusal(deal.preview_all(deal.al, numbers + [1], people(["sue"]))) == "409 too_many"
+    expect refusal(deal.preview(deal.al, numbers + [1], people(["sue"]))) == "409 too_many"
   })
 }
 
 test "having seen an excerpt, a reader still needs consent to see it in another message" {
   with_server(() => {
     (deal, lex) = deal_with_advice()
-    deal.approve_and_release(deal.ann, lex, deal.ask(deal.ann, 2, people(["sue"])))
+    deal.approve_and_release(deal.ann, lex, deal.ask(deal.ann, [2], people(["sue"])))
     _ = deal.say(deal.ann, people(["al"]), "Again", quoting_words([(1, "roof is unsound")]))
-    again = deal.ask(deal.ann, 3, people(["sue"]))
+    again = deal.ask(deal.ann, [3], people(["sue"]))
     expect excerpts(again) == `1 lex: roof is unsound ["sue"]`
     expect refusal(release(deal.ann, deal.path_of(again))) == "409 consent_missing"
   })
@@ -873,18 +866,18 @@ test "the same words from two messages are one entry, until the viewer can read 
     (deal, lex) = deal_with_advice()
     _ = deal.say(lex, acme, "I repeat: the roof is unsound.")
     _ = deal.say(deal.ann, acme, "Again", quoting_words([(3, "roof is unsound")]))
-    deal.approve_and_release(deal.ann, lex, deal.ask_all(deal.ann, [2, 4], people(["sue"])))
-    deal.approve_and_release(deal.ann, lex, deal.ask(deal.ann, 2, people(["sam"])))
+    deal.approve_and_release(deal.ann, lex, deal.ask(deal.ann, [2, 4], people(["sue"])))
+    deal.approve_and_release(deal.ann, lex, deal.ask(deal.ann, [2], people(["sam"])))
     _ = sign_up("eve")
     expect add(deal.sue, deal.thread, "eve", "Globex").status() == 201
 
-    asked = deal.ask_all(deal.sue, [1, 2], globex)
+    asked = deal.ask(deal.sue, [1, 2], globex)
     path = deal.path_of(asked)
     expect excerpts(asked) == `null lex: roof is unsound ["sam","eve"]`
     expect excerpts(lex.get(path))
       == `1 lex: roof is unsound ["eve"], 2 lex: roof is unsound ["sam","eve"]`
 
-    deal.approve_and_release(deal.ann, lex, deal.ask(deal.ann, 1, people(["sue"])))
+    deal.approve_and_release(deal.ann, lex, deal.ask(deal.ann, [1], people(["sue"])))
     expect excerpts(deal.sue.get(path))
       == `null lex: roof is unsound ["sam","eve"], 3 lex: roof is unsound ["eve"]`
   })
@@ -895,7 +888,7 @@ test "an excerpt's reader sees who got the message that quotes it" {
   with_server(() => {
     (deal, lex) = deal_with_advice()
     _ = deal.say(deal.ann, widest, "Noted.", quoting_words([(1, "unsound")]))
-    deal.approve_and_release(deal.ann, lex, deal.ask(deal.ann, 3, people(["sue"])))
+    deal.approve_and_release(deal.ann, lex, deal.ask(deal.ann, [3], people(["sue"])))
     reply = deal.message(deal.sue, 1)
     expect reply.json_at("to") == `["ann","al","lex"]`
     expect reply.json_at("readers") == `["ann","al","lex","sue"]`
@@ -921,8 +914,8 @@ test "an excerpt's reader can't tell anything else about its source" {
     source = secret.int_at("number")
     quotes = quoting_words([(source, "roof is unsound"), (source, "Walk away")])
     again = deal.say(deal.ann, people(["ann"]), "Again", quotes).int_at("number")
-    deal.approve_and_release(deal.ann, lex, deal.ask_all(deal.ann, [2, again], people(["sue"])))
-    expect excerpts(deal.ask_all(deal.sue, [1, 2], everyone))
+    deal.approve_and_release(deal.ann, lex, deal.ask(deal.ann, [2, again], people(["sue"])))
+    expect excerpts(deal.ask(deal.sue, [1, 2], everyone))
       == `null lex: Walk away ["al","sam"], null lex: roof is unsound ["al","sam"]`
   })
 }
@@ -938,8 +931,8 @@ test "an excerpt's author can't tell what quotes them" {
     asked = worlds.secretly_either(
       owner: deal.ann,
       outsiders: [lex, deal.sue],
-      () => deal.ask(deal.ann, 2, globex),
-      () => deal.ask_all(deal.ann, [3, 4], everyone),
+      () => deal.ask(deal.ann, [2], globex),
+      () => deal.ask(deal.ann, [3, 4], everyone),
     )
 
     expect excerpts(lex.get(deal.path_of(asked))) == `1 lex: roof is unsound ["sue","sam"]`
@@ -1021,11 +1014,11 @@ test "a quotation comes with eight words from either side, wherever its message 
 test "an excerpt's reader gets the words around it only once its source reaches them" {
   with_server(() => {
     (deal, lex) = deal_with_advice()
-    deal.approve_and_release(deal.ann, lex, deal.ask(deal.ann, 2, globex))
+    deal.approve_and_release(deal.ann, lex, deal.ask(deal.ann, [2], globex))
     expect around(deal.message(deal.al, 2)) == [("The ", ". Walk away above 8.5.")]
     expect around(deal.message(deal.sue, 1)) == [("", "")]
 
-    deal.approve_and_release(deal.ann, lex, deal.ask(deal.ann, 1, people(["sue"])))
+    deal.approve_and_release(deal.ann, lex, deal.ask(deal.ann, [1], people(["sue"])))
     expect around(deal.message(deal.sue, 1)) == [("The ", ". Walk away above 8.5.")]
     expect around(deal.message(deal.sam, 1)) == [("", "")]
   })
@@ -1035,15 +1028,10 @@ test "an excerpt's reader gets the words around it only once its source reaches 
 
 // Bob, whom this returns too, is also of Acme. Al has sent Acme two messages.
 fn deal_with_bob() -> (Deal, TestClient) {
-  (deal, bob) = (open_deal(), sign_up("bob"))
-  expect add(deal.ann, deal.thread, "bob", "Acme").status() == 201
+  deal = open_deal()
+  bob = deal.hire("bob")
   for text in ["Our limit is 8.", "The roof is unsound."] { _ = deal.say(deal.al, acme, text) }
   (deal, bob)
-}
-
-// Returns the path of a new request of Ann's.
-fn Deal.ann_asks(self, numbers: [Int], names: [Text]) -> Text {
-  @path_of(@ask_all(@ann, numbers, people(names)))
 }
 
 fn Deal.al_answers(self, approves: Bool, paths: [Text]) {
@@ -1058,7 +1046,8 @@ fn Deal.answers_of_al(self, paths: [Text]) -> Text {
 test "declining takes back an approval of the same thing, until that's given again" {
   with_server(() => {
     (deal, _) = deal_with_bob()
-    (a, b) = (deal.ann_asks([1], ["sue"]), deal.ann_asks([1], ["sue"]))
+    a = deal.path_of(deal.ask(deal.ann, [1], people(["sue"])))
+    b = deal.path_of(deal.ask(deal.ann, [1], people(["sue"])))
     deal.al_answers(true, [a])
     deal.al_answers(false, [b])
     for _ in 0..2 {
@@ -1080,8 +1069,8 @@ test "declining takes back an approval of the same thing, until that's given aga
 test "a requester who declines takes back their own consent to the same thing" {
   with_server(() => {
     (deal, _) = deal_with_bob()
-    a = deal.path_of(deal.ask(deal.al, 1, people(["sue"])))
-    b = deal.path_of(deal.ask(deal.al, 1, people(["sue"])))
+    a = deal.path_of(deal.ask(deal.al, [1], people(["sue"])))
+    b = deal.path_of(deal.ask(deal.al, [1], people(["sue"])))
     deal.al_answers(false, [b])
     expect deal.answers_of_al([a, b]) == "declined declined"
     expect refusal(release(deal.al, a)) == "409 consent_missing"
@@ -1095,9 +1084,10 @@ test "a requester who declines takes back their own consent to the same thing" {
 test "declining takes back just the approvals that list all of it, for all of its readers" {
   with_server(() => {
     (deal, _) = deal_with_bob()
-    a = deal.ann_asks([1, 2], ["sue", "sam"])
-    (b, c) = (deal.ann_asks([1], ["sue"]), deal.ann_asks([1], ["sue"]))
-    d = deal.ann_asks([1], ["sam"])
+    a = deal.path_of(deal.ask(deal.ann, [1, 2], people(["sue", "sam"])))
+    b = deal.path_of(deal.ask(deal.ann, [1], people(["sue"])))
+    c = deal.path_of(deal.ask(deal.ann, [1], people(["sue"])))
+    d = deal.path_of(deal.ask(deal.ann, [1], people(["sam"])))
     deal.al_answers(true, [a, d])
     deal.al_answers(false, [b])
     expect deal.answers_of_al([a, b, c, d]) == "declined declined waiting approved"
@@ -1112,8 +1102,9 @@ test "declining takes back just the approvals that list all of it, for all of it
 test "declining leaves alone a closed disclosure, and another requester's" {
   with_server(() => {
     (deal, bob) = deal_with_bob()
-    (a, b) = (deal.ann_asks([1], ["sue"]), deal.ann_asks([1], ["sue"]))
-    c = deal.path_of(deal.ask(bob, 1, people(["sue"])))
+    a = deal.path_of(deal.ask(deal.ann, [1], people(["sue"])))
+    b = deal.path_of(deal.ask(deal.ann, [1], people(["sue"])))
+    c = deal.path_of(deal.ask(bob, [1], people(["sue"])))
     deal.al_answers(true, [a, c])
     expect deal.ann.post("{a}/withdraw", "").status() == 204
 
@@ -1142,8 +1133,10 @@ test "declining an excerpt takes back an approval of the same words, whatever th
       _ = deal.say(deal.ann, acme, "See this.", quoting_words([quote]))
     }
 
-    (a, b) = (deal.ann_asks([4], ["sue"]), deal.ann_asks([5], ["sue"]))
-    (c, whole) = (deal.ann_asks([6], ["sue"]), deal.ann_asks([2, 3], ["sue"]))
+    a = deal.path_of(deal.ask(deal.ann, [4], people(["sue"])))
+    b = deal.path_of(deal.ask(deal.ann, [5], people(["sue"])))
+    c = deal.path_of(deal.ask(deal.ann, [6], people(["sue"])))
+    whole = deal.path_of(deal.ask(deal.ann, [2, 3], people(["sue"])))
     deal.al_answers(true, [a, c, whole])
     deal.al_answers(false, [b])
     expect deal.answers_of_al([a, c, whole]) == "declined approved approved"
@@ -1155,15 +1148,14 @@ test "declining an excerpt takes back an approval of the same words, whatever th
 test "declining a message leaves alone an excerpt of it, and another thread's requests" {
   with_server(() => {
     (deal, _) = deal_with_bob()
-    other = Deal { ..deal, thread: open_thread(deal.ann, "Another", "Acme") }
-    for name in ["al", "bob"] { _ = add(deal.ann, other.thread, name, "Acme") }
-    _ = add(deal.ann, other.thread, "sue", "Globex")
-    _ = add(deal.sue, other.thread, "sam", "Globex")
+    other = deal_among(deal.ann, deal.al, deal.sue, deal.sam)
+    expect add(deal.ann, other.thread, "bob", "Acme").status() == 201
     for text in ["Our limit is 8.", "The roof is unsound."] { _ = other.say(deal.al, acme, text) }
     _ = deal.say(deal.ann, acme, "See this.", quoting_words([(2, "unsound")]))
 
-    (a, b) = (deal.ann_asks([3], ["sue"]), deal.ann_asks([2], ["sue"]))
-    c = other.ann_asks([2], ["sue"])
+    a = deal.path_of(deal.ask(deal.ann, [3], people(["sue"])))
+    b = deal.path_of(deal.ask(deal.ann, [2], people(["sue"])))
+    c = other.path_of(other.ask(deal.ann, [2], people(["sue"])))
     deal.al_answers(true, [a, c])
     deal.al_answers(false, [b])
     expect deal.answers_of_al([a, c]) == "approved approved"
@@ -1179,7 +1171,7 @@ test "nobody but the requester can tell that declining took back an approval" {
   set_time_limit(5m)
   two_worlds.run(with_server, worlds => {
     deal = deal_with_asides()
-    (a, b) = (deal.approved_disclosure(), deal.path_of(deal.ask(deal.ann, 4, everyone)))
+    (a, b) = (deal.approved_disclosure(), deal.path_of(deal.ask(deal.ann, [4], everyone)))
     _ = worlds.secretly(owner: deal.ann, outsiders: [deal.sue, deal.sam], () => {
       reply = consent(deal.al, b, false)
       expect refusal(release(deal.ann, a)) == "409 consent_missing"
@@ -1202,10 +1194,11 @@ test "an excerpt's new readers count together, whichever sources they would get 
       _ = deal.say(deal.ann, people(["al"]), "See this.", quoting_words([(source, "unsound")]))
     }
 
-    (both, half) = (deal.ann_asks([6, 7], ["sue", "sam"]), deal.ann_asks([6], ["sue", "sam"]))
+    both = deal.path_of(deal.ask(deal.ann, [6, 7], people(["sue", "sam"])))
+    half = deal.path_of(deal.ask(deal.ann, [6], people(["sue", "sam"])))
     expect excerpts(deal.al.get(both)) == `3 al: unsound ["sam"], 4 al: unsound ["sue"]`
     deal.al_answers(true, [both, half])
-    deal.al_answers(false, [deal.ann_asks([5], ["sue", "sam"])])
+    deal.al_answers(false, [deal.path_of(deal.ask(deal.ann, [5], people(["sue", "sam"])))])
     expect deal.answers_of_al([both, half]) == "declined approved"
   })
 }
@@ -1242,7 +1235,7 @@ test "when a release races with an author's change of mind, just one of them suc
 test "when a release races with an excerpt's author declining, just one of them succeeds" {
   with_server(() => {
     (deal, lex) = deal_with_advice()
-    path = deal.path_of(deal.ask(deal.ann, 2, people(["sue"])))
+    path = deal.path_of(deal.ask(deal.ann, [2], people(["sue"])))
     expect consent(lex, path, true).status() == 204
     replies = simulate(only: [], () => tasks.map_index(2, i => {
       if i == 0 { release(deal.ann, path) } else { consent(lex, path, false) }
@@ -1257,7 +1250,8 @@ test "when a release races with an excerpt's author declining, just one of them 
 test "a release that races with the declining of another request goes first, or not at all" {
   with_server(() => {
     (deal, _) = deal_with_bob()
-    (a, b) = (deal.ann_asks([1], ["sue"]), deal.ann_asks([1], ["sue"]))
+    a = deal.path_of(deal.ask(deal.ann, [1], people(["sue"])))
+    b = deal.path_of(deal.ask(deal.ann, [1], people(["sue"])))
     deal.al_answers(true, [a])
     statuses = simulate(only: [], () => tasks.map_index(2, i => {
       if i == 0 { release(deal.ann, a).status() } else { consent(deal.al, b, false).status() }
@@ -1341,7 +1335,8 @@ test "whatever fails, a consent that was taken back stays taken back" {
 test "whatever fails, an author's no is saved together with the approvals that it takes back" {
   with_server(() => {
     (deal, _) = deal_with_bob()
-    (a, b) = (deal.ann_asks([1], ["sue"]), deal.ann_asks([1], ["sue"]))
+    a = deal.path_of(deal.ask(deal.ann, [1], people(["sue"])))
+    b = deal.path_of(deal.ask(deal.ann, [1], people(["sue"])))
     deal.al_answers(true, [a])
     reply = simulate(() => consent(deal.al, b, false))
     is_declined = deal.answers_of_al([b]) == "declined"
@@ -1365,13 +1360,13 @@ fn set_up_customer(name: Str) -> Customer {
     `{"to":"widest","text":"no","answers":[1],"quotes":[{"message":1}]}`,
   ).status() == 201
   _ = owner.post("{thread}/messages", "\{\"to\":{people([name])},\"text\":\"{name} thinks\"}")
-  expect owner.post("{thread}/disclosure-preview", proposal(3, everyone)).status() == 200
+  expect owner.post("{thread}/disclosure-preview", proposal([3], everyone)).status() == 200
 
   // Of these disclosures, one stays open.
   companies = json.object().put("companies", ["{name} Supplies"]).finish()
   groups: List<Text> = [everyone, people(["{name}-seller"]), companies]
   paths = groups.map(
-    to => "{thread}/disclosures/{owner.post("{thread}/disclosures", proposal(3, to)).text_at("id")}"
+    to => "{thread}/disclosures/{owner.post("{thread}/disclosures", proposal([3], to)).text_at("id")}"
   )
   expect consent(owner, paths[0], true).status() == 204
   expect release(owner, paths[1]).status() == 204
