@@ -5,56 +5,14 @@ import server/access_test { Customer }
 import server/request_search
 import server/scenarios { Reply, TestClient, anonymous, as_user, kill, start, wait }
 import server/two_worlds
+import ./scenes/helpers {
+  Deal, acme, add, advice, around, consent, deal_among, deal_with_advice, deal_with_asides,
+  deal_with_bob, everyone, excerpts, globex, listed, log_in, open_deal, open_thread, people,
+  proposal, quoting, quoting_words, refusal, release, sign_up, widest, with_server,
+}
 import ./threads
 
 with scenarios
-
-fn with_server(scene: fn()) { scenarios.run(main, scene) }
-
-fn sign_up(name: Str) -> TestClient {
-  as_user(name).with_login(anonymous().post("/join", "name={name}&password={name}+password", :form))
-}
-
-fn log_in(name: Str) -> TestClient {
-  as_user(name)
-    .with_login(anonymous().post("/login", "name={name}&password={name}+password", :form))
-}
-
-// Returns the new thread's path.
-fn open_thread(opener: TestClient, title: Str, company: Str) -> Text {
-  reply =
-    opener.post("/threads", json.object().put("title", title).put("company", company).finish())
-  "/threads/{reply.text_at("id")}"
-}
-
-fn add(by: TestClient, thread: Str, name: Str, company: Str) -> Reply {
-  by.post("{thread}/participants", json.object().put("name", name).put("company", company).finish())
-}
-
-// A refusal's status and code, as in "409 too_many".
-fn refusal(reply: Reply) -> Text { "{reply.status()} {reply.text_at("error")}" }
-
-// Ann buys for Acme, and Al is her lawyer. Sue sells for Globex, and Sam is hers.
-data Deal { thread: Text, ann: TestClient, al: TestClient, sue: TestClient, sam: TestClient }
-
-fn open_deal() -> Deal {
-  deal_among(sign_up("ann"), sign_up("al"), sign_up("sue"), sign_up("sam"))
-}
-
-fn deal_among(ann: TestClient, al: TestClient, sue: TestClient, sam: TestClient) -> Deal {
-  thread = open_thread(ann, "Sale of the mill", "Acme")
-  expect add(ann, thread, "al", "Acme").status() == 201
-  expect add(ann, thread, "sue", "Globex").status() == 201
-  expect add(sue, thread, "sam", "Globex").status() == 201
-  Deal { thread, ann, al, sue, sam }
-}
-
-// Signs someone up, and has Ann add them to Acme.
-fn Deal.hire(self, name: Str) -> TestClient {
-  newcomer = sign_up(name)
-  expect add(@ann, @thread, name, "Acme").status() == 201
-  newcomer
-}
 
 // ## Threads
 
@@ -207,29 +165,6 @@ test "threads are listed newest first, in pages" {
 
 // ## Messages
 
-const everyone = `"everyone"`
-
-fn people(names: [Text]) -> Text { json.object().put("people", names).finish() }
-
-// `to` is JSON, and `more` is any other fields, each after a comma.
-fn Deal.say(self, author: TestClient, to: Str, text: Str, more: Str = "") -> Reply {
-  author.post("{@thread}/messages", "\{\"to\":{to},\"text\":{json.quote(text)}{more}}")
-}
-
-fn Deal.message(self, reader: TestClient, number: Int) -> Reply {
-  reader.get("{@thread}/messages/{number}")
-}
-
-// The reader's whole thread, as in "1 hello, 2 goodbye".
-fn Deal.read_by(self, reader: TestClient) -> Text {
-  page = reader.get("{@thread}/messages")
-  List
-    .filled_by(page.int_at("messages.size"), i => {
-      "{page.int_at("messages.{i}.number")} {page.text_at("messages.{i}.text")}"
-    })
-    .join(", ")
-}
-
 test "each reader has a thread of their own, with no gaps" {
   with_server(() => {
     deal = open_deal()
@@ -354,8 +289,6 @@ test "an outsider can't tell that an aside was sent" {
 
 // ## Replies
 
-const widest = `"widest"`
-
 test "the widest audience for a reply is those who can read all that it answers" {
   with_server(() => {
     deal = open_deal()
@@ -448,34 +381,6 @@ fn linking_to_first(answers: Size, quotes: Size) -> Text {
 
 // ## Disclosures
 
-fn quoting(number: Int) -> Text { ",\"quotes\":[\{\"message\":{number}}]" }
-
-fn proposal(numbers: [Int], to: Str) -> Text { "\{\"messages\":{numbers},\"to\":{to}}" }
-
-fn Deal.preview(self, by: TestClient, numbers: [Int], to: Str) -> Reply {
-  by.post("{@thread}/disclosure-preview", proposal(numbers, to))
-}
-
-// The messages that a preview or a disclosure lists, as in `pay 8 ["sue"], agreed ["sue"]`.
-fn listed(reply: Reply) -> Text {
-  List
-    .filled_by(reply.int_at("messages.size"), i => {
-      "{reply.text_at("messages.{i}.text")} {reply.json_at("messages.{i}.new_readers")}"
-    })
-    .join(", ")
-}
-
-// Ann's message 4 answers her 3, and quotes Al's 2, which quotes Sue's 1. Sam can read none of
-// them.
-fn deal_with_asides() -> Deal {
-  deal = open_deal()
-  _ = deal.say(deal.sue, people(["ann", "al"]), "floor 8")
-  _ = deal.say(deal.al, people(["ann"]), "take it", quoting(1))
-  _ = deal.say(deal.ann, people(["al"]), "we have 9")
-  _ = deal.say(deal.ann, widest, "agreed", `,"answers":[3]` + quoting(2))
-  deal
-}
-
 test "a preview lists what's quoted, all the way down, for those who can't yet read it" {
   with_server(() => {
     deal = deal_with_asides()
@@ -486,18 +391,6 @@ test "a preview lists what's quoted, all the way down, for those who can't yet r
     expect refusal(deal.preview(deal.sue, [2], everyone)) == "400 unknown_message"
     expect deal.preview(deal.ann, [4], widest).status() == 400
   })
-}
-
-fn Deal.ask(self, by: TestClient, numbers: [Int], to: Str) -> Reply {
-  by.post("{@thread}/disclosures", proposal(numbers, to))
-}
-
-fn Deal.path_of(self, disclosure: Reply) -> Text {
-  "{@thread}/disclosures/{disclosure.text_at("id")}"
-}
-
-fn consent(author: TestClient, disclosure: Str, approves: Bool) -> Reply {
-  author.put("{disclosure}/consent", json.object().put("approve", approves).finish())
 }
 
 test "each author is asked about their own messages, and nobody else hears of it" {
@@ -532,16 +425,6 @@ test "a requester can't consent for an author, or ask for what's already known" 
     expect refusal(consent(deal.ann, path, true)) == "403 not_an_author"
     expect refusal(deal.ask(deal.ann, [4], people(["al"]))) == "409 nothing_to_disclose"
   })
-}
-
-fn release(by: TestClient, disclosure: Str) -> Reply { by.post("{disclosure}/release", "") }
-
-// Returns the path of Ann's disclosure of her message 4 to everyone, which each author has
-// approved.
-fn Deal.approved_disclosure(self) -> Text {
-  path = @path_of(@ask(@ann, [4], everyone))
-  for author in [@al, @sue] { expect consent(author, path, true).status() == 204 }
-  path
 }
 
 test "a release adds just the approved messages to the end of each recipient's thread" {
@@ -690,43 +573,6 @@ test "an author can't tell what another author answered" {
 }
 
 // ## Excerpts
-
-const advice = "The roof is unsound. Walk away above 8.5."
-const acme = `{"companies":["Acme"]}`
-const globex = `{"companies":["Globex"]}`
-
-data Quotation is Json { message: Int, words: Text }
-
-fn quoting_words(quotes: [(Int, Str)]) -> Text {
-  ",\"quotes\":" + json.encode(quotes.map(((message, words)) => Quotation { message, words }))
-}
-
-// The excerpts that a preview or a disclosure lists, as in `null lex: roof ["sue"]`.
-fn excerpts(reply: Reply) -> Text {
-  List
-    .filled_by(reply.int_at("excerpts.size"), i => {
-      at = "excerpts.{i}"
-      (number, author) = (reply.json_at("{at}.number"), reply.text_at("{at}.author"))
-      "{number} {author}: {reply.text_at("{at}.words")} {reply.json_at("{at}.new_readers")}"
-    })
-    .join(", ")
-}
-
-// Releases a disclosure that waits for nobody but `author`.
-fn Deal.approve_and_release(self, by: TestClient, author: TestClient, asked: Reply) {
-  expect consent(author, @path_of(asked), true).status() == 204
-  expect release(by, @path_of(asked)).status() == 204
-}
-
-// Lex, whom this returns too, has advised Acme. Ann has sent Al an aside that quotes three words of
-// that. For Ann and Al, those are messages 1 and 2.
-fn deal_with_advice() -> (Deal, TestClient) {
-  deal = open_deal()
-  lex = deal.hire("lex")
-  _ = deal.say(lex, acme, advice)
-  _ = deal.say(deal.ann, people(["al"]), "Then 7 is fair.", quoting_words([(1, "roof is unsound")]))
-  (deal, lex)
-}
 
 test "a preview lists an excerpt for those who wouldn't have its source" {
   with_server(() => {
@@ -943,13 +789,6 @@ test "an excerpt's author can't tell what quotes them" {
 
 // ## The words around a quotation
 
-// The `before` and `after` of each of a message's quotations.
-fn around(message: Reply) -> List<(Text, Text)> {
-  List.filled_by(message.int_at("quotes.size"), i => {
-    (message.text_at("quotes.{i}.before"), message.text_at("quotes.{i}.after"))
-  })
-}
-
 const offer = "We have read the survey with care and we cannot accept 7 million unless you take on "
   + "the whole cost of the roof repairs."
 
@@ -1025,23 +864,6 @@ test "an excerpt's reader gets the words around it only once its source reaches 
 }
 
 // ## Declining
-
-// Bob, whom this returns too, is also of Acme. Al has sent Acme two messages.
-fn deal_with_bob() -> (Deal, TestClient) {
-  deal = open_deal()
-  bob = deal.hire("bob")
-  for text in ["Our limit is 8.", "The roof is unsound."] { _ = deal.say(deal.al, acme, text) }
-  (deal, bob)
-}
-
-fn Deal.al_answers(self, approves: Bool, paths: [Text]) {
-  for path in paths { expect consent(@al, path, approves).status() == 204 }
-}
-
-// Al's answer in each of these disclosures, as in "approved waiting".
-fn Deal.answers_of_al(self, paths: [Text]) -> Text {
-  paths.map(path => @al.get(path).text_at("consents.al")).join(" ")
-}
 
 test "declining takes back an approval of the same thing, until that's given again" {
   with_server(() => {
