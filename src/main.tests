@@ -1,383 +1,18 @@
 // These tests run the real server on a simulated network, disk and clock.
-import json { Json }
+import json
 import tasks
 import server/access_test { Customer }
 import server/request_search
-import server/scenarios { Reply, TestClient, anonymous, as_user, kill, start, wait }
+import server/scenarios { kill, start, wait }
 import server/two_worlds
+import /src/threads
 import ./scenes/helpers {
   Deal, acme, add, advice, around, consent, deal_among, deal_with_advice, deal_with_asides,
   deal_with_bob, everyone, excerpts, globex, listed, log_in, open_deal, open_thread, people,
   proposal, quoting, quoting_words, refusal, release, sign_up, widest, with_server,
 }
-import ./threads
 
 with scenarios
-
-// ## Threads
-
-test "a member opens a thread" {
-  with_server(() => {
-    ann = sign_up("ann")
-    body = `{"title":"Sale of the mill","company":"Acme"}`
-    expect ann.post("/threads", body).text_at("title") == "Sale of the mill"
-    expect ann.post("/threads", `{"title":" ","company":"Acme"}`).status() == 400
-    expect anonymous().post("/threads", body).status() == 401
-  })
-}
-
-test "only its participants see a thread" {
-  with_server(() => {
-    Deal { thread, sam, .. } = open_deal()
-    expect sam.get(thread).json_at("participants.3")
-      == `{"name":"sam","company":"Globex","added_by":"sue"}`
-
-    eve = sign_up("eve")
-    expect eve.get(thread).body == eve.get("/threads/none").body
-    expect add(eve, thread, "eve", "Initech").status() == 404
-    expect eve.get("/threads").int_at("threads.size") == 0
-  })
-}
-
-test "only a company's own people can add to it, however it's spelled" {
-  with_server(() => {
-    Deal { thread, ann, sue, .. } = open_deal()
-    _ = sign_up("eve")
-    expect refusal(add(ann, thread, "eve", "Globex")) == "403 not_your_company"
-    expect refusal(add(ann, thread, "eve", " GLOBEX")) == "403 not_your_company"
-    expect refusal(add(ann, thread, "SUE", "Acme")) == "409 already_participant"
-    expect refusal(add(ann, thread, "nobody", "Acme")) == "400 unknown_person"
-    expect add(sue, thread, "Eve", "globex").json_at("participants.4")
-      == `{"name":"eve","company":"Globex","added_by":"sue"}`
-  })
-}
-
-test "nobody can be added under a company or a name that looks just like another's" {
-  with_server(() => {
-    Deal { thread, ann, sue, .. } = open_deal()
-    for name in ["eve", "Sue Smith", "Sue  Smith"] { _ = sign_up(name) }
-    expect add(sue, thread, "Sue Smith", "Globex").status() == 201
-    (name, company) = each(("eve", "Globex\u{200b}"), ("Sue  Smith", "Acme"))
-    expect refusal(add(ann, thread, name, company)) == "409 look_alike"
-    expect sue.get(thread).int_at("participants.size") == 5
-  })
-}
-
-test "a look-alike account keeps the real one out, and other reasons to refuse come first" {
-  with_server(() => {
-    Deal { thread, ann, sue, .. } = open_deal()
-    for name in ["l ex", "lex"] { _ = sign_up(name) }
-    expect add(ann, thread, "l ex", "Acme").status() == 201
-    expect refusal(add(sue, thread, "lex", "Globex")) == "409 look_alike"
-    expect refusal(add(sue, thread, "lex", "Acme")) == "403 not_your_company"
-    expect refusal(add(sue, thread, "al", "Acme")) == "409 already_participant"
-  })
-}
-
-test "a company that matches the adder's only by taking one letter for several is refused" {
-  with_server(() => {
-    (ann, sue) = (sign_up("ann"), sign_up("sue"))
-    for (own, other) in [
-      ("Weiß", "Weiss"),
-      ("Weiß", "WEISS"),
-      ("Weiss", "Weiß"),
-      ("fin", "\u{fb01}n"),
-    ] {
-      thread = open_thread(ann, "Sale", own)
-      expect refusal(add(ann, thread, "sue", other)) == "409 look_alike"
-      expect sue.get(thread).status() == 404
-    }
-  })
-}
-
-test "case, spaces at either end and an accent's encoding don't make another company" {
-  with_server(() => {
-    ann = sign_up("ann")
-    _ = sign_up("al")
-    for (own, typed) in [("Weiß", " WEIß "), ("Müller", "MÜLLER"), ("Müller", "Mu\u{308}ller")] {
-      expect add(ann, open_thread(ann, "Sale", own), "al", typed).text_at("participants.1.company")
-        == own
-    }
-  })
-}
-
-test "someone else's company is theirs, even with one letter taken for several" {
-  with_server(() => {
-    ann = sign_up("ann")
-    for name in ["sue", "sam"] { _ = sign_up(name) }
-    thread = open_thread(ann, "Sale", "Müller")
-    expect add(ann, thread, "sue", "Weiß").status() == 201
-    expect refusal(add(ann, thread, "sam", "Weiss")) == "403 not_your_company"
-  })
-}
-
-test "a member whose name is an email address can be added" {
-  with_server(() => {
-    (ann, sue) = (sign_up("ann"), sign_up("sue@globex.com"))
-    others: List<Text> = ["Sue @ Globex", "sue@"]
-    clients = others.map(name => sign_up(name))
-    thread = open_thread(ann, "Sale", "Acme")
-    expect add(ann, thread, "SUE@GLOBEX.COM", "Globex").json_at("participants.1")
-      == `{"name":"sue@globex.com","company":"Globex","added_by":"ann"}`
-    for name in others { expect add(sue, thread, name, "Globex").status() == 201 }
-
-    sent = ann.post("{thread}/messages", `{"to":{"people":["sue@globex.com"]},"text":"hi"}`)
-    expect sent.json_at("readers") == `["ann","sue@globex.com"]`
-    expect ([sue] + clients).map(it => it.get(thread).int_at("message_count")) == [1, 0, 0]
-    expect refusal(add(ann, thread, "Sue@Globex.com", "Acme")) == "409 already_participant"
-    expect refusal(add(ann, thread, "nobody@globex.com", "Acme")) == "400 unknown_person"
-  })
-}
-
-test "an account's name doesn't pair the long s with S" {
-  with_server(() => {
-    Deal { thread, ann, .. } = open_deal()
-    _ = sign_up("ſx")
-    expect refusal(add(ann, thread, "SX", "Acme")) == "400 unknown_person"
-    added = add(ann, thread, "ſX", "Acme")
-    expect added.status() == 201 and added.text_at("participants.4.name") == "ſx"
-  })
-}
-
-// Other writers wait while a name is looked up, and one with this many accents is slow to compare.
-test "a huge name is refused before it's looked up" {
-  with_server(() => {
-    Deal { thread, ann, .. } = open_deal()
-    name = "a" + "\u{301}\u{316}".repeat(10_000)
-    expect refusal(add(ann, thread, name, "Acme")) == "400 bad_request"
-  })
-}
-
-test "threads are listed newest first, in pages" {
-  with_server(() => {
-    ann = sign_up("ann")
-    for title in ["one", "two", "six"] {
-      _ = open_thread(ann, title, "Acme")
-      wait(1s)
-    }
-
-    first = ann.get("/threads?limit=2")
-    expect first.text_at("threads.0.title") == "six" and first.text_at("threads.1.title") == "two"
-    last = ann.get("/threads?limit=2&cursor={first.text_at("next")}")
-    expect last.text_at("threads.0.title") == "one" and last.json_at("next") == "null"
-  })
-}
-
-// ## Messages
-
-test "each reader has a thread of their own, with no gaps" {
-  with_server(() => {
-    deal = open_deal()
-    _ = deal.say(deal.sue, everyone, "ask 9")
-    expect deal.say(deal.ann, `{"companies":["Acme"]}`, "pay 8").json_at("to") == `["ann","al"]`
-    expect deal.say(deal.sam, people(["al", "al"]), "lunch").json_at("to") == `["al","sam"]`
-    expect deal.say(deal.ann, everyone, "bid 7").int_at("number") == 3
-
-    expect deal.read_by(deal.al) == "1 ask 9, 2 pay 8, 3 lunch, 4 bid 7"
-    expect deal.read_by(deal.sam) == "1 ask 9, 2 lunch, 3 bid 7"
-    expect deal.read_by(deal.sue) == "1 ask 9, 2 bid 7"
-    expect deal.message(deal.sue, each(-1, 0, 3, Int.max_value())).status() == 404
-  })
-}
-
-test "a message needs an audience that's in the thread" {
-  with_server(() => {
-    deal = open_deal()
-    expect refusal(deal.say(deal.ann, people(["al", "eve"]), "hi")) == "400 unknown_person"
-    expect refusal(deal.say(deal.ann, `{"companies":["Acme","Initech"]}`, "hi"))
-      == "400 unknown_company"
-    expect deal.say(deal.ann, people([]), "hi").status() == 400
-    expect deal.say(deal.ann, "null", "hi").status() == 400
-    expect deal.ann.post("{deal.thread}/messages", `{"text":"hi"}`).status() == 400
-    expect deal.read_by(deal.ann) == ""
-  })
-}
-
-test "an audience names people or companies, just as the thread spells them" {
-  with_server(() => {
-    (deal, _) = deal_with_bob()
-    expect refusal(deal.say(deal.ann, people(["Al"]), "hi")) == "400 unknown_person"
-    expect refusal(deal.say(deal.ann, `{"companies":["acme"]}`, "hi")) == "400 unknown_company"
-    expect refusal(deal.say(deal.ann, `{"people":["al"],"companies":["Globex"]}`, "hi"))
-      == "400 bad_request"
-    expect deal.ann.get(deal.thread).int_at("message_count") == 2
-  })
-}
-
-// A terminal takes U+009B as it does ESC [, and this code hides the words that follow it.
-test "a message can't carry a terminal's control codes" {
-  with_server(() => {
-    deal = open_deal()
-    expect deal.say(deal.ann, everyone, "We accept\u{9b}8m if you pay the costs").status() == 400
-    expect deal.read_by(deal.sue) == ""
-  })
-}
-
-test "someone who joins late reads nothing from before" {
-  with_server(() => {
-    (deal, eve) = (open_deal(), sign_up("eve"))
-    _ = deal.say(deal.ann, everyone, "before")
-    _ = add(deal.ann, deal.thread, "eve", "Acme")
-    expect eve.get(deal.thread).json_at("last_activity") == "null"
-    _ = deal.say(deal.ann, everyone, "after")
-    expect deal.read_by(eve) == "1 after"
-  })
-}
-
-test "messages come in pages, and the last one sets the time of last activity" {
-  with_server(() => {
-    deal = open_deal()
-    for text in ["a", "b", "c", "d"] {
-      wait(1h)
-      _ = deal.say(deal.ann, everyone, text)
-    }
-
-    page = deal.sue.get("{deal.thread}/messages?after=1&limit=2")
-    expect page.int_at("count") == 4 and page.int_at("messages.size") == 2
-    expect page.text_at("messages.0.text") == "b"
-    expect deal.sue.get("{deal.thread}/messages?after=9").int_at("messages.size") == 0
-    expect deal.sue.get(deal.thread).text_at("last_activity")
-      == deal.message(deal.sue, 4).text_at("sent_at")
-  })
-}
-
-test "a page has 50 messages by default, and at most 100" {
-  with_server(() => {
-    (deal, _) = deal_with_bob()
-    for _ in 0..99 { _ = deal.say(deal.al, acme, "More.") }
-    for (query, size) in [("", 50), ("?limit=100", 100)] {
-      page = deal.ann.get("{deal.thread}/messages{query}")
-      expect page.int_at("messages.size") == size and page.int_at("count") == 101
-    }
-
-    for query in ["limit=0", "limit=101", "after=-1"] {
-      expect refusal(deal.ann.get("{deal.thread}/messages?{query}")) == "400 bad_request"
-    }
-  })
-}
-
-test "an idempotency key is for one request, and for one account" {
-  with_server(() => {
-    deal = open_deal()
-    ann = deal.ann.with_header("idempotency-key", "k1")
-    expect deal.say(ann, everyone, "7").status() == 201
-    expect refusal(deal.say(ann, everyone, "8")) == "409 key_reused"
-    expect deal.say(deal.sue.with_header("idempotency-key", "k1"), everyone, "9").status() == 201
-    expect deal.read_by(deal.sam) == "1 7, 2 9"
-  })
-}
-
-test "an outsider can't tell that an aside was sent" {
-  set_time_limit(5m)
-  two_worlds.run(with_server, worlds => {
-    deal = open_deal()
-    _ = deal.say(deal.sue, everyone, "ask 9")
-    wait(1h)
-    _ = worlds.secretly(
-      owner: deal.ann,
-      outsiders: [deal.sue, anonymous()],
-      () => deal.say(deal.ann, people(["al"]), "pay 8"),
-    )
-
-    // Nor do the numbers and ids that come later give it away.
-    _ = deal.sue.get(deal.thread)
-    _ = deal.say(deal.sue, everyone, "well?")
-    _ = open_thread(deal.sue, "Another", "Globex")
-    _ = sign_up("eve")
-  })
-}
-
-// ## Replies
-
-test "the widest audience for a reply is those who can read all that it answers" {
-  with_server(() => {
-    deal = open_deal()
-    _ = deal.say(deal.ann, people(["al", "sue"]), "one")
-    _ = deal.say(deal.sam, people(["al", "sue"]), "two")
-
-    path = "{deal.thread}/reply-audience"
-    expect deal.al.get("{path}?message=1").body == people(["ann", "al", "sue"])
-    expect deal.al.get("{path}?message=1&message=2").body == people(["al", "sue"])
-    expect refusal(deal.ann.get("{path}?message=2")) == "400 unknown_message"
-    expect deal.al.get(path).status() == 400
-
-    expect deal.say(deal.al, widest, "both", `,"answers":[1,2]`).json_at("to") == `["al","sue"]`
-    expect refusal(deal.say(deal.al, widest, "neither")) == "400 not_a_reply"
-  })
-}
-
-test "a reply may go to fewer people than its source did, but not to others" {
-  with_server(() => {
-    deal = open_deal()
-    _ = deal.say(deal.ann, people(["al", "sue"]), "one")
-    expect deal.say(deal.al, people(["ann"]), "two", `,"answers":[1]`).status() == 201
-    expect refusal(deal.say(deal.al, each(everyone, people(["sam"])), "no", `,"answers":[1]`))
-      == "409 audience_too_wide"
-    expect refusal(deal.say(deal.sam, everyone, "no", `,"answers":[1]`)) == "400 unknown_message"
-    expect deal.read_by(deal.sam) == ""
-  })
-}
-
-test "each reader sees what a reply answers by their own numbers" {
-  with_server(() => {
-    deal = open_deal()
-    _ = deal.say(deal.ann, people(["al"]), "pay 8")
-    _ = deal.say(deal.sue, everyone, "ask 9")
-    expect deal.say(deal.ann, everyone, "bid 7", `,"answers":[2,2]`).json_at("answers") == "[2]"
-    expect deal.message(deal.sue, 2).json_at("answers") == "[1]"
-  })
-}
-
-test "a quotation is a whole message, or words that are really in it" {
-  with_server(() => {
-    deal = open_deal()
-    _ = deal.say(deal.ann, people(["al"]), "pay 8")
-    _ = deal.say(deal.sue, everyone, "We ask €9 million")
-    _ = deal.say(deal.ann, widest, "no", `,"quotes":[{"message":2,"words":"€9"},{"message":2}]`)
-
-    reply = deal.message(deal.sam, 2)
-    expect reply.json_at("quotes.0")
-      == `{"number":1,"author":"sue","words":"€9","before":"We ask ","after":" million"}`
-    expect reply.text_at("quotes.1.words") == "We ask €9 million"
-    expect refusal(deal.say(deal.ann, widest, "yes", `,"quotes":[{"message":2,"words":"€6"}]`))
-      == "400 misquoted"
-  })
-}
-
-test "nobody can quote an aside to an outsider, not even its author" {
-  with_server(() => {
-    deal = open_deal()
-    _ = deal.say(deal.ann, people(["al"]), "pay 8")
-    _ = deal.say(deal.sue, everyone, "ask 9")
-    both = `,"answers":[2],"quotes":[{"message":1,"words":"8"}]`
-    expect refusal(deal.say(each(deal.ann, deal.al), everyone, "see", both))
-      == "409 audience_too_wide"
-    expect deal.say(deal.al, widest, "see", both).json_at("to") == `["ann","al"]`
-    expect deal.read_by(deal.sue) == "1 ask 9"
-  })
-}
-
-test "a reply takes up to 20 answers and 10 quotations, and a reply audience up to 30 numbers" {
-  with_server(() => {
-    (deal, _) = deal_with_bob()
-    full = deal.say(deal.ann, widest, "Yes.", linking_to_first(20, 10))
-    expect full.status() == 201
-    expect full.json_at("answers") == "[1]" and full.int_at("quotes.size") == 10
-    for too_many in [linking_to_first(21, 10), linking_to_first(20, 11)] {
-      expect refusal(deal.say(deal.ann, widest, "Yes.", too_many)) == "400 bad_request"
-    }
-
-    path = "{deal.thread}/reply-audience?message=1" + "&message=1".repeat(29)
-    expect deal.ann.get(path).body == people(["ann", "al", "bob"])
-    expect refusal(deal.ann.get("{path}&message=1")) == "400 bad_request"
-  })
-}
-
-// The fields of a reply that answers and quotes message 1 that many times.
-fn linking_to_first(answers: Size, quotes: Size) -> Text {
-  quotations = List.filled(quotes, Text(`{"message":1}`)).join(",")
-  ",\"answers\":{List.filled(answers, 1)},\"quotes\":[{quotations}]"
-}
 
 // ## Disclosures
 
