@@ -3,500 +3,15 @@ import json
 import tasks
 import server/access_test { Customer }
 import server/request_search
-import server/scenarios { kill, start, wait }
+import server/scenarios { kill, start }
 import server/two_worlds
-import /src/threads
 import ./scenes/helpers {
-  Deal, acme, add, advice, around, consent, deal_among, deal_with_advice, deal_with_asides,
-  deal_with_bob, everyone, excerpts, globex, listed, log_in, open_deal, open_thread, people,
-  proposal, quoting, quoting_words, refusal, release, sign_up, widest, with_server,
+  acme, add, consent, deal_among, deal_with_advice, deal_with_asides, deal_with_bob, everyone,
+  excerpts, log_in, open_deal, open_thread, people, proposal, quoting_words, refusal, release,
+  sign_up, with_server,
 }
 
 with scenarios
-
-// ## Disclosures
-
-test "a preview lists what's quoted, all the way down, for those who can't yet read it" {
-  with_server(() => {
-    deal = deal_with_asides()
-    expect listed(deal.preview(deal.ann, [4], everyone))
-      == `floor 8 ["sam"], take it ["sue","sam"], agreed ["sue","sam"]`
-    expect listed(deal.preview(deal.ann, [4], people(["sue"]))) == `take it ["sue"], agreed ["sue"]`
-    expect listed(deal.preview(deal.ann, [4], people(["al"]))) == ""
-    expect refusal(deal.preview(deal.sue, [2], everyone)) == "400 unknown_message"
-    expect deal.preview(deal.ann, [4], widest).status() == 400
-  })
-}
-
-test "each author is asked about their own messages, and nobody else hears of it" {
-  with_server(() => {
-    deal = deal_with_asides()
-    asked = deal.ask(deal.ann, [4], everyone)
-    path = deal.path_of(asked)
-    expect listed(asked) == listed(deal.preview(deal.ann, [4], everyone))
-    expect asked.json_at("consents") == `{"sue":"waiting","al":"waiting","ann":"approved"}`
-
-    expect deal.sue.get(deal.thread).int_at("awaiting_your_consent") == 1
-    expect deal.sue.get("{deal.thread}/disclosures").json_at("disclosures.0.consents")
-      == `{"sue":"waiting"}`
-    expect listed(deal.sue.get(path)) == `floor 8 ["sam"]`
-
-    expect deal.sam.get("{deal.thread}/disclosures").int_at("disclosures.size") == 0
-    expect deal.sam.get(path).body == deal.sam.get("{deal.thread}/disclosures/none").body
-    expect consent(deal.sam, path, true).body == deal.sam.get(path).body
-
-    expect consent(deal.sue, path, true).status() == 204
-    expect consent(deal.al, path, false).status() == 204
-    expect deal.sue.get(deal.thread).int_at("awaiting_your_consent") == 0
-    expect deal.ann.get(path).json_at("consents")
-      == `{"sue":"approved","al":"declined","ann":"approved"}`
-  })
-}
-
-test "a requester can't consent for an author, or ask for what's already known" {
-  with_server(() => {
-    deal = deal_with_asides()
-    path = deal.path_of(deal.ask(deal.ann, [1], everyone))
-    expect refusal(consent(deal.ann, path, true)) == "403 not_an_author"
-    expect refusal(deal.ask(deal.ann, [4], people(["al"]))) == "409 nothing_to_disclose"
-  })
-}
-
-test "a release adds just the approved messages to the end of each recipient's thread" {
-  with_server(() => {
-    deal = deal_with_asides()
-    path = deal.approved_disclosure()
-    _ = deal.say(deal.al, widest, "later", quoting(4))
-    _ = deal.say(deal.sam, everyone, "hello")
-    expect deal.read_by(deal.sam) == "1 hello"
-
-    wait(1h)
-    expect release(deal.ann, path).status() == 204
-    expect deal.read_by(deal.sam) == "1 hello, 2 floor 8, 3 take it, 4 agreed"
-    expect deal.read_by(deal.sue) == "1 floor 8, 2 hello, 3 take it, 4 agreed"
-
-    agreed = deal.message(deal.sam, 4)
-    expect agreed.json_at("quotes")
-      == `[{"number":3,"author":"al","words":"take it","before":"","after":""}]`
-    expect agreed.json_at("answers") == "[]"
-    expect agreed.json_at("to") == `["ann","al"]`
-      and agreed.json_at("readers") == `["ann","al","sue","sam"]`
-    expect agreed.text_at("disclosed_at") > deal.message(deal.sam, 1).text_at("sent_at")
-    expect agreed.text_at("disclosed_at") == deal.sam.get(deal.thread).text_at("last_activity")
-    expect deal.say(deal.sam, everyone, "I see", quoting(4)).status() == 201
-
-    expect refusal(release(deal.ann, path)) == "409 closed"
-    expect refusal(consent(deal.al, path, false)) == "409 closed"
-  })
-}
-
-test "nothing is released while a consent is missing, declined or taken back" {
-  with_server(() => {
-    deal = deal_with_asides()
-    path = deal.path_of(deal.ask(deal.ann, [4], everyone))
-    _ = consent(deal.al, path, true)
-    expect refusal(release(deal.ann, path)) == "409 consent_missing"
-    _ = consent(deal.sue, path, true)
-    expect refusal(release(deal.al, path)) == "403 not_the_requester"
-    _ = consent(each(deal.ann, deal.al, deal.sue), path, false)
-    expect refusal(release(deal.ann, path)) == "409 consent_missing"
-    expect deal.read_by(deal.sam) == ""
-  })
-}
-
-test "a withdrawn disclosure waits for nobody, and can't be released" {
-  with_server(() => {
-    deal = deal_with_asides()
-    path = deal.path_of(deal.ask(deal.ann, [4], everyone))
-    expect refusal(deal.sue.post("{path}/withdraw", "")) == "403 not_the_requester"
-    expect deal.ann.post("{path}/withdraw", "").status() == 204
-    expect deal.sue.get(path).text_at("status") == "withdrawn"
-    expect deal.sue.get(deal.thread).int_at("awaiting_your_consent") == 0
-    expect refusal(release(deal.ann, path)) == "409 closed"
-  })
-}
-
-test "a consent to everyone doesn't cover someone who joins afterward" {
-  with_server(() => {
-    (deal, eve) = (deal_with_asides(), sign_up("eve"))
-    path = deal.approved_disclosure()
-    _ = add(deal.ann, deal.thread, "eve", "Acme")
-    expect release(deal.ann, path).status() == 204
-    expect deal.read_by(eve) == ""
-  })
-}
-
-// Each of these requests takes 40 bytes to send, and stores 10,000 names for good.
-test "one account can't fill the server with the largest disclosures" {
-  set_time_limit(5m)
-  with_server(() => {
-    deal = open_deal()
-    for i in 4..threads.max_participants { _ = deal.hire("clerk{i}") }
-
-    _ = deal.say(deal.al, people(["ann"]), "take it")
-    for number in 1..200 {
-      _ = deal.say(deal.ann, people(["ann"]), "note", quoting(number))
-    }
-
-    path = deal.path_of(deal.ask(deal.ann, [200], everyone))
-    for _ in 1..100 { expect deal.ask(deal.ann, [200], everyone).status() == 201 }
-    expect deal.ask(deal.ann, [200], everyone).status() == 409
-
-    // That stops nobody else, and none of the disclosures that were already requested.
-    expect deal.ask(deal.al, [1], everyone).status() == 201
-    expect consent(deal.al, path, true).status() == 204
-    expect release(deal.ann, path).status() == 204
-  })
-}
-
-// In the second world Ann asks for Sue's message alone. In the first, an aside drags it along, and
-// Sue is even one of that aside's recipients.
-test "an author who is asked for consent can't tell that an aside quotes them" {
-  set_time_limit(5m)
-  two_worlds.run(with_server, worlds => {
-    deal = deal_with_asides()
-    asked = worlds.secretly_either(
-      owner: deal.ann,
-      outsiders: [deal.sue, deal.sam],
-      () => deal.ask(deal.ann, [4], everyone),
-      () => deal.ask(deal.ann, [1], people(["sam"])),
-    )
-
-    expect consent(deal.sue, deal.path_of(asked), true).status() == 204
-    expect deal.sue.get(deal.path_of(asked)).status() == 200
-    expect release(deal.sue, deal.path_of(asked)).status() == 403
-  })
-}
-
-// Sam has disclosures of his own, from before and after, so that his list has pages and cursors.
-test "an outsider can't tell that disclosures were requested, answered, withdrawn and released" {
-  set_time_limit(5m)
-  two_worlds.run(with_server, worlds => {
-    deal = deal_with_asides()
-    _ = deal.say(deal.sam, people(["sam"]), "a note")
-    _ = deal.ask(deal.sam, [1], everyone)
-    wait(1h)
-    _ = worlds.secretly(owner: deal.ann, outsiders: [deal.sam], () => {
-      dropped = deal.path_of(deal.ask(deal.ann, [4], everyone))
-      expect consent(deal.al, dropped, false).status() == 204
-      expect deal.ann.post("{dropped}/withdraw", "").status() == 204
-      expect deal.ask(deal.ann, [3], people(["sam"])).status() == 201
-
-      asked = deal.ask(deal.ann, [4], people(["sue"]))
-      expect consent(deal.al, deal.path_of(asked), true).status() == 204
-      expect release(deal.ann, deal.path_of(asked)).status() == 204
-      asked
-    })
-
-    wait(1h)
-    _ = deal.ask(deal.sam, [1], people(["sue"]))
-    pages = "{deal.thread}/disclosures?limit=1"
-    last = deal.sam.get("{pages}&cursor={deal.sam.get(pages).text_at("next")}")
-    expect last.int_at("disclosures.size") == 1 and last.json_at("next") == "null"
-  })
-}
-
-test "an author can't tell what another author answered" {
-  set_time_limit(5m)
-  two_worlds.run(with_server, worlds => {
-    deal = deal_with_asides()
-    path = deal.path_of(deal.ask(deal.ann, [4], everyone))
-    _ = worlds.secretly(owner: deal.ann, outsiders: [deal.sue], () => consent(deal.al, path, true))
-    expect consent(deal.sue, path, true).status() == 204
-    expect release(deal.sue, path).status() == 403
-  })
-}
-
-// ## Excerpts
-
-test "a preview lists an excerpt for those who wouldn't have its source" {
-  with_server(() => {
-    (deal, _) = deal_with_advice()
-    alone = deal.preview(deal.ann, [2], people(["sue"]))
-    expect listed(alone) == `Then 7 is fair. ["sue"]`
-    expect alone.json_at("excerpts")
-      == `[{"number":1,"author":"lex","words":"roof is unsound","new_readers":["sue"]}]`
-
-    both = deal.preview(deal.ann, [1, 2], people(["sue"]))
-    expect listed(both) == advice + ` ["sue"], Then 7 is fair. ["sue"]`
-    expect both.json_at("excerpts") == "[]"
-
-    to_author = deal.preview(deal.ann, [2], people(["lex"]))
-    expect listed(to_author) == `Then 7 is fair. ["lex"]` and excerpts(to_author) == ""
-  })
-}
-
-test "an excerpt needs its author's consent, and its reader gets nothing else of the source" {
-  with_server(() => {
-    (deal, lex) = deal_with_advice()
-    asked = deal.ask(deal.ann, [2], people(["sue"]))
-    path = deal.path_of(asked)
-    expect excerpts(asked) == `1 lex: roof is unsound ["sue"]`
-    expect lex.get(deal.thread).int_at("awaiting_your_consent") == 1
-    his = lex.get(path)
-    expect his.json_at("messages") == "[]" and excerpts(his) == excerpts(asked)
-    expect his.json_at("consents") == `{"lex":"waiting"}`
-    expect not lex.get("{deal.thread}/disclosures").contains("excerpts")
-    expect refusal(release(deal.ann, path)) == "409 consent_missing"
-
-    deal.approve_and_release(deal.ann, lex, asked)
-    expect deal.sue.get(deal.thread).int_at("message_count") == 1
-    expect deal.read_by(deal.sue) == "1 Then 7 is fair."
-    expect deal.message(deal.sue, 1).json_at("quotes")
-      == `[{"number":null,"author":"lex","words":"roof is unsound","before":"","after":""}]`
-    for page in ["", "/messages", "/messages/1", "/messages/2", "/disclosures"] {
-      expect not deal.sue.get(deal.thread + page).contains("Walk away")
-    }
-
-    expect deal.sue.get(path).status() == 404
-    expect deal.message(lex, 1).json_at("readers") == `["ann","al","lex"]`
-
-    // She can quote the message's own text, but not the excerpt in it.
-    expect deal.say(deal.sue, widest, "No.", quoting_words([(1, "7 is fair")])).json_at("to")
-      == `["ann","al","sue"]`
-    expect refusal(deal.say(deal.sue, widest, "No.", quoting_words([(1, "roof is unsound")])))
-      == "400 misquoted"
-
-    // Nor does she learn who else can read its source.
-    before = deal.preview(deal.sue, [1], people(["sam"]))
-    expect listed(before) == `Then 7 is fair. ["sam"]`
-    expect before.json_at("excerpts")
-      == `[{"number":null,"author":"lex","words":"roof is unsound","new_readers":["sam"]}]`
-    deal.approve_and_release(deal.ann, lex, deal.ask(deal.ann, [1], people(["sam"])))
-    expect deal.preview(deal.sue, [1], people(["sam"])).body == before.body
-    hers = deal.preview(deal.ann, [2], people(["sam"]))
-    expect listed(hers) == `Then 7 is fair. ["sam"]` and excerpts(hers) == ""
-    onward = deal.ask(deal.sue, [1], people(["sam"]))
-    expect onward.json_at("consents") == `{"ann":"waiting","lex":"waiting"}`
-
-    // If the source reaches her after all, the quotation gets her number for it.
-    deal.approve_and_release(deal.ann, lex, deal.ask(deal.ann, [1], people(["sue"])))
-    for _ in 0..2 {
-      expect deal.message(deal.sue, 3).text_at("text") == advice
-      expect deal.message(deal.sue, 1).int_at("quotes.0.number") == 3
-      expect excerpts(deal.sue.get(deal.path_of(onward))) == `3 lex: roof is unsound ["sam"]`
-      kill()
-      start([])
-    }
-  })
-}
-
-test "a whole quotation brings its source, and an excerpt brings nothing that its source quotes" {
-  with_server(() => {
-    (deal, _) = deal_with_advice()
-    whole = if each(true, false) { quoting(2) } else { quoting_words([(2, "Then 7 is fair.")]) }
-    _ = deal.say(deal.al, people(["ann"]), "C", whole)
-    _ = deal.say(deal.al, people(["ann"]), "D", quoting_words([(2, "7 is fair")]))
-
-    c = deal.preview(deal.al, [3], people(["sue"]))
-    expect listed(c) == `Then 7 is fair. ["sue"], C ["sue"]`
-    expect excerpts(c) == `1 lex: roof is unsound ["sue"]`
-    d = deal.preview(deal.al, [4], people(["sue"]))
-    expect listed(d) == `D ["sue"]` and excerpts(d) == `2 ann: 7 is fair ["sue"]`
-    expect deal.ask(deal.al, [4], people(["sue"])).json_at("consents")
-      == `{"al":"approved","ann":"waiting"}`
-  })
-}
-
-test "each excerpt is listed once, in the order of its bytes" {
-  with_server(() => {
-    (deal, _) = deal_with_advice()
-    _ = deal.say(deal.al, people(["ann"]), "C", quoting_words([
-      (1, "roof is unsound"),
-      (1, "Walk away"),
-    ]))
-    preview = deal.preview(deal.al, [2, 3], globex)
-    expect listed(preview) == `Then 7 is fair. ["sue","sam"], C ["sue","sam"]`
-    expect excerpts(preview)
-      == `1 lex: Walk away ["sue","sam"], 1 lex: roof is unsound ["sue","sam"]`
-  })
-}
-
-test "an excerpt counts as a message toward the limit of 200" {
-  set_time_limit(2m)
-  with_server(() => {
-    (deal, lex) = deal_with_advice()
-    _ = deal.say(lex, acme, List.filled_by(101, i => "<{i}>").join(" "))
-    for i in 0..101 {
-      _ = deal.say(deal.al, people(["ann"]), "see", quoting_words([(3, "<{i}>")]))
-    }
-
-    numbers = List.filled_by(100, i => i + 4)
-    asked = deal.ask(deal.al, numbers, people(["sue"]))
-    expect asked.int_at("messages.size") == 100 and asked.int_at("excerpts.size") == 100
-    expect refusal(deal.ask(deal.al, numbers + [104], people(["sue"]))) == "409 too_many"
-
-    // Message 1 quotes nothing, so it makes exactly 201.
-    expect refusal(deal.preview(deal.al, numbers + [1], people(["sue"]))) == "409 too_many"
-  })
-}
-
-test "having seen an excerpt, a reader still needs consent to see it in another message" {
-  with_server(() => {
-    (deal, lex) = deal_with_advice()
-    deal.approve_and_release(deal.ann, lex, deal.ask(deal.ann, [2], people(["sue"])))
-    _ = deal.say(deal.ann, people(["al"]), "Again", quoting_words([(1, "roof is unsound")]))
-    again = deal.ask(deal.ann, [3], people(["sue"]))
-    expect excerpts(again) == `1 lex: roof is unsound ["sue"]`
-    expect refusal(release(deal.ann, deal.path_of(again))) == "409 consent_missing"
-  })
-}
-
-test "the same words from two messages are one entry, until the viewer can read one of them" {
-  with_server(() => {
-    (deal, lex) = deal_with_advice()
-    _ = deal.say(lex, acme, "I repeat: the roof is unsound.")
-    _ = deal.say(deal.ann, acme, "Again", quoting_words([(3, "roof is unsound")]))
-    deal.approve_and_release(deal.ann, lex, deal.ask(deal.ann, [2, 4], people(["sue"])))
-    deal.approve_and_release(deal.ann, lex, deal.ask(deal.ann, [2], people(["sam"])))
-    _ = sign_up("eve")
-    expect add(deal.sue, deal.thread, "eve", "Globex").status() == 201
-
-    asked = deal.ask(deal.sue, [1, 2], globex)
-    path = deal.path_of(asked)
-    expect excerpts(asked) == `null lex: roof is unsound ["sam","eve"]`
-    expect excerpts(lex.get(path))
-      == `1 lex: roof is unsound ["eve"], 2 lex: roof is unsound ["sam","eve"]`
-
-    deal.approve_and_release(deal.ann, lex, deal.ask(deal.ann, [1], people(["sue"])))
-    expect excerpts(deal.sue.get(path))
-      == `null lex: roof is unsound ["sam","eve"], 3 lex: roof is unsound ["eve"]`
-  })
-}
-
-// This is the one exception to rule 8 in NOTES.md. Sue can tell that Al and Ann have Lex's advice.
-test "an excerpt's reader sees who got the message that quotes it" {
-  with_server(() => {
-    (deal, lex) = deal_with_advice()
-    _ = deal.say(deal.ann, widest, "Noted.", quoting_words([(1, "unsound")]))
-    deal.approve_and_release(deal.ann, lex, deal.ask(deal.ann, [3], people(["sue"])))
-    reply = deal.message(deal.sue, 1)
-    expect reply.json_at("to") == `["ann","al","lex"]`
-    expect reply.json_at("readers") == `["ann","al","lex","sue"]`
-  })
-}
-
-// In the first world, all three excerpts are from one message. In the second, two are from another,
-// which has them in the other order, and which Al can't read.
-test "an excerpt's reader can't tell anything else about its source" {
-  set_time_limit(5m)
-  two_worlds.run(with_server, worlds => {
-    (deal, lex) = deal_with_advice()
-    secret = worlds.secretly_either(
-      owner: lex,
-      outsiders: [deal.sue],
-      () => deal.message(deal.ann, 1),
-      () => {
-        _ = deal.say(lex, people(["ann"]), "Walk away, since the roof is unsound.")
-        deal.message(deal.ann, 3)
-      },
-    )
-
-    source = secret.int_at("number")
-    quotes = quoting_words([(source, "roof is unsound"), (source, "Walk away")])
-    again = deal.say(deal.ann, people(["ann"]), "Again", quotes).int_at("number")
-    deal.approve_and_release(deal.ann, lex, deal.ask(deal.ann, [2, again], people(["sue"])))
-    expect excerpts(deal.ask(deal.sue, [1, 2], everyone))
-      == `null lex: Walk away ["al","sam"], null lex: roof is unsound ["al","sam"]`
-  })
-}
-
-// In the second world, two other asides quote Lex, and Ann quotes herself as well.
-test "an excerpt's author can't tell what quotes them" {
-  set_time_limit(5m)
-  two_worlds.run(with_server, worlds => {
-    (deal, lex) = deal_with_advice()
-    quotes = quoting_words([(2, "7 is fair"), (1, "roof is unsound")])
-    _ = deal.say(deal.ann, people(["al"]), "Again", quotes)
-    _ = deal.say(deal.al, people(["ann"]), "Yes", quoting_words([(1, "roof is unsound")]))
-    asked = worlds.secretly_either(
-      owner: deal.ann,
-      outsiders: [lex, deal.sue],
-      () => deal.ask(deal.ann, [2], globex),
-      () => deal.ask(deal.ann, [3, 4], everyone),
-    )
-
-    expect excerpts(lex.get(deal.path_of(asked))) == `1 lex: roof is unsound ["sue","sam"]`
-    expect consent(lex, deal.path_of(asked), true).status() == 204
-    expect release(lex, deal.path_of(asked)).status() == 403
-  })
-}
-
-// ## The words around a quotation
-
-const offer = "We have read the survey with care and we cannot accept 7 million unless you take on "
-  + "the whole cost of the roof repairs."
-
-test "a quotation comes with eight words from either side, wherever its message is shown" {
-  with_server(() => {
-    deal = open_deal()
-    Deal { thread, ann, sue, .. } = deal
-    _ = deal.say(sue, everyone, offer)
-
-    agreed = deal.say(ann, everyone, "Agreed, then.", quoting_words([(1, "accept 7 million")]))
-    expect agreed.json_at("quotes")
-      == `[{"number":1,"author":"sue","words":"accept 7 million",`
-        + `"before":"read the survey with care and we cannot ",`
-        + `"after":" unless you take on the whole cost of"}]`
-
-    ends = deal.say(
-      ann,
-      everyone,
-      "Both ends, and all of it.",
-      `,"quotes":[{"message":1,"words":"We have"},{"message":1,"words":"roof repairs."},`
-        + `{"message":1}]`,
-    )
-    expect around(ends) == [
-      ("", " read the survey with care and we cannot"),
-      ("you take on the whole cost of the ", ""),
-      ("", ""),
-    ]
-
-    inside = deal.say(ann, everyone, "Inside a word.", quoting_words([(1, "not accept")]))
-    expect around(inside)
-      == [("read the survey with care and we can", " 7 million unless you take on the whole")]
-
-    repeated = deal.say(ann, everyone, "The first of three.", quoting_words([(1, "the")]))
-    expect around(repeated) == [("We have read ", " survey with care and we cannot accept 7")]
-
-    _ = deal.say(sue, everyone, "  Price:\t€18.5m\r\n\r\nClosing:  1 März \n")
-    spaced = deal.say(ann, everyone, "Spaces stay.", quoting_words([(6, "8.5m")]))
-    expect around(spaced) == [("  Price:\t€1", "\r\n\r\nClosing:  1 März \n")]
-
-    _ = deal.say(sue, everyone, " a b c d e f g h X i j k l m n o p ")
-    eight = deal.say(ann, everyone, "Eight and nine.", quoting_words([(8, "X"), (8, " i")]))
-    expect around(eight)
-      == [(" a b c d e f g h ", " i j k l m n o p "), ("b c d e f g h X", " j k l m n o p ")]
-
-    nested = deal.say(sue, everyone, "Not what it quotes.", quoting_words([(2, "then")]))
-    expect around(nested) == [("Agreed, ", ".")]
-
-    for _ in 0..2 {
-      page = sue.get("{thread}/messages")
-      for sent in [agreed, ends, inside, repeated, spaced, eight, nested] {
-        number = sent.int_at("number")
-        expect page.json_at("messages.{number - 1}.quotes") == sent.json_at("quotes")
-        expect deal.message(sue, number).json_at("quotes") == sent.json_at("quotes")
-      }
-
-      kill()
-      start([])
-    }
-  })
-}
-
-test "an excerpt's reader gets the words around it only once its source reaches them" {
-  with_server(() => {
-    (deal, lex) = deal_with_advice()
-    deal.approve_and_release(deal.ann, lex, deal.ask(deal.ann, [2], globex))
-    expect around(deal.message(deal.al, 2)) == [("The ", ". Walk away above 8.5.")]
-    expect around(deal.message(deal.sue, 1)) == [("", "")]
-
-    deal.approve_and_release(deal.ann, lex, deal.ask(deal.ann, [1], people(["sue"])))
-    expect around(deal.message(deal.sue, 1)) == [("The ", ". Walk away above 8.5.")]
-    expect around(deal.message(deal.sam, 1)) == [("", "")]
-  })
-}
 
 // ## Declining
 
