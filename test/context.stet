@@ -3,7 +3,7 @@
 import exec
 import json { Json }
 import web
-import ./run { Draft, Quotation, participants, timed }
+import ./support/harness { Draft, Quotation, participants, timed }
 
 const quotes = 10
 const page = 100
@@ -30,10 +30,10 @@ fn send(author: web.Client, id: Str, quoted: [Int]) -> Message {
 }
 
 fn main() {
-  var server = run.start()
-  clients = List.filled_by(participants, run.sign_up)
+  var server = harness.start()
+  clients = List.filled_by(participants, harness.sign_up)
   (author, reader) = (clients[0], clients[participants - 1])
-  id = run.open_full_thread(author)
+  id = harness.open_full_thread(author)
   for _ in 0..quotes { _ = send(author, id, []) }
 
   sources = List.filled_by(quotes, i => i + 1)

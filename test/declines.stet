@@ -4,7 +4,7 @@
 import exec
 import json { Json }
 import web
-import ./run { Draft, Made, Proposal, Quotation, name_of, timed }
+import ./support/harness { Draft, Made, Proposal, Quotation, name_of, timed }
 
 const messages = 18
 const quotes = 10
@@ -36,8 +36,8 @@ fn count_declined(author: web.Client, thread: Str) -> Int {
 }
 
 fn main() {
-  var server = run.start()
-  clients = List.filled_by(3, run.sign_up)
+  var server = harness.start()
+  clients = List.filled_by(3, harness.sign_up)
   (requester, author) = (clients[0], clients[1])
   thread = requester.post_json<Made>("/threads", `{"title":"Sale","company":"Acme"}`).id
   for person in 1..3 {

@@ -4,7 +4,7 @@
 import exec
 import json { Json }
 import web
-import ./run { Draft, Made, Proposal, Quotation, name_of, participants, timed }
+import ./support/harness { Draft, Made, Proposal, Quotation, name_of, participants, timed }
 
 const messages = 199
 const quotes = 10
@@ -45,10 +45,10 @@ fn send_to_requester(author: web.Client, id: Str) {
 }
 
 fn main() {
-  var server = run.start()
-  clients = List.filled_by(participants, run.sign_up)
+  var server = harness.start()
+  clients = List.filled_by(participants, harness.sign_up)
   (author, requester, reader) = (clients[0], clients[1], clients[participants - 1])
-  id = run.open_full_thread(author)
+  id = harness.open_full_thread(author)
   timed("2,189 messages", () => for _ in 0..messages { send_to_requester(author, id) })
 
   proposal = json.encode(Proposal { messages: List.filled_by(messages, i => i + 1), to: :everyone })

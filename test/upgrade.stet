@@ -4,7 +4,7 @@ import exec
 import io
 import json { Json }
 import web
-import ./run { client_for, start }
+import ./support/harness { client_for, start }
 
 const before_excerpts = embed "before_excerpts/"
 const before_context = embed "before_context/"

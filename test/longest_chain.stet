@@ -1,76 +1,28 @@
-// Runs the built server, for what a simulation can't show. It sends the largest request of each
-// kind, asks for the largest reply, and then kills the server to see that all of it was saved.
+// Has the built server disclose the longest chain of the largest messages, to the most people. It
+// then kills the server, to see that all of it was saved.
 import exec
 import json { Json }
-import settings
 import unix
 import web
+import ./support/harness { Draft, Made, Proposal, Quotation, name_of, participants, timed }
 
-pub const participants = 50
 const chain = 200
 const page = 100
 
-data Login is Json { name: Text, password: Text }
-data Joined is Json { token: Text }
-data NewThread is Json { title: Text, company: Text }
-data Newcomer is Json { name: Text, company: Text }
-pub data Made is Json { id: Text }
 data Thread is Json { message_count: Int }
 data Threads is Json { threads: List<Thread> }
 
-pub type Audience = everyone | people(List<Text>)
-pub data Quotation { message: Int, words: Text }
-pub data Draft is Json { to: Audience, text: Text, answers: List<Int>, quotes: List<Quotation> }
 data Quote { words: Text }
 data Message is Json { number: Int, text: Text, quotes: List<Quote> }
 data Messages is Json { messages: List<Message>, count: Int }
 data People is Json { people: List<Text> }
 
-pub data Proposal is Json { messages: List<Int>, to: Audience }
 data Item { new_readers: List<Text> }
 data Items is Json { messages: List<Item> }
 data Disclosures is Json { disclosures: List<Made> }
 
-// Starts the server, and waits until it says that it's ready.
-pub fn start() -> exec.Child {
-  program = settings.program("PROGRAM") else panic("PROGRAM isn't set")
-  options = exec.Start { output: :pipe, error: :inherit, overrides: exec.any_environment() }
-  :started(server) = exec.start(program, options) else panic("the server didn't start")
-  if Exec.stream(server, :output)?.next() is none { panic("the server didn't start") }
-  server
-}
-
-pub fn name_of(person: Int) -> Text { "{person}".pad_start(64, 'n') }
-
-// `route` is "join" or "login".
-pub fn client_for(route: Literal, name: Str, password: Str) -> web.Client {
-  url = settings.url("URL") else panic("URL isn't set")
-  var client = web.Client { site: web.site(url) }
-  login = Login { name, password }
-  client.auth =
-    web.bearer_from_secret(client.post_json<Joined>("/{route}", json.encode(login)).token, url)
-  client
-}
-
-pub fn sign_up(person: Int) -> web.Client { client_for("join", name_of(person), "a long password") }
-
 // Each of these characters takes two bytes in JSON.
 fn longest_text() -> Text { "\"".repeat(10_000) }
-
-pub fn open_full_thread(opener: web.Client) -> Text {
-  label = "x".repeat(200)
-  id = opener.post_json<Made>("/threads", json.encode(NewThread {
-    title: label,
-    company: label,
-  })).id
-
-  for person in 1..participants {
-    newcomer = Newcomer { name: name_of(person), company: label }
-    _ = opener.post_json<Made>("/threads/{id}/participants", json.encode(newcomer))
-  }
-
-  id
-}
 
 // Sends asides that each answer the 20 before them, and quote the 10 before them.
 fn send_chain(author: web.Client, id: Str) {
@@ -85,13 +37,6 @@ fn send_chain(author: web.Client, id: Str) {
 
     _ = author.post_json<Message>("/threads/{id}/messages", json.encode(draft))
   }
-}
-
-pub fn timed<T: Owned, E>(what: Literal, action: fn() -> T fails E) -> T {
-  began = Clock.monotonic()
-  answer = action()
-  Console.print("{what}: {Clock.monotonic() - began}")
-  answer
 }
 
 fn disclose_chain(requester: web.Client, id: Str) {
@@ -132,10 +77,10 @@ fn disclose_chain(requester: web.Client, id: Str) {
 }
 
 fn main() {
-  var server = start()
-  clients = List.filled_by(participants, sign_up)
+  var server = harness.start()
+  clients = List.filled_by(participants, harness.sign_up)
   (author, reader) = (clients[0], clients[participants - 1])
-  id = open_full_thread(author)
+  id = harness.open_full_thread(author)
   timed("200 messages", () => send_chain(author, id))
   if reader.get_json<Threads>("/threads").threads != [Thread { message_count: 0 }] {
     panic("an aside shows")
@@ -143,7 +88,7 @@ fn main() {
 
   disclose_chain(author, id)
   _ = exec.stop(server, :kill, 0s)
-  server = timed("restart", start)
+  server = timed("restart", harness.start)
 
   large = web.Request { max_body: 32 << 20 }
   reply = timed(
