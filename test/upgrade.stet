@@ -2,24 +2,13 @@
 // real password hash.
 import exec
 import io
-import json { Json }
 import web
+import ./support/api { Listed, Proposal, Quote }
 import ./support/harness { client_for, start }
 
 const before_excerpts = embed "before_excerpts/"
 const before_context = embed "before_context/"
 const before_taking_back = embed "before_taking_back/"
-
-data Made is Json { id: Text }
-data Threads is Json { threads: List<Made> }
-data Summary { id: Text, consents: Map<Text, Text> }
-data Disclosures is Json { disclosures: List<Summary> }
-data Message { text: Text }
-data Messages is Json { messages: List<Message> }
-data Excerpt { words: Text }
-data Listed is Json { messages: List<Message>, excerpts: List<Excerpt> }
-data Quote { number: Int, author: Text, words: Text, before: Text, after: Text }
-data Quoting is Json { quotes: List<Quote> }
 
 fn log_in(name: Str) -> web.Client { client_for("login", name, "{name} password") }
 
@@ -32,28 +21,30 @@ fn with_server_on<E>(files: [(Str, [u8])], check: fn() fails E) {
   io.remove_tree("data")
 }
 
+// The text of each message, and the words of each excerpt.
+fn texts_of(listed: Listed) -> (List<Text>, List<Text>) {
+  (listed.messages.map(item => item.text), listed.excerpts.map(excerpt => excerpt.words))
+}
+
 // In this data, Lex has advised Acme, and Ann has quoted three of his words in an aside. She has
 // asked to show Sue that aside, and Lex has approved.
 fn check_saved_disclosure() {
   (ann, sue) = (log_in("ann"), log_in("sue"))
-  thread = ann.get_json<Threads>("/threads").threads[0].id
-  id = ann.get_json<Disclosures>("/threads/{thread}/disclosures").disclosures[0].id
+  thread = api.threads(ann)[0].id
+  id = api.disclosures(ann, thread).disclosures[0].id
 
-  advice = Message { text: "The roof is unsound. Walk away above 8.5." }
-  aside = Message { text: "Then 7 is fair." }
-  saved = ann.get_json<Listed>("/threads/{thread}/disclosures/{id}")
-  if saved != (Listed { messages: [advice, aside], excerpts: [] }) {
+  (advice, aside) = ("The roof is unsound. Walk away above 8.5.", "Then 7 is fair.")
+  if texts_of(api.disclosure(ann, thread, id)) != ([advice, aside], []) {
     panic("the saved disclosure has another list")
   }
 
-  proposal = `{"messages":[2],"to":{"people":["sue"]}}`
-  preview = ann.post_json<Listed>("/threads/{thread}/disclosure-preview", proposal)
-  if preview != (Listed { messages: [aside], excerpts: [Excerpt { words: "roof is unsound" }] }) {
+  preview = api.preview(ann, thread, Proposal { messages: [2], to: :people(["sue"]) })
+  if texts_of(preview) != ([aside], ["roof is unsound"]) {
     panic("the saved messages don't get the new rules")
   }
 
-  _ = ann.request("/threads/{thread}/disclosures/{id}/release", web.Request { method: "POST" })
-  if sue.get_json<Messages>("/threads/{thread}/messages").messages != [advice, aside] {
+  api.release(ann, thread, id)
+  if api.messages(sue, thread).messages.map(message => message.text) != [advice, aside] {
     panic("the release isn't what was listed")
   }
 }
@@ -61,7 +52,7 @@ fn check_saved_disclosure() {
 // In this data, Sue has turned down an offer, and Ann has quoted three words of that.
 fn check_saved_quotation() {
   sue = log_in("sue")
-  thread = sue.get_json<Threads>("/threads").threads[0].id
+  thread = api.threads(sue)[0].id
   quote = Quote {
     number: 1,
     author: "sue",
@@ -70,7 +61,7 @@ fn check_saved_quotation() {
     after: " unless you take on the whole cost of",
   }
 
-  if sue.get_json<Quoting>("/threads/{thread}/messages/2").quotes != [quote] {
+  if api.message(sue, thread, 2).quotes != [quote] {
     panic("a saved quotation doesn't get the words around it")
   }
 }
@@ -79,15 +70,14 @@ fn check_saved_quotation() {
 // and then declined the second. "sue@globex.com" has signed up, and is in no thread.
 fn check_saved_answers() {
   al = log_in("al")
-  thread = al.get_json<Threads>("/threads").threads[0].id
-  saved = al.get_json<Disclosures>("/threads/{thread}/disclosures").disclosures
+  thread = api.threads(al)[0].id
+  saved = api.disclosures(al, thread).disclosures
   if saved.map(it => it.consents["al"]) != ["declined", "approved"] {
     panic("the upgrade changed an answer")
   }
 
-  decline = web.Request { method: "PUT", body: :json(`{"approve":false}`) }
-  _ = al.request("/threads/{thread}/disclosures/{saved[0].id}/consent", decline)
-  now = al.get_json<Disclosures>("/threads/{thread}/disclosures").disclosures
+  api.consent(al, thread, saved[0].id, approve: false)
+  now = api.disclosures(al, thread).disclosures
   if now.map(it => it.consents["al"]) != ["declined", "declined"] {
     panic("declining again doesn't take back a saved approval")
   }
@@ -95,10 +85,9 @@ fn check_saved_answers() {
 
 fn check_saved_address() {
   sue = log_in("sue")
-  thread = sue.get_json<Threads>("/threads").threads[0].id
-  newcomer = `{"name":"sue@globex.com","company":"Globex"}`
-  _ = sue.post_json<Made>("/threads/{thread}/participants", newcomer)
-  if log_in("sue@globex.com").get_json<Threads>("/threads").threads != [Made { id: thread }] {
+  thread = api.threads(sue)[0].id
+  api.add(sue, thread, "sue@globex.com", "Globex")
+  if api.threads(log_in("sue@globex.com")).map(it => it.id) != [thread] {
     panic("a saved member with an address isn't added")
   }
 }

@@ -1,21 +1,15 @@
-// What the scripts in test/ share. They run the built server, for what a simulation can't show.
+// Starts the built server and signs people up, for the scripts in test/. Those try what a
+// simulation can't show.
 import exec
 import json { Json }
 import settings
 import web
+import ./api
 
 pub const participants = 50
 
 data Login is Json { name: Text, password: Text }
 data Joined is Json { token: Text }
-data NewThread is Json { title: Text, company: Text }
-data Newcomer is Json { name: Text, company: Text }
-pub data Made is Json { id: Text }
-
-pub type Audience = everyone | people(List<Text>)
-pub data Quotation { message: Int, words: Text }
-pub data Draft is Json { to: Audience, text: Text, answers: List<Int>, quotes: List<Quotation> }
-pub data Proposal is Json { messages: List<Int>, to: Audience }
 
 // Starts the server, and waits until it says that it's ready.
 pub fn start() -> exec.Child {
@@ -40,19 +34,12 @@ pub fn client_for(route: Literal, name: Str, password: Str) -> web.Client {
 
 pub fn sign_up(person: Int) -> web.Client { client_for("join", name_of(person), "a long password") }
 
+// Opens a thread with the longest title, and the most participants. They have to have signed up.
 pub fn open_full_thread(opener: web.Client) -> Text {
   label = "x".repeat(200)
-  id = opener.post_json<Made>("/threads", json.encode(NewThread {
-    title: label,
-    company: label,
-  })).id
-
-  for person in 1..participants {
-    newcomer = Newcomer { name: name_of(person), company: label }
-    _ = opener.post_json<Made>("/threads/{id}/participants", json.encode(newcomer))
-  }
-
-  id
+  thread = api.open_thread(opener, label, label)
+  for person in 1..participants { api.add(opener, thread, name_of(person), label) }
+  thread
 }
 
 pub fn timed<T: Owned, E>(what: Literal, action: fn() -> T fails E) -> T {
