@@ -1,6 +1,9 @@
-// A service where several companies negotiate in one thread, with private asides woven in. The
-// *_routes.stet files have the handlers, views.stet builds their replies, and state.stet has the
-// data.
+// A service where several companies negotiate in one thread, with private asides woven in.
+//
+// The *_routes.stet files have the handlers, and views.stet builds their replies. state.stet has
+// the data, which is in threads.stet, transcript.stet and disclosures.stet. A message is sent by
+// posting.stet. A disclosure is listed by disclosure_plan.stet, and then requested, answered and
+// released in disclosures.stet. excerpts.stet explains the types that a quotation passes through.
 //
 // What must never happen, and what stops it:
 // - Words reach someone without their author's consent. transcript.stet gives out a message only to
