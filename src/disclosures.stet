@@ -264,16 +264,20 @@ pub fn Disclosures.answer(
       @looks_like(old self, viewer)
     }
   } by {
+    // The same requests wait for them, so their count is the same.
     prove every key: (Text, Text) {
       @awaited(viewer).has(key) == (old self).awaited(viewer).has(key)
     }
 
     pigeonhole(@awaited(viewer).keys(), key => key, (old self).awaited(viewer).keys())
     pigeonhole((old self).awaited(viewer).keys(), key => key, @awaited(viewer).keys())
+
+    // Their part of each disclosure is the same.
     prove every other: Text {
       identical(@find(viewer, other), (old self).find(viewer, other))
     }
 
+    // So is their list.
     prove every key: (Text, Text), at: Moment {
       @is_indexed(viewer, at, key) == (old self).is_indexed(viewer, at, key)
     }
